@@ -1,0 +1,42 @@
+// The routes for the club's catalog.
+import error
+import json { Json }
+import server/http { Request, Response, Staff }
+import server/verbs { Verbs }
+import /src/catalog { Declination, Kind, Magnitude, Object, RightAscension }
+import /src/names { Id, Name }
+import /src/state { database }
+
+pub fn add_routes(edit router: http.Router<Text>) {
+  router.with(http.Options { max_body: 4 << 20, cpu: 2s }, group => {
+    group.write("POST /catalog", add)
+  })
+}
+
+data Listing is Json {
+  id: Id,
+  name: Name,
+  kind: Kind,
+  ra: RightAscension,
+  dec: Declination,
+  magnitude: Magnitude,
+}
+
+// Other writers wait for a change, so a large catalog comes in several batches.
+type Listings = List<Listing> where it.size <= 5_000, "can have at most 5,000 objects at a time"
+data Batch is Json { objects: Listings }
+data CatalogSize is Json { catalog_size: Int }
+
+// Adds each object, or replaces the one that has its id.
+fn add(caller: Staff<Text>, request: Request, batch: Batch) -> Response {
+  ids = Set.of(batch.objects.map(listing => listing.id))
+  error.check(ids.size == batch.objects.size, "two objects have the same id", code: "duplicate_id")
+
+  database.write(request, caller, (state, _) => {
+    for Listing { id, name, kind, ra, dec, magnitude } in batch.objects {
+      state.objects.put(id, Object { name, kind, ra, dec, magnitude })
+    }
+
+    http.json_of(200, CatalogSize { catalog_size: state.objects.size() })
+  })
+}
