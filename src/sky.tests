@@ -1,0 +1,57 @@
+// The numbered examples are worked in Meeus's Astronomical Algorithms.
+import time
+
+fn at(text: Str) -> Moment { time.parse(text) else panic("that's a time") }
+
+test "sidereal time matches example 12.b" {
+  expect sidereal_degrees(days_since_j2000(at("1987-04-10T19:21:00Z"))).is_near(128.7378734, 1e-6)
+}
+
+test "precession matches example 21.b" {
+  undone = to_j2000(direction(41.547214, 49.348483), days_since_j2000(at("2028-11-13T04:33:36Z")))
+  expect (undone - direction(41.054063, 49.227750)).length() < 1e-7
+}
+
+test "Venus from Washington matches example 13.b" {
+  now = at("1987-04-10T19:21:00Z")
+  venus = to_j2000(direction(347.3193375, -6.719892), days_since_j2000(now))
+  position = Sky(38.921389, -77.065556, now).position_of(venus)
+  expect position == Position { altitude: 15.12, azimuth: 248.03 }
+}
+
+test "the Sun matches example 25.a" {
+  now = at("1992-10-13T00:00:00Z")
+  sun = to_j2000(direction(198.38083, -7.78507), days_since_j2000(now))
+  sky = Sky(-33.87, 151.21, now)
+  expect separation(sky.sun().direction(), sky.position_of(sun).direction()) <= 0.02
+}
+
+test "London's Sun is due south and 62° up at midsummer noon" {
+  sun = Sky(51.5, 0.0, at("2027-06-21T12:01:48Z")).sun()
+  expect (sun.altitude - 61.94).abs() <= 0.02 and (sun.azimuth - 180).abs() <= 0.05
+}
+
+test "the Pole Star stays in the north, as high as the latitude" {
+  now = at("2027-01-06T00:00:00Z") + 1h * each(0..24)
+  polaris = Sky(40.0, -74.0, now).position_of(direction(37.9546, 89.2641))
+  expect 39.3 < polaris.altitude < 40.7 and (polaris.azimuth < 1 or polaris.azimuth > 359)
+}
+
+test "a separation is rounded up, and goes the short way round" {
+  expect separation(direction(359.0, 0.0), direction(1.001, 0.0)) == 2.01
+  expect separation(direction(0.0, 89.0), direction(180.0, 88.995)) == 2.01
+  expect separation(direction(10.0, 20.0), direction(10.0, 20.0)) == 0
+}
+
+test "any place and time has a position that's in range" (
+  latitude: Latitude,
+  longitude: Longitude,
+  now: Moment,
+  ra: Longitude,
+  dec: Latitude,
+) {
+  sky = Sky(latitude, longitude, now)
+  for position in [sky.position_of(direction(ra, dec)), sky.sun()] {
+    expect -90 <= position.altitude <= 90 and 0 <= position.azimuth < 360
+  }
+}
