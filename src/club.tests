@@ -21,3 +21,10 @@ pub const winter_catalog = `
     {"id":"m42","name":"Orion Nebula","kind":"nebula","ra":83.8221,"dec":-5.3911,"magnitude":4}
   ]}
   `
+
+// Scenes begin on 2027-03-01 at 09:00 UTC, which is 11 at night in Honolulu. Orion is going down in
+// the west, toward this site's one building.
+pub const honolulu = `
+  {"name":"School roof","latitude":21.3,"longitude":-157.86,
+   "skyline":[{"from":240,"to":300,"altitude":15}]}
+  `

@@ -2,7 +2,7 @@
 // data, and the other modules work out the sky. NOTES.md lists what must always hold.
 //
 // What must never happen, and what stops it:
-// - A member changes the catalog. `State.rules` refuses that, whichever route tries.
+// - A member changes the catalog or a site. `State.rules` refuses that, whichever route tries.
 
 import cores
 import settings
@@ -14,11 +14,13 @@ import server/members
 import server/saved_state
 import ./routes/accounts
 import ./routes/catalog
+import ./routes/sites
 import ./state { database, organizer_role }
 
 fn add_routes(edit router: http.Router<Text>) {
   accounts.add_routes(edit router)
   catalog.add_routes(edit router)
+  sites.add_routes(edit router)
   router.health("/healthz", () => true)
 }
 

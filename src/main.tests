@@ -2,7 +2,7 @@
 import server/access_test { Customer }
 import server/request_search
 import server/scenarios { anonymous, day, kill, start, wait }
-import ./club { club_settings, log_in, organizer, sign_up, winter_catalog }
+import ./club { club_settings, honolulu, log_in, organizer, sign_up, winter_catalog }
 
 with scenarios
 
@@ -39,18 +39,36 @@ test "a batch with a bad object adds nothing" {
   })
 }
 
+test "the organizer saves and removes a site, and members read it" {
+  with_server(() => {
+    (olga, ann) = (organizer(), sign_up("ann"))
+    expect ann.put("/sites/roof", honolulu).status() == 403
+    expect olga.put("/sites/roof", honolulu.replace("21.3", "91")).status() == 400
+    expect olga.put("/sites/roof", honolulu.replace("300", "361")).status() == 400
+    expect olga.put("/sites/roof", honolulu).status() == 200
+    expect ann.get("/sites").json_at("items.0.skyline")
+      == `[{"from":240.00,"to":300.00,"altitude":15.00}]`
+
+    expect ann.delete("/sites/roof").status() == 403
+    expect olga.delete("/sites/roof").status() == 204
+    expect olga.delete("/sites/roof").status() == 404
+    expect ann.get("/sites").int_at("items.size") == 0
+  })
+}
+
 // Creates one member, and takes her through each route. The tests below find the routes by
 // themselves, and copy these requests.
 fn set_up_customer(name: Str) -> Customer {
   (member, olga) = (sign_up(name), organizer())
   _ = olga.post("/catalog", winter_catalog)
-  Customer { people: [member], staff: [olga], staff_only: ["POST /catalog"] }
+  _ = olga.put("/sites/roof", honolulu)
+  Customer { people: [member], staff: [olga], staff_only: ["POST /catalog", "PUT DELETE /sites/*"] }
 }
 
 // This fails if one member can see or change another's data.
 test "each route keeps members apart" {
   set_time_limit(5m)
-  access_test.run(with_server, set_up_customer)
+  access_test.run(with_server, set_up_customer, [:shared("/sites/*")])
 }
 
 // This sends thousands of generated requests, and fails if one breaks a rule in state.stet, causes

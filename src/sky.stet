@@ -13,8 +13,10 @@ pub type Longitude = F64 where -180.0 <= it <= 180.0, "must be -180 to 180 degre
 // Angles that the rules compare are exact, so a reply shows the very numbers that were compared.
 pub type Degrees = Decimal(2)
 
-// Azimuth runs clockwise from north, so east is 90.
-pub data Position { altitude: Degrees, azimuth: Degrees }
+// This runs clockwise from north, so east is 90.
+pub type Azimuth = Degrees where 0 <= it < 360
+
+pub data Position { altitude: Degrees, azimuth: Azimuth }
 
 // A unit vector.
 pub type Direction = Vec3<F64>

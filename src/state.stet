@@ -3,17 +3,22 @@
 import server/saved_state { Tx }
 import server/store
 import ./catalog { Object }
+import ./site { Site }
 
 pub const organizer_role = 1
 
-pub type State { pub objects: store.Table<Text, Object> = store.Table() }
+pub type State {
+  pub objects: store.Table<Text, Object> = store.Table(),
+  pub sites: store.Table<Text, Site> = store.Table(),
+}
+
 pub State is store.Tables
 
 pub const database = saved_state.Database<State>.new()
 
 // Deletes a removed member's rows. The library calls it as that member.
 pub fn State.remove_member(edit self, edit _tx: Tx, _member_id: Str) {
-  State { objects: _ } = self  // A new table won't compile until it's listed here.
+  State { objects: _, sites: _ } = self  // A new table won't compile until it's listed here.
 }
 
 pub State is saved_state.Stored {
@@ -22,11 +27,12 @@ pub State is saved_state.Stored {
   // This runs after every change, whichever route made it. If a rule is broken, nothing is saved.
   fn rules(before: State, after: State, edit tx: Tx) {
     // A new table won't compile until it's listed here.
-    State { objects } = after
+    State { objects, sites } = after
 
     is_organizer = tx.role >= organizer_role
     by_organizer = objects.all_changes(before.objects, (_, _, _) => is_organizer)
-    tx.guard_rule("only the organizer changes the catalog", by_organizer)
+      and sites.all_changes(before.sites, (_, _, _) => is_organizer)
+    tx.guard_rule("only the organizer changes the catalog and the sites", by_organizer)
 
     tx.guard_rule(
       "the catalog has at most 50,000 objects",

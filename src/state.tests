@@ -3,9 +3,18 @@
 
 const vega = Object { name: "Vega", kind: :star, ra: 279.2347, dec: 38.7837, magnitude: 0.03 }
 
+const roof = Site {
+  name: "Roof",
+  latitude: 0.0,
+  longitude: 0.0,
+  naked_eye_magnitude: 3.0,
+  skyline: [],
+}
+
 fn sample_state() -> State {
   var state = State {}
   state.objects.put("vega", vega)
+  state.sites.put("roof", roof)
   state
 }
 
@@ -28,4 +37,10 @@ test "only the organizer changes the catalog" {
 test "the catalog has at most 50,000 objects" {
   expect is_allowed("organizer", state => for i in 1..50_000 { state.objects.put("{i}", vega) })
   expect not is_allowed("organizer", state => for i in 0..50_000 { state.objects.put("{i}", vega) })
+}
+
+test "only the organizer changes the sites" {
+  expect is_allowed("organizer", state => state.sites.remove("roof"))
+  expect not is_allowed("ann", state => state.sites.remove("roof"))
+  expect not is_allowed("ann", state => state.sites.put("yard", roof))
 }

@@ -1,0 +1,64 @@
+// The routes for the club's observing sites.
+import error
+import json { Json }
+import server/http { Request, Response, SignedIn, Staff }
+import server/verbs { Verbs }
+import /src/catalog { Magnitude }
+import /src/names { Id, Name }
+import /src/site { Site, Skyline }
+import /src/sky { Latitude, Longitude }
+import /src/state { database }
+import ./paging { Page, Wanted }
+
+pub fn add_routes(edit router: http.Router<Text>) {
+  router.read("GET /sites", list)
+  router.write("PUT /sites/:id", save)
+  router.write("DELETE /sites/:id", delete)
+}
+
+data SiteView is Json {
+  id: Text,
+  name: Text,
+  latitude: F64,
+  longitude: F64,
+  naked_eye_magnitude: F64,
+  skyline: Skyline,
+}
+
+fn view(id: Str, site: Site) -> SiteView {
+  Site { name, latitude, longitude, naked_eye_magnitude, skyline } = site
+  SiteView { id, name, latitude, longitude, naked_eye_magnitude, skyline }
+}
+
+fn list(_: SignedIn<Text>, request: Request, wanted: Wanted) -> Page<SiteView> {
+  database.read(request, state => {
+    page = state.sites.all().page(wanted.from, wanted.limit, (id, site) => view(id, site))
+    Page { items: page.items, next: page.next }
+  })
+}
+
+// The skyline has no default, so that leaving it out of an update can't flatten it.
+data SiteForm is Json {
+  name: Name,
+  latitude: Latitude,
+  longitude: Longitude,
+  naked_eye_magnitude: Magnitude = 3.0,
+  skyline: Skyline,
+}
+
+fn save(caller: Staff<Text>, request: Request, id: Id, form: SiteForm) -> Response {
+  SiteForm { name, latitude, longitude, naked_eye_magnitude, skyline } = form
+  site = Site { name, latitude, longitude, naked_eye_magnitude, skyline }
+  database.write(request, caller, (state, _) => {
+    state.sites.put(id, site)
+    http.json_of(200, view(id, site))
+  })
+}
+
+fn delete(caller: Staff<Text>, request: Request, id: Id) -> Response {
+  database.write(request, caller, (state, _) => {
+    if not state.sites.has(id) { fail error.not_found() }
+    state.sites.remove(id)
+    http.empty(204)
+  })
+}
