@@ -28,3 +28,20 @@ pub const honolulu = `
   {"name":"School roof","latitude":21.3,"longitude":-157.86,
    "skyline":[{"from":240,"to":300,"altitude":15}]}
   `
+
+pub const binoculars = `{"site":"roof","field_of_view":6,"limiting_magnitude":9}`
+
+// Returns the organizer, who has loaded the catalog and added the site.
+pub fn open_club() -> TestClient {
+  olga = organizer()
+  expect olga.post("/catalog", winter_catalog).status() == 200
+  expect olga.put("/sites/roof", honolulu).status() == 200
+  olga
+}
+
+// Returns a new member, who's at the site with her binoculars.
+pub fn observer(name: Str) -> TestClient {
+  member = sign_up(name)
+  expect member.put("/me/setup", binoculars).status() == 200
+  member
+}

@@ -3,6 +3,7 @@
 //
 // What must never happen, and what stops it:
 // - A member changes the catalog or a site. `State.rules` refuses that, whichever route tries.
+// - Someone reads or changes another member's rows. access.stet and `State.rules` refuse that.
 
 import cores
 import settings
@@ -11,16 +12,23 @@ import server/auth
 import server/config
 import server/http
 import server/members
+import server/private_rows
 import server/saved_state
+import ./access
 import ./routes/accounts
 import ./routes/catalog
+import ./routes/setups
 import ./routes/sites
 import ./state { database, organizer_role }
+
+// A member's rows can only be read for her, once she has signed in.
+claim never uses private_rows.read_as except [access.viewer_for]
 
 fn add_routes(edit router: http.Router<Text>) {
   accounts.add_routes(edit router)
   catalog.add_routes(edit router)
   sites.add_routes(edit router)
+  setups.add_routes(edit router)
   router.health("/healthz", () => true)
 }
 

@@ -2,7 +2,10 @@
 import server/access_test { Customer }
 import server/request_search
 import server/scenarios { anonymous, day, kill, start, wait }
-import ./club { club_settings, honolulu, log_in, organizer, sign_up, winter_catalog }
+import ./club {
+  binoculars, club_settings, honolulu, log_in, observer, open_club, organizer, sign_up,
+  winter_catalog,
+}
 
 with scenarios
 
@@ -56,13 +59,29 @@ test "the organizer saves and removes a site, and members read it" {
   })
 }
 
+test "a member saves her site and field of view" {
+  with_server(() => {
+    _ = open_club()
+    (ann, bo) = (observer("ann"), sign_up("bo"))
+    expect bo.get("/me/setup").status() == 404
+    expect ann.put("/me/setup", binoculars.replace("roof", "yard")).text_at("error")
+      == "unknown_site"
+    expect ann.put("/me/setup", binoculars.replace("6", "0")).status() == 400
+    expect ann.get("/me/setup").json_at("field_of_view") == "6.00"
+  })
+}
+
 // Creates one member, and takes her through each route. The tests below find the routes by
 // themselves, and copy these requests.
 fn set_up_customer(name: Str) -> Customer {
-  (member, olga) = (sign_up(name), organizer())
-  _ = olga.post("/catalog", winter_catalog)
-  _ = olga.put("/sites/roof", honolulu)
-  Customer { people: [member], staff: [olga], staff_only: ["POST /catalog", "PUT DELETE /sites/*"] }
+  olga = open_club()
+  (member, spare) = (observer(name), log_in(name))
+  Customer {
+    people: [member],
+    staff: [olga],
+    staff_only: ["POST /catalog", "PUT DELETE /sites/*"],
+    leavers: [(spare, spare.new_request("POST", "/logout", ""))],
+  }
 }
 
 // This fails if one member can see or change another's data.

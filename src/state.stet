@@ -1,8 +1,10 @@
 // The stored data, and the rules that it follows. Rows are kept in memory, and each change is
 // synced to a log on disk before its response is sent.
+import server/private_rows { Private }
 import server/saved_state { Tx }
 import server/store
 import ./catalog { Object }
+import ./observer { Setup }
 import ./site { Site }
 
 pub const organizer_role = 1
@@ -10,6 +12,7 @@ pub const organizer_role = 1
 pub type State {
   pub objects: store.Table<Text, Object> = store.Table(),
   pub sites: store.Table<Text, Site> = store.Table(),
+  pub setups: store.Table<Text, Private<Setup>> = store.Table(),  // by member
 }
 
 pub State is store.Tables
@@ -17,8 +20,10 @@ pub State is store.Tables
 pub const database = saved_state.Database<State>.new()
 
 // Deletes a removed member's rows. The library calls it as that member.
-pub fn State.remove_member(edit self, edit _tx: Tx, _member_id: Str) {
-  State { objects: _, sites: _ } = self  // A new table won't compile until it's listed here.
+pub fn State.remove_member(edit self, edit tx: Tx, _member_id: Str) {
+  // A new table won't compile until it's listed here.
+  State { objects: _, sites: _, setups: _ } = self
+  @setups.remove(tx.user_id)
 }
 
 pub State is saved_state.Stored {
@@ -27,12 +32,17 @@ pub State is saved_state.Stored {
   // This runs after every change, whichever route made it. If a rule is broken, nothing is saved.
   fn rules(before: State, after: State, edit tx: Tx) {
     // A new table won't compile until it's listed here.
-    State { objects, sites } = after
+    State { objects, sites, setups } = after
 
     is_organizer = tx.role >= organizer_role
     by_organizer = objects.all_changes(before.objects, (_, _, _) => is_organizer)
       and sites.all_changes(before.sites, (_, _, _) => is_organizer)
     tx.guard_rule("only the organizer changes the catalog and the sites", by_organizer)
+
+    own_setup = setups.all_changes(before.setups, (member, _, _) => member == tx.user_id)
+      and setups.all_new_values(before.setups, row => row.owner, owner => owner == tx.user_id)
+    kept_own_setup = tx.keeps_rule("a member changes only her own setup", own_setup)
+    proved require kept_own_setup
 
     tx.guard_rule(
       "the catalog has at most 50,000 objects",

@@ -11,10 +11,13 @@ const roof = Site {
   skyline: [],
 }
 
+const binoculars = Setup { site: "roof", field_of_view: 6, limiting_magnitude: 9.0 }
+
 fn sample_state() -> State {
   var state = State {}
   state.objects.put("vega", vega)
   state.sites.put("roof", roof)
+  state.setups.put("ann", Private("ann", binoculars))
   state
 }
 
@@ -43,4 +46,17 @@ test "only the organizer changes the sites" {
   expect is_allowed("organizer", state => state.sites.remove("roof"))
   expect not is_allowed("ann", state => state.sites.remove("roof"))
   expect not is_allowed("ann", state => state.sites.put("yard", roof))
+}
+
+test "a member changes only her own setup" {
+  expect is_allowed("ann", state => state.setups.remove("ann"))
+  expect not is_allowed(each("bo", "organizer"), state => state.setups.remove("ann"))
+  expect not is_allowed("bo", state => state.setups.put("bo", Private("ann", binoculars)))
+}
+
+test "a removed member's rows are deleted, and nobody else's are" {
+  member = each("ann", "bo")
+  var state = sample_state(), tx = saved_state.fake_tx(member, Moment.epoch())
+  state.remove_member(edit tx, member)
+  expect state.setups.has("ann") == (member == "bo")
 }

@@ -1,0 +1,22 @@
+// Who may see what. The catalog and the sites are for every member, but a member's own rows can
+// only be read through these functions.
+
+import server/http
+import server/private_rows { Reader }
+import ./observer { Setup }
+import ./state { State }
+
+// Who is asking. The field is private, so that handlers can't read a row themselves.
+pub check Viewer { reader: Reader }
+
+pub fn viewer_for(caller: http.SignedIn<Text>) -> Viewer {
+  claim result.reader.owner == caller.id
+
+  Viewer { reader: private_rows.read_as(caller.id) }
+}
+
+// Returns none if she hasn't saved one.
+pub fn Viewer.setup(self, state: State) -> Setup? {
+  stored = try state.setups.get(@reader.owner)
+  stored.read(@reader)
+}

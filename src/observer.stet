@@ -1,0 +1,12 @@
+// What's kept about each member.
+import json { Json }
+import ./catalog { Magnitude }
+import ./names { Id }
+import ./sky { Degrees }
+
+// The width of the circle of sky that her finder or binoculars show.
+pub type FieldOfView = Degrees where 0 < it <= 180
+
+// Where she's observing, and with what. `limiting_magnitude` is the faintest that she can see.
+pub data Setup { site: Id, field_of_view: FieldOfView, limiting_magnitude: Magnitude }
+pub Setup is Json

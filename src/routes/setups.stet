@@ -1,0 +1,27 @@
+// The routes by which a member says where she's observing, and with what.
+import error
+import server/http { Request, Response, SignedIn }
+import server/private_rows { Private }
+import server/verbs { Verbs }
+import /src/access
+import /src/observer { Setup }
+import /src/state { database }
+
+pub fn add_routes(edit router: http.Router<Text>) {
+  router.read("GET /me/setup", show)
+
+  // allow(mass-assignment): a member chooses every field of her own setup
+  router.write("PUT /me/setup", save)
+}
+
+fn show(caller: SignedIn<Text>, request: Request) -> Setup {
+  database.read(request, state => error.found(access.viewer_for(caller).setup(state)))
+}
+
+fn save(caller: SignedIn<Text>, request: Request, setup: Setup) -> Response {
+  database.write(request, caller, (state, tx) => {
+    error.check(state.sites.has(setup.site), "there's no such site", code: "unknown_site")
+    state.setups.put(tx.user_id, Private(tx.user_id, setup))
+    http.json_of(200, setup)
+  })
+}
