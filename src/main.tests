@@ -71,6 +71,20 @@ test "a member saves her site and field of view" {
   })
 }
 
+test "members read the catalog in pages, and the organizer removes an object" {
+  with_server(() => {
+    (olga, ann) = (open_club(), sign_up("ann"))
+    first = ann.get("/catalog?limit=1")
+    expect first.text_at("items.0.id") == "alnilam" and first.int_at("items.size") == 1
+    expect ann.get("/catalog?from={first.text_at("next")}").text_at("items.0.id") != "alnilam"
+
+    expect ann.delete("/catalog/m42").status() == 403
+    expect olga.delete("/catalog/m42").status() == 204
+    expect olga.delete("/catalog/m42").status() == 404
+    expect not ann.get("/catalog").contains("Orion Nebula")
+  })
+}
+
 // Creates one member, and takes her through each route. The tests below find the routes by
 // themselves, and copy these requests.
 fn set_up_customer(name: Str) -> Customer {
@@ -79,7 +93,7 @@ fn set_up_customer(name: Str) -> Customer {
   Customer {
     people: [member],
     staff: [olga],
-    staff_only: ["POST /catalog", "PUT DELETE /sites/*"],
+    staff_only: ["POST DELETE /catalog/*", "PUT DELETE /sites/*"],
     leavers: [(spare, spare.new_request("POST", "/logout", ""))],
   }
 }
@@ -87,7 +101,7 @@ fn set_up_customer(name: Str) -> Customer {
 // This fails if one member can see or change another's data.
 test "each route keeps members apart" {
   set_time_limit(5m)
-  access_test.run(with_server, set_up_customer, [:shared("/sites/*")])
+  access_test.run(with_server, set_up_customer, [:shared("/catalog/*"), :shared("/sites/*")])
 }
 
 // This sends thousands of generated requests, and fails if one breaks a rule in state.stet, causes

@@ -1,13 +1,16 @@
 // The routes for the club's catalog.
 import error
 import json { Json }
-import server/http { Request, Response, Staff }
+import server/http { Request, Response, SignedIn, Staff }
 import server/verbs { Verbs }
 import /src/catalog { Declination, Kind, Magnitude, Object, RightAscension }
 import /src/names { Id, Name }
 import /src/state { database }
+import ./paging { Page, Wanted }
 
 pub fn add_routes(edit router: http.Router<Text>) {
+  router.read("GET /catalog", list)
+  router.write("DELETE /catalog/:id", delete)
   router.with(http.Options { max_body: 4 << 20, cpu: 2s }, group => {
     group.write("POST /catalog", add)
   })
@@ -20,6 +23,19 @@ data Listing is Json {
   ra: RightAscension,
   dec: Declination,
   magnitude: Magnitude,
+}
+
+data ObjectView is Json { id: Text, name: Text, kind: Kind, ra: F64, dec: F64, magnitude: F64 }
+
+fn list(_: SignedIn<Text>, request: Request, wanted: Wanted) -> Page<ObjectView> {
+  database.read(request, state => {
+    page = state.objects.all().page(wanted.from, wanted.limit, (id, object) => {
+      Object { name, kind, ra, dec, magnitude } = object
+      ObjectView { id, name, kind, ra, dec, magnitude }
+    })
+
+    Page { items: page.items, next: page.next }
+  })
 }
 
 // Other writers wait for a change, so a large catalog comes in several batches.
@@ -38,5 +54,13 @@ fn add(caller: Staff<Text>, request: Request, batch: Batch) -> Response {
     }
 
     http.json_of(200, CatalogSize { catalog_size: state.objects.size() })
+  })
+}
+
+fn delete(caller: Staff<Text>, request: Request, id: Id) -> Response {
+  database.write(request, caller, (state, _) => {
+    if not state.objects.has(id) { fail error.not_found() }
+    state.objects.remove(id)
+    http.empty(204)
   })
 }
