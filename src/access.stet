@@ -2,8 +2,9 @@
 // only be read through these functions.
 
 import server/http
-import server/private_rows { Reader }
-import ./observer { Setup }
+import server/private_rows { Private, Reader }
+import server/saved_state { Tx }
+import ./observer { Entry, Setup }
 import ./state { State }
 
 // Who is asking. The field is private, so that handlers can't read a row themselves.
@@ -15,8 +16,22 @@ pub fn viewer_for(caller: http.SignedIn<Text>) -> Viewer {
   Viewer { reader: private_rows.read_as(caller.id) }
 }
 
+// Who a change is for, which a handler can't set.
+pub fn writer_for(tx: Tx) -> Viewer {
+  claim result.reader.owner == tx.user_id
+
+  Viewer { reader: private_rows.read_as(tx.user_id) }
+}
+
 // Returns none if she hasn't saved one.
 pub fn Viewer.setup(self, state: State) -> Setup? {
   stored = try state.setups.get(@reader.owner)
+  stored.read(@reader)
+}
+
+// Returns none if the entry is someone else's.
+pub fn Viewer.entry(self, stored: Private<Entry>) -> Entry? {
+  claim if result is not none { stored.owner == @reader.owner }
+
   stored.read(@reader)
 }

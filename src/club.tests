@@ -1,5 +1,6 @@
 // Helpers for the scenes, which run the real server on a simulated network, disk and clock.
-import server/scenarios { TestClient, anonymous, as_user }
+import json
+import server/scenarios { Reply, TestClient, anonymous, as_user }
 
 pub const club_settings: List<Text> = ["ORGANIZER_NAME=olga", "ORGANIZER_PASSWORD=olga password"]
 
@@ -44,4 +45,8 @@ pub fn observer(name: Str) -> TestClient {
   member = sign_up(name)
   expect member.put("/me/setup", binoculars).status() == 200
   member
+}
+
+pub fn report(member: TestClient, object: Str, outcome: Str) -> Reply {
+  member.post("/me/log", json.object().put("object", object).put("outcome", outcome).finish())
 }

@@ -17,18 +17,20 @@ import server/saved_state
 import ./access
 import ./routes/accounts
 import ./routes/catalog
+import ./routes/log
 import ./routes/setups
 import ./routes/sites
 import ./state { database, organizer_role }
 
 // A member's rows can only be read for her, once she has signed in.
-claim never uses private_rows.read_as except [access.viewer_for]
+claim never uses private_rows.read_as except [access.viewer_for, access.writer_for]
 
 fn add_routes(edit router: http.Router<Text>) {
   accounts.add_routes(edit router)
   catalog.add_routes(edit router)
   sites.add_routes(edit router)
   setups.add_routes(edit router)
+  log.add_routes(edit router)
   router.health("/healthz", () => true)
 }
 

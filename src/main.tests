@@ -1,9 +1,11 @@
 // These tests run the real server on a simulated network, disk and clock.
+import tasks
 import server/access_test { Customer }
 import server/request_search
 import server/scenarios { anonymous, day, kill, start, wait }
+import server/two_worlds
 import ./club {
-  binoculars, club_settings, honolulu, log_in, observer, open_club, organizer, sign_up,
+  binoculars, club_settings, honolulu, log_in, observer, open_club, organizer, report, sign_up,
   winter_catalog,
 }
 
@@ -85,11 +87,59 @@ test "members read the catalog in pages, and the organizer removes an object" {
   })
 }
 
+test "a member's reports make her log, newest first, and she can take one back" {
+  with_server(() => {
+    _ = open_club()
+    (ann, bo) = (observer("ann"), observer("bo"))
+    expect report(ann, "m42", "too_faint").status() == 201
+    id = report(ann, "m42", "found").text_at("id")
+    entries = ann.get("/me/log")
+    expect entries.text_at("items.0.outcome") == "found"
+      and entries.text_at("items.0.site") == "roof"
+    expect entries.int_at("items.size") == 2 and bo.get("/me/log").int_at("items.size") == 0
+
+    expect bo.delete("/me/log/{id}").status() == 404
+    expect ann.delete("/me/log/{id}").status() == 204
+    expect ann.get("/me/log").text_at("items.0.outcome") == "too_faint"
+  })
+}
+
+test "a report needs a setup, a site, an object and an outcome" {
+  with_server(() => {
+    (olga, ann) = (open_club(), observer("ann"))
+    expect report(sign_up("bo"), "m42", "found").text_at("error") == "no_setup"
+    expect report(ann, "m999", "found").text_at("error") == "unknown_object"
+    expect report(ann, "m42", "lovely").status() == 400
+    expect olga.delete("/sites/roof").status() == 204
+    expect report(ann, "m42", "found").text_at("error") == "site_removed"
+    expect ann.get("/me/log").int_at("items.size") == 0
+  })
+}
+
+// `simulate` runs this many times, with a crash, a power loss or a bad disk at each write in turn.
+test "whatever fails, an acknowledged report is kept and a retry doesn't log it twice" {
+  with_server(() => {
+    _ = open_club()
+    ann = observer("ann")
+    tries = List.filled_by(3, i => ann.with_header("idempotency-key", "key-{i}"))
+    replies = simulate(() => tasks.map_index(3, i => report(tries[i], "m42", "found")))
+
+    saved = ann.get("/me/log")
+    for reply in replies {
+      if reply.end is :status(201) { expect saved.contains(reply.text_at("id")) }
+    }
+
+    expect tries.all(retry => report(retry, "m42", "found").status() == 201)
+    expect ann.get("/me/log").int_at("items.size") == 3
+  })
+}
+
 // Creates one member, and takes her through each route. The tests below find the routes by
 // themselves, and copy these requests.
 fn set_up_customer(name: Str) -> Customer {
   olga = open_club()
   (member, spare) = (observer(name), log_in(name))
+  _ = report(member, "m42", "too_faint")
   Customer {
     people: [member],
     staff: [olga],
@@ -108,6 +158,15 @@ test "each route keeps members apart" {
 // a panic or gets a 500.
 test "no sequence of requests breaks a rule" (seed: request_search.Seed) {
   request_search.run(with_server, seed, set_up_customer)
+}
+
+// This runs in two worlds, and Ann reports in only one. Then Bo and a guest try every route, and
+// the test fails if they're sent anything different.
+test "nobody else can tell what Ann has found" {
+  two_worlds.run(with_server, worlds => {
+    (ann, bo) = (set_up_customer("ann").people[0], set_up_customer("bo").people[0])
+    _ = worlds.secretly(owner: ann, outsiders: [bo, anonymous()], () => report(ann, "m42", "found"))
+  })
 }
 
 test "an old session needs the password to delete the account" {

@@ -10,3 +10,9 @@ pub type FieldOfView = Degrees where 0 < it <= 180
 // Where she's observing, and with what. `limiting_magnitude` is the faintest that she can see.
 pub data Setup { site: Id, field_of_view: FieldOfView, limiting_magnitude: Magnitude }
 pub Setup is Json
+
+pub type Outcome = found | too_faint | clouded_over
+pub Outcome is Json
+
+// One report in her log. It outlasts the object and the site that it names.
+pub data Entry { object: Id, outcome: Outcome, site: Id, at: Moment }

@@ -4,7 +4,7 @@ import server/private_rows { Private }
 import server/saved_state { Tx }
 import server/store
 import ./catalog { Object }
-import ./observer { Setup }
+import ./observer { Entry, Setup }
 import ./site { Site }
 
 pub const organizer_role = 1
@@ -12,7 +12,8 @@ pub const organizer_role = 1
 pub type State {
   pub objects: store.Table<Text, Object> = store.Table(),
   pub sites: store.Table<Text, Site> = store.Table(),
-  pub setups: store.Table<Text, Private<Setup>> = store.Table(),  // by member
+  pub setups: store.Table<Text, Private<Setup>> = store.Table(),       // by member
+  pub log: store.Table<(Text, Text), Private<Entry>> = store.Table(),  // by member and id
 }
 
 pub State is store.Tables
@@ -22,8 +23,9 @@ pub const database = saved_state.Database<State>.new()
 // Deletes a removed member's rows. The library calls it as that member.
 pub fn State.remove_member(edit self, edit tx: Tx, _member_id: Str) {
   // A new table won't compile until it's listed here.
-  State { objects: _, sites: _, setups: _ } = self
+  State { objects: _, sites: _, setups: _, log: _ } = self
   @setups.remove(tx.user_id)
+  _ = @log.remove_range(:under(tx.user_id))
 }
 
 pub State is saved_state.Stored {
@@ -32,7 +34,7 @@ pub State is saved_state.Stored {
   // This runs after every change, whichever route made it. If a rule is broken, nothing is saved.
   fn rules(before: State, after: State, edit tx: Tx) {
     // A new table won't compile until it's listed here.
-    State { objects, sites, setups } = after
+    State { objects, sites, setups, log } = after
 
     is_organizer = tx.role >= organizer_role
     by_organizer = objects.all_changes(before.objects, (_, _, _) => is_organizer)
@@ -43,6 +45,17 @@ pub State is saved_state.Stored {
       and setups.all_new_values(before.setups, row => row.owner, owner => owner == tx.user_id)
     kept_own_setup = tx.keeps_rule("a member changes only her own setup", own_setup)
     proved require kept_own_setup
+
+    own_log = log.all_changes(before.log, ((member, _), _, _) => member == tx.user_id)
+      and log.all_new_values(before.log, row => row.owner, owner => owner == tx.user_id)
+    kept_own_log = tx.keeps_rule("a member changes only her own log", own_log)
+    proved require kept_own_log
+
+    tx.guard_rule(
+      "a log has at most 20,000 entries",
+      log.count_under(tx.user_id) <= 20_000,
+      message: "Your log is full. Delete some entries first.",
+    )
 
     tx.guard_rule(
       "the catalog has at most 50,000 objects",

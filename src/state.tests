@@ -12,13 +12,19 @@ const roof = Site {
 }
 
 const binoculars = Setup { site: "roof", field_of_view: 6, limiting_magnitude: 9.0 }
+const sighting = Entry { object: "vega", outcome: :found, site: "roof", at: Moment.epoch() }
 
 fn sample_state() -> State {
   var state = State {}
   state.objects.put("vega", vega)
   state.sites.put("roof", roof)
   state.setups.put("ann", Private("ann", binoculars))
+  add_entry(edit state, "ann", 0)
   state
+}
+
+fn add_entry(edit state: State, member: Str, number: Int) {
+  state.log.put((member, "{number}"), Private(member, sighting))
 }
 
 // Returns whether the rules let `user_id` make this edit to the sample state.
@@ -54,9 +60,22 @@ test "a member changes only her own setup" {
   expect not is_allowed("bo", state => state.setups.put("bo", Private("ann", binoculars)))
 }
 
+test "a member changes only her own log" {
+  expect is_allowed("ann", state => state.log.remove(("ann", "0")))
+  expect not is_allowed(each("bo", "organizer"), state => state.log.remove(("ann", "0")))
+  expect not is_allowed("bo", state => add_entry(edit state, "ann", 1))
+  expect not is_allowed("bo", state => state.log.put(("bo", "0"), Private("ann", sighting)))
+}
+
+test "a log has at most 20,000 entries" {
+  expect is_allowed("ann", state => for i in 1..20_000 { add_entry(edit state, "ann", i) })
+  expect not is_allowed("ann", state => for i in 1..20_001 { add_entry(edit state, "ann", i) })
+}
+
 test "a removed member's rows are deleted, and nobody else's are" {
   member = each("ann", "bo")
   var state = sample_state(), tx = saved_state.fake_tx(member, Moment.epoch())
   state.remove_member(edit tx, member)
   expect state.setups.has("ann") == (member == "bo")
+  expect state.log.has(("ann", "0")) == (member == "bo")
 }

@@ -3,9 +3,10 @@ import error
 import server/http { Request, Response, SignedIn }
 import server/private_rows { Private }
 import server/verbs { Verbs }
-import /src/access
+import /src/access { Viewer }
 import /src/observer { Setup }
-import /src/state { database }
+import /src/site { Site }
+import /src/state { database, State }
 
 pub fn add_routes(edit router: http.Router<Text>) {
   router.read("GET /me/setup", show)
@@ -24,4 +25,12 @@ fn save(caller: SignedIn<Text>, request: Request, setup: Setup) -> Response {
     state.setups.put(tx.user_id, Private(tx.user_id, setup))
     http.json_of(200, setup)
   })
+}
+
+// Her setup and its site, for the routes that can't work without them.
+pub fn current(state: State, viewer: Viewer) -> (Setup, Site) {
+  setup = viewer.setup(state) else fail error.conflict("save your setup first", code: "no_setup")
+  site = state.sites.get(setup.site)
+    else fail error.conflict("your site has been removed, so choose another", code: "site_removed")
+  (setup, site)
 }

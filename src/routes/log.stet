@@ -1,0 +1,60 @@
+// The routes for a member's reports, which make up her log.
+import error
+import json { Json }
+import server/http { Created, Reply, Request, Response, SignedIn }
+import server/private_rows { Private }
+import server/verbs { Verbs }
+import /src/access
+import /src/names { Id }
+import /src/observer { Entry, Outcome }
+import /src/state { database }
+import ./paging { Page, Wanted }
+import ./setups
+
+pub fn add_routes(edit router: http.Router<Text>) {
+  router.read("GET /me/log", list)
+  router.write("POST /me/log", report)
+  router.write("DELETE /me/log/:id", delete)
+}
+
+data EntryView is Json { id: Text, object: Text, outcome: Outcome, site: Text, at: Moment }
+
+fn view(id: Str, entry: Entry) -> EntryView {
+  Entry { object, outcome, site, at } = entry
+  EntryView { id, object, outcome, site, at }
+}
+
+fn list(caller: SignedIn<Text>, request: Request, wanted: Wanted) -> Page<EntryView> {
+  database.read(request, state => {
+    viewer = access.viewer_for(caller)
+    newest_first = state.log.all().under(caller.id).reversed()
+    page = newest_first.page(wanted.from, wanted.limit, ((_, id), stored) => {
+      view(id, try viewer.entry(stored))
+    })
+
+    Page { items: page.items, next: page.next }
+  })
+}
+
+data Report is Json { object: Id, outcome: Outcome }
+
+fn report(caller: SignedIn<Text>, request: Request, sent: Report) -> Response {
+  database.write(request, caller, (state, tx) => {
+    (setup, _) = setups.current(state, access.writer_for(tx))
+    error.check(state.objects.has(sent.object), "there's no such object", code: "unknown_object")
+
+    id = tx.new_id()
+    entry = Entry { object: sent.object, outcome: sent.outcome, site: setup.site, at: tx.now }
+    state.log.insert((tx.user_id, id), Private(tx.user_id, entry))
+    Created(view(id, entry)).respond()
+  })
+}
+
+// This is how she takes back a mistaken report.
+fn delete(caller: SignedIn<Text>, request: Request, id: Str) -> Response {
+  database.write(request, caller, (state, tx) => {
+    if not state.log.has((tx.user_id, id)) { fail error.not_found() }
+    state.log.remove((tx.user_id, id))
+    http.empty(204)
+  })
+}
