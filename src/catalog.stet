@@ -1,5 +1,6 @@
 // What the organizer's catalog says about each object in the sky.
 import ./names { Name }
+import ./sky { Direction }
 
 // Coordinates are in degrees, for the epoch J2000.
 pub type RightAscension = F64 where 0.0 <= it <= 360.0, "must be 0 to 360 degrees"
@@ -17,3 +18,5 @@ pub data Object {
   dec: Declination,
   magnitude: Magnitude,
 }
+
+pub fn Object.direction(self) -> Direction { sky.direction(@ra, @dec) }

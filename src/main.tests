@@ -2,7 +2,7 @@
 import tasks
 import server/access_test { Customer }
 import server/request_search
-import server/scenarios { anonymous, day, kill, start, wait }
+import server/scenarios { anonymous, day, kill, move_clock, start, wait }
 import server/two_worlds
 import ./club {
   binoculars, club_settings, honolulu, log_in, observer, open_club, organizer, report, sign_up,
@@ -134,12 +134,31 @@ test "whatever fails, an acknowledged report is kept and a retry doesn't log it 
   })
 }
 
+test "a report of cloud marks a patch at that site for half an hour" {
+  with_server(() => {
+    (olga, ann, bo) = (open_club(), observer("ann"), observer("bo"))
+    expect olga.put("/sites/yard", honolulu).status() == 200
+    expect report(ann, "m42", each("found", "too_faint")).status() == 201
+    id = report(ann, "m42", "clouded_over").text_at("id")
+    expect ann.delete("/me/log/{id}").status() == 204
+
+    over_roof = bo.get("/sites/roof/clouds")
+    expect over_roof.int_at("patches.size") == 1
+    expect over_roof.json_at("patches.0.azimuth") == "248.40"
+    expect bo.get("/sites/yard/clouds").int_at("patches.size") == 0
+
+    move_clock(30m)
+    expect bo.get("/sites/roof/clouds").int_at("patches.size") == 0
+  })
+}
+
 // Creates one member, and takes her through each route. The tests below find the routes by
 // themselves, and copy these requests.
 fn set_up_customer(name: Str) -> Customer {
   olga = open_club()
   (member, spare) = (observer(name), log_in(name))
   _ = report(member, "m42", "too_faint")
+  _ = report(member, "alnilam", "clouded_over")
   Customer {
     people: [member],
     staff: [olga],
@@ -151,7 +170,11 @@ fn set_up_customer(name: Str) -> Customer {
 // This fails if one member can see or change another's data.
 test "each route keeps members apart" {
   set_time_limit(5m)
-  access_test.run(with_server, set_up_customer, [:shared("/catalog/*"), :shared("/sites/*")])
+  access_test.run(with_server, set_up_customer, [
+    :shared_table("patches"),
+    :shared("/catalog/*"),
+    :shared("/sites/*"),
+  ])
 }
 
 // This sends thousands of generated requests, and fails if one breaks a rule in state.stet, causes

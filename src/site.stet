@@ -2,7 +2,7 @@
 import json { Json }
 import ./catalog { Magnitude }
 import ./names { Name }
-import ./sky { Degrees, Latitude, Longitude, Position }
+import ./sky { Degrees, Latitude, Longitude, Position, Sky }
 
 type Bearing = Degrees where 0 <= it <= 360
 type Height = Degrees where 0 <= it <= 90
@@ -23,6 +23,8 @@ pub data Site {
   naked_eye_magnitude: Magnitude,
   skyline: Skyline,
 }
+
+pub fn Site.sky(self, now: Moment) -> Sky { Sky(@latitude, @longitude, now) }
 
 pub fn is_above(skyline: [Rooftop], position: Position) -> Bool {
   claim result == clears(skyline, position)

@@ -4,6 +4,7 @@ import server/private_rows { Private }
 import server/saved_state { Tx }
 import server/store
 import ./catalog { Object }
+import ./clouds { Patch }
 import ./observer { Entry, Setup }
 import ./site { Site }
 
@@ -14,16 +15,25 @@ pub type State {
   pub sites: store.Table<Text, Site> = store.Table(),
   pub setups: store.Table<Text, Private<Setup>> = store.Table(),       // by member
   pub log: store.Table<(Text, Text), Private<Entry>> = store.Table(),  // by member and id
+  pub patches: store.Table<(Text, Text), Patch> = store.Table(),       // by site and id
 }
 
 pub State is store.Tables
 
 pub const database = saved_state.Database<State>.new()
 
+pub fn State.patches_over(self, site: Str) -> List<Patch> { @patches.all().under(site).values() }
+
+pub fn State.remove_expired_patches(edit self, now: Moment) {
+  for key in @patches.all().keys() {
+    if @patches.get(key) is some(patch) and patch.until <= now { @patches.remove(key) }
+  }
+}
+
 // Deletes a removed member's rows. The library calls it as that member.
 pub fn State.remove_member(edit self, edit tx: Tx, _member_id: Str) {
   // A new table won't compile until it's listed here.
-  State { objects: _, sites: _, setups: _, log: _ } = self
+  State { objects: _, sites: _, setups: _, log: _, patches: _ } = self
   @setups.remove(tx.user_id)
   _ = @log.remove_range(:under(tx.user_id))
 }
@@ -34,7 +44,7 @@ pub State is saved_state.Stored {
   // This runs after every change, whichever route made it. If a rule is broken, nothing is saved.
   fn rules(before: State, after: State, edit tx: Tx) {
     // A new table won't compile until it's listed here.
-    State { objects, sites, setups, log } = after
+    State { objects, sites, setups, log, patches } = after
 
     is_organizer = tx.role >= organizer_role
     by_organizer = objects.all_changes(before.objects, (_, _, _) => is_organizer)
@@ -50,6 +60,16 @@ pub State is saved_state.Stored {
       and log.all_new_values(before.log, row => row.owner, owner => owner == tx.user_id)
     kept_own_log = tx.keeps_rule("a member changes only her own log", own_log)
     proved require kept_own_log
+
+    only_expired = patches.all_old_rows(before.patches, patch => patch.until <= tx.now)
+    kept_only_expired = tx.keeps_rule("a cloudy patch stays until its time is up", only_expired)
+    proved require kept_only_expired
+
+    tx.guard_rule(
+      "there are at most 2,000 cloudy patches",
+      patches.size() <= 2_000,
+      message: "There are too many reports of cloud. Try again in a few minutes.",
+    )
 
     tx.guard_rule(
       "a log has at most 20,000 entries",

@@ -1,5 +1,6 @@
 // These tests break each rule in `State.rules` on purpose. The routes never do, so nothing else
 // would notice if a rule were weakened or removed.
+import ./sky { Position }
 
 const vega = Object { name: "Vega", kind: :star, ra: 279.2347, dec: 38.7837, magnitude: 0.03 }
 
@@ -20,11 +21,17 @@ fn sample_state() -> State {
   state.sites.put("roof", roof)
   state.setups.put("ann", Private("ann", binoculars))
   add_entry(edit state, "ann", 0)
+  add_patch(edit state, "expired", Moment.epoch())
+  add_patch(edit state, "current", Moment.epoch() + 1ms)
   state
 }
 
 fn add_entry(edit state: State, member: Str, number: Int) {
   state.log.put((member, "{number}"), Private(member, sighting))
+}
+
+fn add_patch(edit state: State, id: Str, until: Moment) {
+  state.patches.put(("roof", id), Patch { center: Position { altitude: 40, azimuth: 90 }, until })
 }
 
 // Returns whether the rules let `user_id` make this edit to the sample state.
@@ -70,6 +77,30 @@ test "a member changes only her own log" {
 test "a log has at most 20,000 entries" {
   expect is_allowed("ann", state => for i in 1..20_000 { add_entry(edit state, "ann", i) })
   expect not is_allowed("ann", state => for i in 1..20_001 { add_entry(edit state, "ann", i) })
+}
+
+test "a cloudy patch stays until its time is up" {
+  expect is_allowed("ann", state => state.patches.remove(("roof", "expired")))
+  expect not is_allowed(
+    each("ann", "organizer"),
+    state => state.patches.remove(("roof", "current")),
+  )
+  expect not is_allowed("ann", state => add_patch(edit state, "current", Moment.epoch()))
+
+  var state = sample_state()
+  state.remove_expired_patches(Moment.epoch())
+  expect state.patches.all().keys() == [("roof", "current")]
+}
+
+test "there are at most 2,000 cloudy patches" {
+  expect is_allowed(
+    "ann",
+    state => for i in 2..2_000 { add_patch(edit state, "{i}", Moment.epoch()) },
+  )
+  expect not is_allowed(
+    "ann",
+    state => for i in 2..2_001 { add_patch(edit state, "{i}", Moment.epoch()) },
+  )
 }
 
 test "a removed member's rows are deleted, and nobody else's are" {

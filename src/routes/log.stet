@@ -5,6 +5,7 @@ import server/http { Created, Reply, Request, Response, SignedIn }
 import server/private_rows { Private }
 import server/verbs { Verbs }
 import /src/access
+import /src/clouds
 import /src/names { Id }
 import /src/observer { Entry, Outcome }
 import /src/state { database }
@@ -40,17 +41,24 @@ data Report is Json { object: Id, outcome: Outcome }
 
 fn report(caller: SignedIn<Text>, request: Request, sent: Report) -> Response {
   database.write(request, caller, (state, tx) => {
-    (setup, _) = setups.current(state, access.writer_for(tx))
-    error.check(state.objects.has(sent.object), "there's no such object", code: "unknown_object")
+    (setup, site) = setups.current(state, access.writer_for(tx))
+    object = state.objects.get(sent.object)
+      else fail error.bad_request("there's no such object", code: "unknown_object")
 
     id = tx.new_id()
     entry = Entry { object: sent.object, outcome: sent.outcome, site: setup.site, at: tx.now }
     state.log.insert((tx.user_id, id), Private(tx.user_id, entry))
+    if sent.outcome is :clouded_over {
+      center = site.sky(tx.now).position_of(object.direction())
+      state.remove_expired_patches(tx.now)
+      state.patches.insert((setup.site, id), clouds.patch_around(center, tx.now))
+    }
+
     Created(view(id, entry)).respond()
   })
 }
 
-// This is how she takes back a mistaken report.
+// This is how she takes back a mistaken report. A cloudy patch stays until its time is up.
 fn delete(caller: SignedIn<Text>, request: Request, id: Str) -> Response {
   database.write(request, caller, (state, tx) => {
     if not state.log.has((tx.user_id, id)) { fail error.not_found() }

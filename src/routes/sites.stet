@@ -4,14 +4,16 @@ import json { Json }
 import server/http { Request, Response, SignedIn, Staff }
 import server/verbs { Verbs }
 import /src/catalog { Magnitude }
+import /src/clouds { Patch }
 import /src/names { Id, Name }
 import /src/site { Site, Skyline }
-import /src/sky { Latitude, Longitude }
+import /src/sky { Latitude, Degrees, Longitude }
 import /src/state { database }
 import ./paging { Page, Wanted }
 
 pub fn add_routes(edit router: http.Router<Text>) {
   router.read("GET /sites", list)
+  router.read("GET /sites/:id/clouds", list_clouds)
   router.write("PUT /sites/:id", save)
   router.write("DELETE /sites/:id", delete)
 }
@@ -35,6 +37,22 @@ fn list(_: SignedIn<Text>, request: Request, wanted: Wanted) -> Page<SiteView> {
     page = state.sites.all().page(wanted.from, wanted.limit, (id, site) => view(id, site))
     Page { items: page.items, next: page.next }
   })
+}
+
+data PatchView is Json { altitude: Degrees, azimuth: Degrees, until: Moment }
+data CloudsView is Json { patches: List<PatchView> }
+
+fn list_clouds(_: SignedIn<Text>, request: Request, id: Id) -> CloudsView {
+  now = Clock.now()
+  database.read(request, state => {
+    if not state.sites.has(id) { fail error.not_found() }
+    current = state.patches_over(id).filter(patch => now < patch.until)
+    CloudsView { patches: current.map(patch => patch_view(patch)) }
+  })
+}
+
+fn patch_view(patch: Patch) -> PatchView {
+  PatchView { altitude: patch.center.altitude, azimuth: patch.center.azimuth, until: patch.until }
 }
 
 // The skyline has no default, so that leaving it out of an update can't flatten it.
