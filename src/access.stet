@@ -35,3 +35,7 @@ pub fn Viewer.entry(self, stored: Private<Entry>) -> Entry? {
 
   stored.read(@reader)
 }
+
+pub fn Viewer.log(self, state: State) -> List<Entry> {
+  state.log.all().under(@reader.owner).filter_map(row => @entry(row.value()))
+}

@@ -30,6 +30,8 @@ pub const honolulu = `
    "skyline":[{"from":240,"to":300,"altitude":15}]}
   `
 
+pub const orion_award = `{"name":"Orion","objects":["m42","alnilam"]}`
+
 pub const binoculars = `{"site":"roof","field_of_view":6,"limiting_magnitude":9}`
 
 // Returns the organizer, who has loaded the catalog and added the site.

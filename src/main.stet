@@ -2,7 +2,8 @@
 // data, and the other modules work out the sky. NOTES.md lists what must always hold.
 //
 // What must never happen, and what stops it:
-// - A member changes the catalog or a site. `State.rules` refuses that, whichever route tries.
+// - A member changes the catalog, a site or an award. `State.rules` refuses that, whichever route
+//   tries.
 // - Someone reads or changes another member's rows. access.stet and `State.rules` refuse that.
 
 import cores
@@ -16,6 +17,7 @@ import server/private_rows
 import server/saved_state
 import ./access
 import ./routes/accounts
+import ./routes/awards
 import ./routes/catalog
 import ./routes/log
 import ./routes/setups
@@ -31,6 +33,7 @@ fn add_routes(edit router: http.Router<Text>) {
   sites.add_routes(edit router)
   setups.add_routes(edit router)
   log.add_routes(edit router)
+  awards.add_routes(edit router)
   router.health("/healthz", () => true)
 }
 

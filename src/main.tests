@@ -5,8 +5,8 @@ import server/request_search
 import server/scenarios { anonymous, day, kill, move_clock, start, wait }
 import server/two_worlds
 import ./club {
-  binoculars, club_settings, honolulu, log_in, observer, open_club, organizer, report, sign_up,
-  winter_catalog,
+  binoculars, club_settings, honolulu, log_in, observer, open_club, organizer, orion_award, report,
+  sign_up, winter_catalog,
 }
 
 with scenarios
@@ -152,6 +152,47 @@ test "a report of cloud marks a patch at that site for half an hour" {
   })
 }
 
+test "an object counts once toward an award, however often it's seen" {
+  with_server(() => {
+    (olga, ann, bo) = (open_club(), observer("ann"), observer("bo"))
+    expect olga.put("/awards/orion", orion_award).status() == 204
+    statuses =
+      simulate(only: [], () => tasks.map_index(3, _ => report(ann, "m42", "found").status()))
+    expect statuses == [201, 201, 201]
+    expect report(ann, "alnilam", "too_faint").status() == 201
+    expect ann.get("/awards/orion").body
+      == `{"award":{"id":"orion","name":"Orion","needed":2,"found":1,"earned":false},`
+        + `"found":["m42"],"not_found":["alnilam"]}`
+
+    id = report(ann, "alnilam", "found").text_at("id")
+    expect ann.get("/awards").json_at("items.0.earned") == "true"
+    expect bo.get("/awards").int_at("items.0.found") == 0
+    expect ann.delete("/me/log/{id}").status() == 204
+    expect ann.get("/awards").json_at("items.0.earned") == "false"
+  })
+}
+
+test "an award lists distinct objects from the catalog, and may need only some" {
+  with_server(() => {
+    (olga, ann) = (open_club(), observer("ann"))
+    expect report(ann, "m42", "found").status() == 201
+    expect ann.put("/awards/orion", orion_award).status() == 403
+    expect olga.put("/awards/orion", orion_award.replace("alnilam", "m42")).status() == 400
+    expect olga.put("/awards/orion", orion_award.replace("alnilam", "m999")).text_at("field")
+      == "objects[1]"
+    for (needed, status) in [(0, 400), (3, 400), (1, 204)] {
+      expect olga.put("/awards/orion", orion_award.replace("]", "],\"needed\":{needed}")).status()
+        == status
+    }
+
+    expect ann.get("/awards").json_at("items.0.earned") == "true"
+    expect olga.delete("/catalog/m42").status() == 409
+    expect olga.delete("/awards/orion").status() == 204
+    expect ann.get("/awards/orion").status() == 404
+    expect olga.delete("/catalog/m42").status() == 204
+  })
+}
+
 // Creates one member, and takes her through each route. The tests below find the routes by
 // themselves, and copy these requests.
 fn set_up_customer(name: Str) -> Customer {
@@ -159,10 +200,11 @@ fn set_up_customer(name: Str) -> Customer {
   (member, spare) = (observer(name), log_in(name))
   _ = report(member, "m42", "too_faint")
   _ = report(member, "alnilam", "clouded_over")
+  _ = olga.put("/awards/orion", orion_award)
   Customer {
     people: [member],
     staff: [olga],
-    staff_only: ["POST DELETE /catalog/*", "PUT DELETE /sites/*"],
+    staff_only: ["POST DELETE /catalog/*", "PUT DELETE /sites/*", "PUT DELETE /awards/*"],
     leavers: [(spare, spare.new_request("POST", "/logout", ""))],
   }
 }

@@ -3,6 +3,7 @@
 import server/private_rows { Private }
 import server/saved_state { Tx }
 import server/store
+import ./award { Award }
 import ./catalog { Object }
 import ./clouds { Patch }
 import ./observer { Entry, Setup }
@@ -13,6 +14,7 @@ pub const organizer_role = 1
 pub type State {
   pub objects: store.Table<Text, Object> = store.Table(),
   pub sites: store.Table<Text, Site> = store.Table(),
+  pub awards: store.Table<Text, Award> = store.Table(),
   pub setups: store.Table<Text, Private<Setup>> = store.Table(),       // by member
   pub log: store.Table<(Text, Text), Private<Entry>> = store.Table(),  // by member and id
   pub patches: store.Table<(Text, Text), Patch> = store.Table(),       // by site and id
@@ -22,9 +24,17 @@ pub State is store.Tables
 
 pub const database = saved_state.Database<State>.new()
 
+fn State.is_listed(self, object: Str) -> Bool {
+  @awards.all().any(row => row.value().objects.has(object))
+}
+
 pub fn State.patches_over(self, site: Str) -> List<Patch> { @patches.all().under(site).values() }
 
 pub fn State.remove_expired_patches(edit self, now: Moment) {
+  claim every key: (Text, Text) {
+    if (old @patches).row(key) is some(patch) and now < patch.until { @patches.row(key) == patch }
+  }
+
   for key in @patches.all().keys() {
     if @patches.get(key) is some(patch) and patch.until <= now { @patches.remove(key) }
   }
@@ -33,7 +43,7 @@ pub fn State.remove_expired_patches(edit self, now: Moment) {
 // Deletes a removed member's rows. The library calls it as that member.
 pub fn State.remove_member(edit self, edit tx: Tx, _member_id: Str) {
   // A new table won't compile until it's listed here.
-  State { objects: _, sites: _, setups: _, log: _, patches: _ } = self
+  State { objects: _, sites: _, awards: _, setups: _, log: _, patches: _ } = self
   @setups.remove(tx.user_id)
   _ = @log.remove_range(:under(tx.user_id))
 }
@@ -44,12 +54,28 @@ pub State is saved_state.Stored {
   // This runs after every change, whichever route made it. If a rule is broken, nothing is saved.
   fn rules(before: State, after: State, edit tx: Tx) {
     // A new table won't compile until it's listed here.
-    State { objects, sites, setups, log, patches } = after
+    State { objects, sites, awards, setups, log, patches } = after
 
     is_organizer = tx.role >= organizer_role
     by_organizer = objects.all_changes(before.objects, (_, _, _) => is_organizer)
       and sites.all_changes(before.sites, (_, _, _) => is_organizer)
-    tx.guard_rule("only the organizer changes the catalog and the sites", by_organizer)
+      and awards.all_changes(before.awards, (_, _, _) => is_organizer)
+    tx.guard_rule("only the organizer changes the catalog, the sites and the awards", by_organizer)
+
+    tx.guard_rule(
+      "an object stays in the catalog while an award lists it",
+      objects.all_changes(
+        before.objects,
+        (id, _, object) => object is not none or not after.is_listed(id),
+      ),
+      message: "An award lists that object.",
+    )
+
+    tx.guard_rule(
+      "there are at most 100 awards",
+      awards.size() <= 100,
+      message: "There are too many awards.",
+    )
 
     own_setup = setups.all_changes(before.setups, (member, _, _) => member == tx.user_id)
       and setups.all_new_values(before.setups, row => row.owner, owner => owner == tx.user_id)

@@ -15,9 +15,15 @@ const roof = Site {
 const binoculars = Setup { site: "roof", field_of_view: 6, limiting_magnitude: 9.0 }
 const sighting = Entry { object: "vega", outcome: :found, site: "roof", at: Moment.epoch() }
 
+fn award_for(object: Str) -> Award {
+  Award { name: "First light", objects: Set.of([Text(object)]), needed: 1 }
+}
+
 fn sample_state() -> State {
   var state = State {}
   state.objects.put("vega", vega)
+  state.objects.put("listed", vega)
+  state.awards.put("first", award_for("listed"))
   state.sites.put("roof", roof)
   state.setups.put("ann", Private("ann", binoculars))
   add_entry(edit state, "ann", 0)
@@ -51,14 +57,30 @@ test "only the organizer changes the catalog" {
 }
 
 test "the catalog has at most 50,000 objects" {
-  expect is_allowed("organizer", state => for i in 1..50_000 { state.objects.put("{i}", vega) })
-  expect not is_allowed("organizer", state => for i in 0..50_000 { state.objects.put("{i}", vega) })
+  expect is_allowed("organizer", state => for i in 2..50_000 { state.objects.put("{i}", vega) })
+  expect not is_allowed("organizer", state => for i in 2..50_001 { state.objects.put("{i}", vega) })
 }
 
 test "only the organizer changes the sites" {
   expect is_allowed("organizer", state => state.sites.remove("roof"))
   expect not is_allowed("ann", state => state.sites.remove("roof"))
   expect not is_allowed("ann", state => state.sites.put("yard", roof))
+}
+
+test "only the organizer changes the awards" {
+  expect is_allowed("organizer", state => state.awards.remove("first"))
+  expect not is_allowed("ann", state => state.awards.remove("first"))
+}
+
+test "an object stays in the catalog while an award lists it" {
+  expect not is_allowed("organizer", state => state.objects.remove("listed"))
+  expect is_allowed("organizer", state => state.objects.put("listed", Object { ..vega, ra: 1.0 }))
+}
+
+test "there are at most 100 awards" {
+  award = award_for("vega")
+  expect is_allowed("organizer", state => for i in 1..100 { state.awards.put("{i}", award) })
+  expect not is_allowed("organizer", state => for i in 1..101 { state.awards.put("{i}", award) })
 }
 
 test "a member changes only her own setup" {

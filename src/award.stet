@@ -1,0 +1,44 @@
+// The club's awards, and a member's progress toward them. Progress is worked out from her log each
+// time, so there's no count that could drift from it.
+import ./names { Name }
+import ./observer { Entry }
+
+// It's earned by finding any `needed` of its objects.
+pub data Award { name: Name, objects: Set<Text>, needed: Int } where 1 <= needed <= objects.size
+
+pub fn found_objects(log: [Entry]) -> Set<Text> {
+  claim every object: Text { result.has(object) == has_found(log, object) }
+
+  var found = Set<Text>()
+  for entry in log {
+    if entry.outcome is :found { found.add(entry.object) }
+  }
+
+  found
+}
+
+pub fn Award.progress(self, found: Set<Text>) -> Int {
+  claim 0 <= result <= @objects.size
+
+  @objects.count(object => found.has(object))
+}
+
+pub fn Award.is_earned(self, found: Set<Text>) -> Bool { @progress(found) >= @needed }
+
+pub spec fn has_found(log: [Entry], object: Str) -> Bool {
+  any entry in log { entry.outcome is :found and entry.object == object }
+}
+
+// A report adds 1 if it's her first find of one of the award's objects. Any other adds nothing.
+pub proof fn an_object_counts_once(award: Award, log: [Entry], entry: Entry, longer_log: [Entry]) {
+  require longer_log == log + [entry]
+
+  spec is_first_find = entry.outcome is :found and not has_found(log, entry.object)
+  claim award.progress(found_objects(longer_log))
+    == award.progress(found_objects(log))
+      + if is_first_find and award.objects.has(entry.object) { 1 } else { 0 }
+}
+
+pub proof fn an_empty_log_has_no_progress(award: Award) {
+  claim award.progress(found_objects([])) == 0
+}
