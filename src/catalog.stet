@@ -9,7 +9,13 @@ pub type Declination = F64 where -90.0 <= it <= 90.0, "must be -90 to 90 degrees
 // A larger magnitude is fainter.
 pub type Magnitude = F64 where -30.0 <= it <= 30.0, "must be -30 to 30"
 
-pub type Kind = star | double_star | cluster | nebula | galaxy
+pub table Kind | is_star: Bool {
+  star         | true
+  double_star  | true
+  cluster      | false
+  nebula       | false
+  galaxy       | false
+}
 
 pub data Object {
   name: Name,
