@@ -1,0 +1,111 @@
+// Picks a member's next target.
+import json { Json }
+import ./award { found_objects, has_found }
+import ./catalog { Object }
+import ./clouds { Cover, is_cloudy, Patch }
+import ./forecast { Forecast }
+import ./observer { Entry, Setup }
+import ./site { clears, Site }
+import ./sky { Degrees }
+import ./star_hop { can_follow, Eyes, Visible }
+
+// All that a pick depends on. `for_awards` is the objects of the awards that she hasn't earned.
+pub data Situation {
+  now: Moment,
+  catalog: List<(Text, Object)>,
+  site: Site,
+  patches: List<Patch>,
+  setup: Setup,
+  log: List<Entry>,
+  for_awards: Set<Text>,
+}
+
+// `minutes_left` is how long the target stays above the skyline, in steps of 5 and at most 180.
+pub data Candidate { at: Size, minutes_left: Int }
+
+// The chain ends at the target.
+pub data Offer { chain: List<Visible>, minutes_left: Int }
+
+pub type NoTarget = daylight | nothing_in_view | no_star_chain
+pub NoTarget is Json
+
+pub fn pick(situation: Situation) -> Offer {
+  claim if succeeds {
+    every stop in result.chain { is_in_clear_sky(stop, situation) }
+  }
+
+  claim if succeeds { can_follow(result.chain, situation.eyes()) }
+  claim if succeeds {
+    not has_found(situation.log, result.chain[result.chain.size - 1].id)
+  }
+
+  claim if succeeds { situation.site.sky(situation.now).sun().altitude <= -6 }
+
+  if situation.site.sky(situation.now).sun().altitude > dusk { fail NoTarget.daylight }
+  visible = visible_objects(situation)
+  candidates = ranked_candidates(visible, situation)
+  if candidates.is_empty() { fail NoTarget.nothing_in_view }
+
+  targets = candidates.map(candidate => candidate.at)
+  (chosen, chain) =
+    star_hop.first_reachable(visible, targets, situation.eyes()) else fail NoTarget.no_star_chain
+  Offer { chain, minutes_left: candidates[chosen].minutes_left }
+}
+
+// The Sun's altitude at the end of civil twilight, when the bright stars come out.
+const dusk: Degrees = -6
+
+fn Situation.eyes(self) -> Eyes {
+  claim result.field_of_view == @setup.field_of_view
+  claim identical(result.naked_eye_magnitude, @site.naked_eye_magnitude)
+
+  Eyes { field_of_view: @setup.field_of_view, naked_eye_magnitude: @site.naked_eye_magnitude }
+}
+
+// The stop is where its coordinates put it, and neither a rooftop nor a cloud is in the way.
+spec fn is_in_clear_sky(stop: Visible, situation: Situation) -> Bool {
+  identical(stop.direction, stop.object.direction())
+    and stop.position == situation.site.sky(situation.now).position_of(stop.direction)
+    and clears(situation.site.skyline, stop.position)
+    and not is_cloudy(situation.patches, stop.position, situation.now)
+}
+
+fn visible_objects(situation: Situation) -> List<Visible> {
+  claim every seen in result { is_in_clear_sky(seen, situation) }
+
+  (overhead, cover) = (situation.site.sky(situation.now), Cover(situation.patches, situation.now))
+  var visible = List<Visible>()
+  for (id, object) in situation.catalog {
+    if object.magnitude > situation.setup.limiting_magnitude { continue }
+    direction = object.direction()
+    position = overhead.position_of(direction)
+    if site.is_above(situation.site.skyline, position) and not cover.hides(position) {
+      visible.push(Visible { id, object, direction, position })
+    }
+  }
+
+  visible
+}
+
+// The visible objects that she might be sent to, best first.
+fn ranked_candidates(visible: [Visible], situation: Situation) -> List<Candidate> {
+  claim every candidate in result {
+    candidate.at < visible.size and not has_found(situation.log, visible[candidate.at].id)
+  }
+
+  found = found_objects(situation.log)
+  forecast = Forecast(situation.site, situation.now)
+  var candidates = List<Candidate>()
+  for at, seen in visible {
+    // A plain star is only there to hop by, unless an award asks for it.
+    is_target = seen.object.kind is not :star or situation.for_awards.has(seen.id)
+    if not is_target or found.has(seen.id) { continue }
+
+    // It has to stay long enough for her to hop there.
+    minutes_left = forecast.minutes_left(seen.direction, situation.site.skyline)
+    if minutes_left > 0 { candidates.push(Candidate { at, minutes_left }) }
+  }
+
+  candidates.sort_by(candidate => (candidate.minutes_left, visible[candidate.at].object.magnitude))
+  candidates
+}

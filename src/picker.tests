@@ -1,0 +1,103 @@
+import time
+import ./catalog { Kind }
+import ./site { Rooftop }
+import ./sky { Position }
+
+// At this midnight on the equator, right ascension 180° is overhead. So an object on the celestial
+// equator at 90° + n is n degrees up in the west, and sets in 4n minutes.
+const midnight = time.parse("2000-03-21T00:04:57Z") else panic("that's a time")
+
+fn object(id: Str, kind: Kind, ra: F64, magnitude: F64 = 8.0) -> (Text, Object) {
+  (id, Object { name: "Something", kind, ra, dec: 0.0, magnitude })
+}
+
+// The targets, with a bright star every 4° along the equator to hop from.
+fn evening(targets: [(Text, Object)]) -> Situation {
+  Situation {
+    now: midnight,
+    catalog: List.filled_by(90, i => object("star-{i}", :star, F64(i * 4), 2.0)) + targets,
+    site: Site {
+      name: "Roof",
+      latitude: 0.0,
+      longitude: 0.0,
+      naked_eye_magnitude: 3.0,
+      skyline: [],
+    },
+    patches: [],
+    setup: Setup { site: "roof", field_of_view: 5, limiting_magnitude: 10.0 },
+    log: [],
+    for_awards: Set(),
+  }
+}
+
+fn target(situation: Situation) -> Text {
+  chain = pick(situation).chain
+  chain[chain.size - 1].id
+}
+
+test "what sets first comes first, unless it will be gone before she gets there" {
+  situation = evening([
+    object("high", :galaxy, 170.0, 4.0),
+    object("low", :galaxy, 101.0),
+    object("nearly-set", :galaxy, 91.0),
+    object("set", :galaxy, 80.0),
+  ])
+  expect target(situation) == "low" and pick(situation).minutes_left == 40
+}
+
+test "a building hides what's behind it, and hurries what's about to be" {
+  var situation = evening([object("west", :galaxy, 111.0), object("east", :galaxy, 229.0)])
+  situation.site.skyline = [Rooftop { from: 260, to: 280, altitude: 30 }]
+  expect target(situation) == "east" and pick(situation).minutes_left == 180
+
+  situation.site.skyline = [Rooftop { from: 260, to: 280, altitude: 15 }]
+  expect target(situation) == "west" and pick(situation).minutes_left == 20
+}
+
+test "a cloudy patch hides its targets until it has passed" {
+  var situation = evening([object("west", :galaxy, 121.0), object("east", :galaxy, 229.0)])
+  situation.patches = [clouds.patch_around(Position { altitude: 35, azimuth: 270 }, midnight)]
+  expect target(situation) == "east"
+
+  situation.now += 30m
+  expect target(situation) == "west"
+}
+
+test "a target is passed over if the only way to it is by a hidden star" {
+  var situation = evening([])
+  situation.catalog = [object("star", :star, 109.0, 1.0), object("galaxy", :galaxy, 113.0)]
+  expect target(situation) == "galaxy"
+
+  situation.site.skyline = [Rooftop { from: 260, to: 280, altitude: 20 }]
+  expect pick(situation) fails :no_star_chain
+
+  situation.catalog += [object("east-star", :star, 230.0, 1.0), object("east", :galaxy, 229.0)]
+  expect target(situation) == "east"
+}
+
+test "she isn't sent to what she has found, or to what's too faint for her" {
+  var situation = evening([object("seen", :galaxy, 120.0), object("dim", :galaxy, 120.0, 10.1)])
+  situation.log = [Entry { object: "seen", outcome: :found, site: "yard", at: Moment.epoch() }]
+  expect pick(situation) fails :nothing_in_view
+}
+
+test "a plain star is a target only if an award asks for it" {
+  var situation = evening([])
+  expect pick(situation) fails :nothing_in_view
+
+  situation.for_awards.add("star-40")
+  expect pick(situation).chain.map(stop => stop.id) == ["star-40"]
+}
+
+test "nothing is offered from dawn to dusk" {
+  var situation = evening(List.filled_by(36, i => object("galaxy-{i}", :galaxy, F64(i * 10))))
+  situation.now = midnight + 5h + 30m
+  expect target(situation).starts_with("galaxy")
+
+  situation.now = midnight + each(5h + 45m, 12h, 18h + 20m)
+  expect pick(situation) fails :daylight
+}
+
+test "an empty catalog has nothing in view" {
+  expect pick(Situation { ..evening([]), catalog: [] }) fails :nothing_in_view
+}
