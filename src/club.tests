@@ -23,6 +23,15 @@ pub const winter_catalog = `
   ]}
   `
 
+// These are well away from Orion, and set later.
+pub const gemini_catalog = `
+  {"objects":[
+    {"id":"tejat","name":"Tejat","kind":"star","ra":95.7401,"dec":22.5136,"magnitude":2.87},
+    {"id":"propus","name":"Propus","kind":"star","ra":93.7194,"dec":22.5068,"magnitude":3.28},
+    {"id":"m35","name":"M35","kind":"cluster","ra":92.225,"dec":24.3333,"magnitude":5.3}
+  ]}
+  `
+
 // Scenes begin on 2027-03-01 at 09:00 UTC, which is 11 at night in Honolulu. Orion is going down in
 // the west, toward this site's one building.
 pub const honolulu = `

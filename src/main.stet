@@ -2,6 +2,9 @@
 // data, and the other modules work out the sky. NOTES.md lists what must always hold.
 //
 // What must never happen, and what stops it:
+// - A member is sent behind the skyline, into a cloudy patch, out in daylight, or along a hop that
+//   doesn't fit her field of view. The claims on `picker.pick` rule those out.
+// - An object counts twice toward an award. See `award.an_object_counts_once`.
 // - A member changes the catalog, a site or an award. `State.rules` refuses that, whichever route
 //   tries.
 // - Someone reads or changes another member's rows. access.stet and `State.rules` refuse that.
@@ -20,6 +23,7 @@ import ./routes/accounts
 import ./routes/awards
 import ./routes/catalog
 import ./routes/log
+import ./routes/next
 import ./routes/setups
 import ./routes/sites
 import ./state { database, organizer_role }
@@ -34,6 +38,7 @@ fn add_routes(edit router: http.Router<Text>) {
   setups.add_routes(edit router)
   log.add_routes(edit router)
   awards.add_routes(edit router)
+  next.add_routes(edit router)
   router.health("/healthz", () => true)
 }
 

@@ -2,11 +2,11 @@
 import tasks
 import server/access_test { Customer }
 import server/request_search
-import server/scenarios { anonymous, day, kill, move_clock, start, wait }
+import server/scenarios { anonymous, day, kill, move_clock, power_loss, start, wait }
 import server/two_worlds
 import ./club {
-  binoculars, club_settings, honolulu, log_in, observer, open_club, organizer, orion_award, report,
-  sign_up, winter_catalog,
+  binoculars, club_settings, gemini_catalog, honolulu, log_in, observer, open_club, organizer,
+  orion_award, report, sign_up, winter_catalog,
 }
 
 with scenarios
@@ -193,11 +193,81 @@ test "an award lists distinct objects from the catalog, and may need only some" 
   })
 }
 
+test "a member is led to each target in turn, until there's none left" {
+  with_server(() => {
+    (olga, ann) = (open_club(), observer("ann"))
+    expect olga.post("/catalog", gemini_catalog).status() == 200
+    first = ann.get("/me/next")
+    expect first.text_at("target") == "m42" and first.int_at("minutes_left") == 75
+    expect first.text_at("chain.0.id") == "alnilam" and first.json_at("chain.1.hop") == "4.20"
+    expect first.json_at("chain.1.azimuth") == "248.40"
+
+    expect report(ann, "m42", "found").status() == 201
+    expect ann.get("/me/next").int_at("chain.size") == 2
+    expect ann.put("/me/setup", binoculars.replace("6", "3")).status() == 200
+    expect ann.get("/me/next").text_at("chain.1.id") == "propus"
+    expect ann.put("/me/setup", binoculars.replace("6", "2")).status() == 200
+    expect ann.get("/me/next").text_at("reason") == "no_star_chain"
+
+    expect report(ann, "m35", "found").status() == 201
+    expect ann.get("/me/next").body
+      == `{"target":null,"minutes_left":null,"chain":[],"reason":"nothing_in_view"}`
+  })
+}
+
+test "the next target follows the sky through the night" {
+  with_server(() => {
+    (olga, ann) = (open_club(), observer("ann"))
+    expect sign_up("bo").get("/me/next").text_at("error") == "no_setup"
+    expect olga.post("/catalog", gemini_catalog).status() == 200
+    move_clock(90m)  // Orion is still up, but behind the building.
+    expect ann.get("/me/next").text_at("target") == "m35"
+    move_clock(3h)
+    expect ann.get("/me/next").text_at("reason") == "nothing_in_view"
+    move_clock(6h)
+    expect ann.get("/me/next").text_at("reason") == "daylight"
+  })
+}
+
+test "one member's clouds steer the others at her site, even after a power failure" {
+  with_server(() => {
+    (olga, ann, bo, cy) = (open_club(), observer("ann"), observer("bo"), observer("cy"))
+    expect olga.post("/catalog", gemini_catalog).status() == 200
+    expect olga.put("/sites/yard", honolulu).status() == 200
+    expect cy.put("/me/setup", binoculars.replace("roof", "yard")).status() == 200
+    expect report(ann, "m42", "clouded_over").status() == 201
+
+    power_loss()
+    start([])
+    expect bo.get("/me/next").text_at("target") == "m35"
+    expect cy.get("/me/next").text_at("target") == "m42"
+    move_clock(30m)
+    expect bo.get("/me/next").text_at("target") == "m42"
+  })
+}
+
+test "when two members report cloud at once, neither is sent into either patch" {
+  with_server(() => {
+    expect open_club().post("/catalog", gemini_catalog).status() == 200
+    (people, objects) = ([observer("ann"), observer("bo")], ["m42", "m35"])
+    offers = simulate(only: [], () => tasks.map_index(2, i => {
+      expect report(people[i], objects[i], "clouded_over").status() == 201
+      people[i].get("/me/next")
+    }))
+
+    for i, member in people {
+      expect not offers[i].body.contains(objects[i])
+      expect member.get("/me/next").text_at("reason") == "nothing_in_view"
+    }
+  })
+}
+
 // Creates one member, and takes her through each route. The tests below find the routes by
 // themselves, and copy these requests.
 fn set_up_customer(name: Str) -> Customer {
   olga = open_club()
   (member, spare) = (observer(name), log_in(name))
+  _ = member.get("/me/next")
   _ = report(member, "m42", "too_faint")
   _ = report(member, "alnilam", "clouded_over")
   _ = olga.put("/awards/orion", orion_award)

@@ -23,8 +23,9 @@ pub data Situation {
 // `minutes_left` is how long the target stays above the skyline, in steps of 5 and at most 180.
 pub data Candidate { at: Size, minutes_left: Int }
 
-// The chain ends at the target.
 pub data Offer { chain: List<Visible>, minutes_left: Int }
+
+pub fn Offer.target(self) -> read Visible { @chain[@chain.size - 1] }
 
 pub type NoTarget = daylight | nothing_in_view | no_star_chain
 pub NoTarget is Json
@@ -35,9 +36,7 @@ pub fn pick(situation: Situation) -> Offer {
   }
 
   claim if succeeds { can_follow(result.chain, situation.eyes()) }
-  claim if succeeds {
-    not has_found(situation.log, result.chain[result.chain.size - 1].id)
-  }
+  claim if succeeds { not has_found(situation.log, result.target().id) }
 
   claim if succeeds { situation.site.sky(situation.now).sun().altitude <= -6 }
 

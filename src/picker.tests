@@ -30,10 +30,7 @@ fn evening(targets: [(Text, Object)]) -> Situation {
   }
 }
 
-fn target(situation: Situation) -> Text {
-  chain = pick(situation).chain
-  chain[chain.size - 1].id
-}
+fn target(situation: Situation) -> Text { pick(situation).target().id }
 
 test "what sets first comes first, unless it will be gone before she gets there" {
   situation = evening([
