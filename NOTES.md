@@ -3,7 +3,7 @@
 ## Open questions
 - **How large is a cloudy patch, and how long does it last?** The spec doesn't say. Here it's the sky within 15° of the object that was reported, for 30 minutes, and for everyone at that site.
 - **What does "fits the field of view" mean?** Here both ends of a hop can be seen at once, so a hop may be as long as the field is wide. For a margin, a member gives a smaller field.
-- **What does "already missed" change?** Here an object that was too faint rests for the night, and others like it go last. After that, an object that she missed gets a second chance ahead of those she hasn't tried.
+- **What does "already missed" change?** Here an object that was too faint rests for the night, and others like it go last. One that was clouded over gets a second chance ahead of those she hasn't tried.
 - **Who may join?** Anyone who can reach the service. Members are trusted: their reports aren't checked against the sky, and one member's clouds hide that patch from the others.
 - **May the organizer read members' logs or progress?** Here, no. A member shows her own progress to claim an award.
 

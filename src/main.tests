@@ -262,6 +262,24 @@ test "when two members report cloud at once, neither is sent into either patch" 
   })
 }
 
+test "her misses and the awards that she hasn't earned change her next target" {
+  with_server(() => {
+    (olga, ann, bo) = (open_club(), observer("ann"), observer("bo"))
+    expect olga.post("/catalog", gemini_catalog).status() == 200
+    expect olga.put("/awards/twins", `{"name":"Twins","objects":["m35","tejat"],"needed":1}`)
+        .status()
+      == 204
+    expect report(bo, "m35", "found").status() == 201
+    expect ann.get("/me/next").text_at("target") == "m35"
+    expect bo.get("/me/next").text_at("target") == "m42"
+
+    expect report(bo, "m42", "too_faint").status() == 201
+    expect bo.get("/me/next").text_at("reason") == "nothing_in_view"
+    move_clock(day)
+    expect bo.get("/me/next").text_at("target") == "m42"
+  })
+}
+
 // Creates one member, and takes her through each route. The tests below find the routes by
 // themselves, and copy these requests.
 fn set_up_customer(name: Str) -> Customer {

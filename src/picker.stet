@@ -4,6 +4,7 @@ import ./award { found_objects, has_found }
 import ./catalog { Object }
 import ./clouds { Cover, is_cloudy, Patch }
 import ./forecast { Forecast }
+import ./misses { Misses, was_too_faint_tonight }
 import ./observer { Entry, Setup }
 import ./site { clears, Site }
 import ./sky { Degrees }
@@ -20,9 +21,7 @@ pub data Situation {
   for_awards: Set<Text>,
 }
 
-// `minutes_left` is how long the target stays above the skyline, in steps of 5 and at most 180.
-pub data Candidate { at: Size, minutes_left: Int }
-
+// `minutes_left` is how long the target stays above the skyline.
 pub data Offer { chain: List<Visible>, minutes_left: Int }
 
 pub fn Offer.target(self) -> read Visible { @chain[@chain.size - 1] }
@@ -37,6 +36,10 @@ pub fn pick(situation: Situation) -> Offer {
 
   claim if succeeds { can_follow(result.chain, situation.eyes()) }
   claim if succeeds { not has_found(situation.log, result.target().id) }
+
+  claim if succeeds {
+    every stop in result.chain { is_bright_enough(stop, situation) }
+  }
 
   claim if succeeds { situation.site.sky(situation.now).sun().altitude <= -6 }
 
@@ -69,13 +72,23 @@ spec fn is_in_clear_sky(stop: Visible, situation: Situation) -> Bool {
     and not is_cloudy(situation.patches, stop.position, situation.now)
 }
 
+fn Situation.misses(self) -> Misses { Misses(@log, @setup.site, @catalog, @now) }
+
+spec fn is_bright_enough(stop: Visible, situation: Situation) -> Bool {
+  stop.object.magnitude <= situation.setup.limiting_magnitude
+    and not was_too_faint_tonight(situation.log, situation.setup.site, stop.id, situation.now)
+}
+
 fn visible_objects(situation: Situation) -> List<Visible> {
-  claim every seen in result { is_in_clear_sky(seen, situation) }
+  claim every seen in result {
+    is_in_clear_sky(seen, situation) and is_bright_enough(seen, situation)
+  }
 
   (overhead, cover) = (situation.site.sky(situation.now), Cover(situation.patches, situation.now))
+  missed = situation.misses()
   var visible = List<Visible>()
   for (id, object) in situation.catalog {
-    if object.magnitude > situation.setup.limiting_magnitude { continue }
+    if object.magnitude > situation.setup.limiting_magnitude or missed.is_resting(id) { continue }
     direction = object.direction()
     position = overhead.position_of(direction)
     if site.is_above(situation.site.skyline, position) and not cover.hides(position) {
@@ -85,6 +98,9 @@ fn visible_objects(situation: Situation) -> List<Visible> {
 
   visible
 }
+
+// `at` is its position in the list of visible objects.
+data Candidate { at: Size, minutes_left: Int }
 
 // The visible objects that she might be sent to, best first.
 fn ranked_candidates(visible: [Visible], situation: Situation) -> List<Candidate> {
@@ -105,6 +121,30 @@ fn ranked_candidates(visible: [Visible], situation: Situation) -> List<Candidate
     if minutes_left > 0 { candidates.push(Candidate { at, minutes_left }) }
   }
 
-  candidates.sort_by(candidate => (candidate.minutes_left, visible[candidate.at].object.magnitude))
+  missed = situation.misses()
+  candidates.sort_by(candidate => {
+    rank(visible[candidate.at], candidate.minutes_left, missed, situation.for_awards)
+  })
+
   candidates
+}
+
+// An object with less time than this is about to vanish. The others can wait.
+const urgent_minutes = 60
+
+// The lowest rank is offered first. Each part only settles a tie in those before it.
+fn rank(
+  target: Visible,
+  minutes_left: Int,
+  missed: Misses,
+  for_awards: Set<Text>,
+) -> (Bool, Int, Int, Bool, Int, F64) {
+  (
+    missed.is_doubtful(target.object),
+    min(minutes_left, urgent_minutes),
+    Int(missed.history(target.id)),
+    not for_awards.has(target.id),
+    minutes_left,
+    target.object.magnitude,
+  )
 }

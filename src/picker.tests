@@ -1,5 +1,8 @@
+import random
 import time
 import ./catalog { Kind }
+import ./names { Id }
+import ./observer { Outcome }
 import ./site { Rooftop }
 import ./sky { Position }
 
@@ -31,6 +34,20 @@ fn evening(targets: [(Text, Object)]) -> Situation {
 }
 
 fn target(situation: Situation) -> Text { pick(situation).target().id }
+
+fn logged(id: Id, outcome: Outcome, ago: Duration, site: Id = "roof") -> Entry {
+  Entry { object: id, outcome, site, at: midnight - ago }
+}
+
+// The targets that she gets if she finds each one at once.
+fn tour(take situation: Situation) -> List<Text> {
+  var ids = List<Text>()
+  loop {
+    id = target(situation) catch _ { return ids }
+    ids.push(id)
+    situation.log.push(logged(id, :found, 0s))
+  }
+}
 
 test "what sets first comes first, unless it will be gone before she gets there" {
   situation = evening([
@@ -97,4 +114,68 @@ test "nothing is offered from dawn to dusk" {
 
 test "an empty catalog has nothing in view" {
   expect pick(Situation { ..evening([]), catalog: [] }) fails :nothing_in_view
+}
+
+test "after what's about to vanish come second chances, awards, and last what was too faint" {
+  var situation = evening([
+    object("faint-before", :galaxy, 110.0),
+    object("dim", :galaxy, 200.0, 9.0),
+    object("bright", :galaxy, 200.0, 5.0),
+    object("setting-later", :galaxy, 120.0),
+    object("award", :galaxy, 200.0),
+    object("clouded", :galaxy, 200.0),
+    object("vanishing", :galaxy, 104.0),
+  ])
+  situation.for_awards.add("award")
+  situation.log = [logged("clouded", :clouded_over, 1h), logged("faint-before", :too_faint, 24h)]
+  expect tour(situation)
+    == ["vanishing", "clouded", "award", "setting-later", "bright", "dim", "faint-before"]
+}
+
+test "what was too faint rests for the night at that site, and others like it go last" {
+  var situation = evening([
+    object("missed", :galaxy, 95.0, 8.0),
+    object("as-faint", :galaxy, 98.0, 8.0),
+    object("cluster", :cluster, 101.0, 9.0),
+    object("brighter", :galaxy, 200.0, 7.9),
+  ])
+  situation.log = [logged("missed", :too_faint, each(-1h, 0s, 12h - 1ms))]
+  expect tour(situation) == ["cluster", "brighter", "as-faint"]
+
+  for entry in [logged("missed", :too_faint, 12h), logged("missed", :too_faint, 0s, "yard")] {
+    situation.log = [entry]
+    expect tour(situation) == ["missed", "as-faint", "cluster", "brighter"]
+  }
+}
+
+test "a star that was too faint isn't hopped by" {
+  var situation = evening([object("galaxy", :galaxy, 120.5)])
+  situation.log = [logged("star-29", :too_faint, 0s), logged("star-30", :too_faint, 0s)]
+  expect pick(situation).chain[0].id == "star-31"
+}
+
+// Here a target's time to set follows from its right ascension alone, so this needs no forecast.
+test "she gets each target once, and none is left to set while one that can wait is offered" (
+  seed: u64,
+) {
+  var rng = random.new(seed)
+  degrees_up = List.filled_by(12, _ => 2.0 + rng.float() * 40.0)
+  var situation = evening(List.filled_by(12, i => object("{i}", :galaxy, 90.0 + degrees_up[i])))
+  for i in 0..12 {
+    if rng.below(3) == 0 { situation.for_awards.add("{i}") }
+    if rng.below(2) == 0 {
+      situation.log.push(
+        logged("{i}", if rng.below(2) == 0 { :clouded_over } else { :too_faint }, 24h)
+      )
+    }
+  }
+
+  offered = tour(situation)
+  expect offered.size == 12 and Set.of(offered).size == 12
+  minutes = offered.map(id => 4.0 * degrees_up[id.to_int() else panic("ids are numbers")])
+  for later in 0..12 {
+    if minutes[later] < 55.0 {
+      expect minutes[..later].all(earlier => earlier < minutes[later] + 5.1)
+    }
+  }
 }
