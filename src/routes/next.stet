@@ -12,7 +12,10 @@ import /src/star_hop { Visible }
 import /src/state { database, State }
 import ./setups
 
-pub fn add_routes(edit router: http.Router<Text>) { router.read("GET /me/next", next) }
+pub fn add_routes(edit router: http.Router<Text>) {
+  // With the largest catalog and skyline, a pick takes about as long as the default limit allows.
+  router.with(http.Options { cpu: 3s }, group => group.read("GET /me/next", next))
+}
 
 // `hop` is the distance from the stop before, which the first doesn't have.
 data Stop is Json {
