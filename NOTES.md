@@ -4,6 +4,7 @@
 - **How large is a cloudy patch, and how long does it last?** The spec doesn't say. Here it's the sky within 15° of the object that was reported, for 30 minutes, and for everyone at that site.
 - **What does "fits the field of view" mean?** Here both ends of a hop can be seen at once, so a hop may be as long as the field is wide. For a margin, a member gives a smaller field.
 - **What does "already missed" change?** Here an object that was too faint rests for the night, and others like it go last. One that was clouded over gets a second chance ahead of those she hasn't tried.
+- **What if the catalog has one object under two ids,** such as m31 and ngc-224? Here they're two objects, so an award that lists both counts both.
 - **Who may join?** Anyone who can reach the service. Members are trusted: their reports aren't checked against the sky, and one member's clouds hide that patch from the others.
 - **May the organizer read members' logs or progress?** Here, no. A member shows her own progress to claim an award.
 
@@ -12,6 +13,24 @@
 2. I'm never sent into a patch that someone at my site has reported cloudy.
 3. Each hop between stars fits my field of view.
 4. An object counts once toward an award, however often I see it.
-5. What's about to vanish comes before what can wait.
+5. What's about to vanish comes before what can wait, unless tonight has shown that it's likely too faint for me.
 6. I'm never told to aim a telescope while the Sun is up.
 7. Only I can read or change my log, and only the organizer can change the catalog, the sites and the awards.
+
+## Other rules
+- A target is anything in the catalog that she hasn't found, at any site. A plain `star` is one only while it's on an award that she hasn't earned.
+- A target has to stay above the skyline for 5 more minutes, and to have a chain. Otherwise the next best is offered.
+- Targets are put in order by these, each settling only a tie in those above it:
+  1. Last come those that are no brighter than an object of the same kind that was too faint for her at this site in the last 12 hours.
+  2. Those with under an hour left come first, soonest first.
+  3. Those that were ever clouded over for her come before those she hasn't tried, and then those that were ever too faint at this site.
+  4. Those on an award that she hasn't earned come first.
+  5. The soonest to vanish, then the brightest, then the lowest id.
+- `minutes_left` is the time until the target goes behind the skyline, in steps of 5 and at most 180. It takes no account of dawn or cloud.
+- A chain hops only by `star` and `double_star` objects. A target that's itself a naked-eye star is the whole chain.
+- The Moon and the planets aren't known, and moonlight isn't allowed for.
+- A report may be about any object in the catalog, offered or not. It's logged for the site in her setup, at the time that it arrives.
+- A cloudy patch is centered on where the object is when the report arrives, and doesn't drift. It doesn't say who reported it, and it stays if she deletes the entry or leaves.
+- Progress follows her log and the award's current list. Finds from before the award count, and deleting a find or changing the list can undo an earned award.
+- Removing an object or a site keeps the log entries that name it. A member whose site is removed gets 409 until she chooses another.
+- The limits are 50,000 objects (5,000 in a request), 360 rooftops at a site, 100 awards of 5,000 objects each, 20,000 entries in a log, and 2,000 current cloudy patches in the whole club. A write that would pass one is refused whole.
