@@ -12,14 +12,15 @@ pub fn hop_length(from: Visible, to: Visible) -> Degrees {
   sky.separation(from.direction, to.direction)
 }
 
-pub fn Eyes.can_start_at(self, object: Object) -> Bool {
+fn Eyes.can_start_at(self, object: Object) -> Bool {
   object.kind.is_star and object.magnitude <= @naked_eye_magnitude
 }
 
 // A chain begins at a naked-eye star, and each of its hops fits the field of view.
 pub spec fn can_follow(chain: [Visible], eyes: Eyes) -> Bool {
   chain.size >= 1
-    and eyes.can_start_at(chain[0].object)
+    and (chain[0].object.kind is :star | :double_star)
+    and chain[0].object.magnitude <= eyes.naked_eye_magnitude
     and every i in 1..chain.size { hop_length(chain[i - 1], chain[i]) <= eyes.field_of_view }
 }
 
