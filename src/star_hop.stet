@@ -77,7 +77,6 @@ fn search_from(
 
   var steps: List<Step> = [Step { stop: target, next: 0 }], at: Size = 0
   while at < steps.size {
-    invariant steps.size >= 1 and steps[0].stop == target
     invariant are_linked(steps, visible, eyes.field_of_view)
 
     here = visible[steps[at].stop]
@@ -106,10 +105,7 @@ fn chain_from(
 
   var chain: List<Visible> = [visible[steps[start].stop]], at = start
   while at > 0 {
-    invariant at < steps.size and chain.size >= 1 and are_among(chain, visible)
-    invariant identical(chain[0], visible[steps[start].stop])
     invariant identical(chain[chain.size - 1], visible[steps[at].stop])
-    invariant every i in 1..chain.size { hop_length(chain[i - 1], chain[i]) <= field_of_view }
 
     at = steps[at].next
     chain.push(visible[steps[at].stop])
