@@ -3,7 +3,7 @@ import json { Json }
 import ./award { found_objects, has_found }
 import ./catalog { Object }
 import ./clouds { Cover, is_cloudy, Patch }
-import ./forecast { Forecast }
+import ./forecast { Forecast, time_left }
 import ./misses { Misses, was_too_faint_tonight }
 import ./observer { Entry, Setup }
 import ./site { clears, Site }
@@ -42,6 +42,9 @@ pub fn pick(situation: Situation) -> Offer {
   }
 
   claim if succeeds { situation.site.sky(situation.now).sun().altitude <= -6 }
+  claim if succeeds {
+    result.minutes_left == situation.time_left(result.target()) >= 5
+  }
 
   if situation.site.sky(situation.now).sun().altitude > dusk { fail NoTarget.daylight }
   visible = visible_objects(situation)
@@ -70,6 +73,10 @@ spec fn is_in_clear_sky(stop: Visible, situation: Situation) -> Bool {
     and stop.position == situation.site.sky(situation.now).position_of(stop.direction)
     and clears(situation.site.skyline, stop.position)
     and not is_cloudy(situation.patches, stop.position, situation.now)
+}
+
+spec fn Situation.time_left(self, target: Visible) -> Int {
+  time_left(@site, target.direction, @now)
 }
 
 fn Situation.misses(self) -> Misses { Misses(@log, @setup.site, @catalog, @now) }
@@ -105,7 +112,9 @@ data Candidate { at: Size, minutes_left: Int }
 // The visible objects that she might be sent to, best first.
 fn ranked_candidates(visible: [Visible], situation: Situation) -> List<Candidate> {
   claim every candidate in result {
-    candidate.at < visible.size and not has_found(situation.log, visible[candidate.at].id)
+    candidate.at < visible.size
+      and not has_found(situation.log, visible[candidate.at].id)
+      and candidate.minutes_left == situation.time_left(visible[candidate.at]) >= 5
   }
 
   found = found_objects(situation.log)
