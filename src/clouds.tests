@@ -1,4 +1,6 @@
+import random
 import ./catalog { Declination, RightAscension }
+import ./plain_sky { any_point, distance, moved, Point }
 import ./sky { Azimuth, Degrees, Latitude, Sky }
 
 const reported = Moment.from_seconds(1_800_000_000)
@@ -30,4 +32,22 @@ test "the object that was reported stays hidden for as long as its patch lasts" 
   (object, later) = (sky.direction(ra, dec), reported + 30m - 1ms)
   patch = patch_around(Sky(latitude, 0.0, reported).position_of(object), reported)
   expect Cover([patch], later).hides(Sky(latitude, 0.0, later).position_of(object))
+}
+
+// The nearest position to a point, and exactly where that is.
+fn rounded(point: Point) -> (Position, Point) {
+  azimuth = (point.around * 100.0).round().to_int_clamped(0, 36_000) % 36_000
+  altitude = (point.up * 100.0).round().to_int_clamped(-9_000, 9_000)
+  position = Position { azimuth: Degrees.units(azimuth), altitude: Degrees.units(altitude) }
+  (position, Point { around: F64(position.azimuth), up: F64(position.altitude) })
+}
+
+test "anywhere in the sky, a patch hides what's within 15° by a separate formula" (seed: u64) {
+  var rng = random.new(seed)
+  (center, middle) = rounded(any_point(edit rng))
+  for away in [rng.float() * 180.0, rng.float() * 15.0, 14.98, 15.02] {
+    (position, point) = rounded(moved(middle, rng.float() * 360.0, away))
+    expect cover(center.azimuth, center.altitude).hides(position)
+      == (distance(middle, point) <= 15.0)
+  }
 }

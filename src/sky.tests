@@ -1,5 +1,7 @@
 // The numbered examples are worked in Meeus's Astronomical Algorithms.
+import random
 import time
+import ./plain_sky { any_moment, any_point, distance, moved, Point }
 
 fn at(text: Str) -> Moment { time.parse(text) else panic("that's a time") }
 
@@ -53,5 +55,32 @@ test "any place and time has a position that's in range" (
   sky = Sky(latitude, longitude, now)
   for position in [sky.position_of(direction(ra, dec)), sky.sun()] {
     expect -90 <= position.altitude <= 90 and 0 <= position.azimuth < 360
+  }
+}
+
+fn Position.point(self) -> Point { Point { around: F64(@azimuth), up: F64(@altitude) } }
+
+test "from anywhere on Earth, stars and the Sun are where separate formulas put them" (
+  latitude: Latitude,
+  longitude: Longitude,
+  seed: u64,
+) {
+  var rng = random.new(seed)
+  for _ in 0..20 {
+    (now, star) = (any_moment(edit rng), any_point(edit rng))
+    sky = Sky(latitude, longitude, now)
+    position = sky.position_of(direction(star.around, star.up))
+    expect distance(position.point(), plain_sky.position(star, latitude, longitude, now)) < 0.02
+    expect distance(sky.sun().point(), plain_sky.sun(latitude, longitude, now)) < 0.02
+  }
+}
+
+test "a separation is the true angle rounded up, at any size and anywhere in the sky" (seed: u64) {
+  var rng = random.new(seed)
+  for scale in [0.02, 1.0, 10.0, 179.0] {
+    (from, angle) = (any_point(edit rng), rng.float() * scale)
+    to = moved(from, rng.float() * 360.0, angle)
+    rounded = F64(separation(direction(from.around, from.up), direction(to.around, to.up)))
+    expect angle - 1e-9 <= rounded < angle + 0.01 + 1e-9
   }
 }
