@@ -1,4 +1,5 @@
 // The patches of sky that members have reported cloudy.
+import ./geometry { cosine_between, on_sphere }
 import ./sky { Direction, Position }
 
 // The sky turns 7.5° at most while a patch lasts, so the object that was reported stays inside it.
@@ -20,6 +21,12 @@ pub type Cover { centers: List<Direction> }
 pub fn Cover.new(patches: [Patch], now: Moment) -> Cover {
   claim every position: Position { result.hides(position) == is_cloudy(patches, position, now) }
 
+  prove every a: Position {
+    every b: Position {
+      is_within_radius(a.direction(), b.direction()) == is_within_15_degrees(a, b)
+    }
+  }
+
   Cover {
     centers: patches.filter(patch => now < patch.until).map(patch => patch.center.direction()),
   }
@@ -36,6 +43,13 @@ fn is_within_radius(a: Direction, b: Direction) -> Bool { a.dot(b) >= cosine_of_
 
 pub spec fn is_cloudy(patches: [Patch], position: Position, now: Moment) -> Bool {
   any patch in patches {
-    now < patch.until and is_within_radius(patch.center.direction(), position.direction())
+    now < patch.until and is_within_15_degrees(patch.center, position)
   }
+}
+
+pub spec fn is_within_15_degrees(a: Position, b: Position) -> Bool {
+  cosine_between(
+    on_sphere(F64(a.azimuth), F64(a.altitude)),
+    on_sphere(F64(b.azimuth), F64(b.altitude)),
+  ) >= 0.9659258262890683
 }

@@ -4,10 +4,11 @@ import ./award { found_objects, has_found }
 import ./catalog { Object }
 import ./clouds { Cover, is_cloudy, Patch }
 import ./forecast { Forecast, time_left }
+import ./geometry { on_sphere }
 import ./misses { Misses, was_too_faint_tonight }
 import ./observer { Entry, Setup }
 import ./site { clears, Site }
-import ./sky { Degrees }
+import ./sky { Degrees, Direction }
 import ./star_hop { can_follow, Eyes, Visible }
 
 // All that a pick depends on. `for_awards` is the objects of the awards that she hasn't earned.
@@ -69,7 +70,8 @@ fn Situation.eyes(self) -> Eyes {
 
 // The stop is where its coordinates put it, and neither a rooftop nor a cloud is in the way.
 spec fn is_in_clear_sky(stop: Visible, situation: Situation) -> Bool {
-  identical(stop.direction, stop.object.direction())
+  (x, y, z) = on_sphere(stop.object.ra, stop.object.dec)
+  identical(stop.direction, Direction { x, y, z })
     and stop.position == situation.site.sky(situation.now).position_of(stop.direction)
     and clears(situation.site.skyline, stop.position)
     and not is_cloudy(situation.patches, stop.position, situation.now)

@@ -4,6 +4,7 @@
 // Nutation and aberration are left out, which moves a position by less than 0.02°. So is
 // refraction, which only lifts an object further above the rooftops.
 import vectors { Vec3, vec3 }
+import ./geometry { degrees_between }
 
 pub type Latitude = F64 where -90.0 <= it <= 90.0, "must be -90 to 90 degrees"
 
@@ -31,8 +32,18 @@ pub fn Position.direction(self) -> Direction { direction(F64(@azimuth), F64(@alt
 
 // The angle between two directions. It's rounded up, so that a hop never seems shorter than it is.
 pub fn separation(a: Direction, b: Direction) -> Degrees {
+  spec degrees = degrees_between((a.x, a.y, a.z), (b.x, b.y, b.z))
+  claim -360 <= result <= 360 and F64(result.units) == (degrees * 100.0).ceil()
+
   radians = a.cross(b).length().atan2(a.dot(b))
-  from_hundredths((radians.to_degrees() * 100.0).ceil())
+  prove identical(radians.to_degrees(), degrees)
+  rounded_up(radians.to_degrees() * 100.0)
+}
+
+fn rounded_up(hundredths: F64) -> Degrees {
+  claim -360 <= result <= 360 and F64(result.units) == hundredths.ceil()
+
+  from_hundredths(hundredths.ceil())
 }
 
 fn to_degrees(radians: F64) -> Degrees { from_hundredths((radians.to_degrees() * 100.0).round()) }

@@ -1,5 +1,6 @@
 // Finds a chain of stars that leads from one that the naked eye can see to a target.
 import ./catalog { Object }
+import ./geometry { degrees_between }
 import ./observer { FieldOfView }
 import ./sky { Degrees, Direction, Position }
 
@@ -12,6 +13,18 @@ pub fn hop_length(from: Visible, to: Visible) -> Degrees {
   sky.separation(from.direction, to.direction)
 }
 
+fn is_one_hop(from: Visible, to: Visible, field_of_view: FieldOfView) -> Bool {
+  claim result == fits(from, to, field_of_view)
+
+  hop_length(from, to) <= field_of_view
+}
+
+// The angle between the two is no more than the field is wide. Both are in hundredths of a degree.
+pub spec fn fits(from: Visible, to: Visible, field_of_view: FieldOfView) -> Bool {
+  (a, b) = (from.direction, to.direction)
+  (degrees_between((a.x, a.y, a.z), (b.x, b.y, b.z)) * 100.0).ceil() <= F64(field_of_view.units)
+}
+
 fn Eyes.can_start_at(self, object: Object) -> Bool {
   object.kind.is_star and object.magnitude <= @naked_eye_magnitude
 }
@@ -21,7 +34,7 @@ pub spec fn can_follow(chain: [Visible], eyes: Eyes) -> Bool {
   chain.size >= 1
     and (chain[0].object.kind is :star | :double_star)
     and chain[0].object.magnitude <= eyes.naked_eye_magnitude
-    and every i in 1..chain.size { hop_length(chain[i - 1], chain[i]) <= eyes.field_of_view }
+    and every i in 1..chain.size { fits(chain[i - 1], chain[i], eyes.field_of_view) }
 }
 
 // Finds the first of `targets`, which are positions in `visible`, that a chain leads to. Returns
@@ -54,10 +67,10 @@ pub spec fn are_among(chain: [Visible], visible: [Visible]) -> Bool {
 // The first step is the target itself.
 data Step { stop: Size, next: Size }
 
-spec fn are_linked(steps: [Step], visible: [Visible], field_of_view: Degrees) -> Bool {
+spec fn are_linked(steps: [Step], visible: [Visible], field_of_view: FieldOfView) -> Bool {
   (every step in steps { step.stop < visible.size }) and every i in 1..steps.size {
     steps[i].next < i
-      and hop_length(visible[steps[i].stop], visible[steps[steps[i].next].stop]) <= field_of_view
+      and fits(visible[steps[i].stop], visible[steps[steps[i].next].stop], field_of_view)
   }
 }
 
@@ -95,13 +108,13 @@ fn chain_from(
   start: Size,
   steps: [Step],
   visible: [Visible],
-  field_of_view: Degrees,
+  field_of_view: FieldOfView,
 ) -> List<Visible> {
   proved require start < steps.size and are_linked(steps, visible, field_of_view)
   claim result.size >= 1 and are_among(result, visible)
   claim identical(result[0], visible[steps[start].stop])
   claim identical(result[result.size - 1], visible[steps[0].stop])
-  claim every i in 1..result.size { hop_length(result[i - 1], result[i]) <= field_of_view }
+  claim every i in 1..result.size { fits(result[i - 1], result[i], field_of_view) }
 
   var chain: List<Visible> = [visible[steps[start].stop]], at = start
   while at > 0 {
@@ -144,10 +157,10 @@ fn Unvisited.take_near(
   edit self,
   here: Visible,
   visible: [Visible],
-  field_of_view: Degrees,
+  field_of_view: FieldOfView,
 ) -> List<Size> {
   claim every star in result {
-    star < visible.size and hop_length(visible[star], here) <= field_of_view
+    star < visible.size and fits(visible[star], here, field_of_view)
   }
 
   (x, y, z) = @cube_of(here.direction)
@@ -157,11 +170,7 @@ fn Unvisited.take_near(
       @cubes.get((x + offset % 3 - 1, y + offset / 3 % 3 - 1, z + offset / 9 - 1)) else continue
     var far = List<Size>()
     for star in stars {
-      if hop_length(visible[star], here) <= field_of_view {
-        near.push(star)
-      } else {
-        far.push(star)
-      }
+      if is_one_hop(visible[star], here, field_of_view) { near.push(star) } else { far.push(star) }
     }
 
     stars = far
