@@ -32,7 +32,9 @@ pub NoTarget is Json
 
 pub fn pick(situation: Situation) -> Offer {
   claim if succeeds {
-    every stop in result.chain { is_in_clear_sky(stop, situation) }
+    every stop in result.chain {
+      is_in_catalog(stop, situation) and is_in_clear_sky(stop, situation)
+    }
   }
 
   claim if succeeds { can_follow(result.chain, situation.eyes()) }
@@ -68,6 +70,10 @@ fn Situation.eyes(self) -> Eyes {
   Eyes { field_of_view: @setup.field_of_view, naked_eye_magnitude: @site.naked_eye_magnitude }
 }
 
+spec fn is_in_catalog(stop: Visible, situation: Situation) -> Bool {
+  any listed in situation.catalog { listed.0 == stop.id and identical(listed.1, stop.object) }
+}
+
 // The stop is where its coordinates put it, and neither a rooftop nor a cloud is in the way.
 spec fn is_in_clear_sky(stop: Visible, situation: Situation) -> Bool {
   (x, y, z) = on_sphere(stop.object.ra, stop.object.dec)
@@ -90,7 +96,9 @@ spec fn is_bright_enough(stop: Visible, situation: Situation) -> Bool {
 
 fn visible_objects(situation: Situation) -> List<Visible> {
   claim every seen in result {
-    is_in_clear_sky(seen, situation) and is_bright_enough(seen, situation)
+    is_in_catalog(seen, situation)
+      and is_in_clear_sky(seen, situation)
+      and is_bright_enough(seen, situation)
   }
 
   (overhead, cover) = (situation.site.sky(situation.now), Cover(situation.patches, situation.now))

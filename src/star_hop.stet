@@ -29,12 +29,18 @@ fn Eyes.can_start_at(self, object: Object) -> Bool {
   object.kind.is_star and object.magnitude <= @naked_eye_magnitude
 }
 
-// A chain begins at a naked-eye star, and each of its hops fits the field of view.
+spec fn can_hop(from: Visible, to: Visible, field_of_view: FieldOfView) -> Bool {
+  is_star(from) and fits(from, to, field_of_view)
+}
+
+spec fn is_star(stop: Visible) -> Bool { stop.object.kind is :star | :double_star }
+
+// A chain begins at a naked-eye star, and each hop is from a star and fits the field of view.
 pub spec fn can_follow(chain: [Visible], eyes: Eyes) -> Bool {
   chain.size >= 1
-    and (chain[0].object.kind is :star | :double_star)
+    and is_star(chain[0])
     and chain[0].object.magnitude <= eyes.naked_eye_magnitude
-    and every i in 1..chain.size { fits(chain[i - 1], chain[i], eyes.field_of_view) }
+    and every i in 1..chain.size { can_hop(chain[i - 1], chain[i], eyes.field_of_view) }
 }
 
 // Finds the first of `targets`, which are positions in `visible`, that a chain leads to. Returns
@@ -70,7 +76,7 @@ data Step { stop: Size, next: Size }
 spec fn are_linked(steps: [Step], visible: [Visible], field_of_view: FieldOfView) -> Bool {
   (every step in steps { step.stop < visible.size }) and every i in 1..steps.size {
     steps[i].next < i
-      and fits(visible[steps[i].stop], visible[steps[steps[i].next].stop], field_of_view)
+      and can_hop(visible[steps[i].stop], visible[steps[steps[i].next].stop], field_of_view)
   }
 }
 
@@ -82,6 +88,8 @@ fn search_from(
   edit unvisited: Unvisited,
 ) -> List<Visible>? {
   require target < visible.size
+  proved require unvisited.has_only_stars(visible)
+  claim unvisited.has_only_stars(visible)
   claim if result is some(chain) {
     can_follow(chain, eyes)
       and identical(chain[chain.size - 1], visible[target])
@@ -114,7 +122,7 @@ fn chain_from(
   claim result.size >= 1 and are_among(result, visible)
   claim identical(result[0], visible[steps[start].stop])
   claim identical(result[result.size - 1], visible[steps[0].stop])
-  claim every i in 1..result.size { fits(result[i - 1], result[i], field_of_view) }
+  claim every i in 1..result.size { can_hop(result[i - 1], result[i], field_of_view) }
 
   var chain: List<Visible> = [visible[steps[start].stop]], at = start
   while at > 0 {
@@ -132,7 +140,15 @@ fn chain_from(
 type Unvisited { cube_width: F64, cubes: Map<Cube, List<Size>> = Map() }
 type Cube = (Int, Int, Int)
 
+spec fn Unvisited.has_only_stars(self, visible: [Visible]) -> Bool {
+  every _, stars in @cubes {
+    every star in stars { star < visible.size and is_star(visible[star]) }
+  }
+}
+
 fn Unvisited.new(visible: [Visible], field_of_view: FieldOfView) -> Unvisited {
+  claim result.has_only_stars(visible)
+
   var unvisited = Unvisited { cube_width: F64(field_of_view).to_radians() }
   for at, seen in visible {
     if not seen.object.kind.is_star { continue }
@@ -159,8 +175,10 @@ fn Unvisited.take_near(
   visible: [Visible],
   field_of_view: FieldOfView,
 ) -> List<Size> {
+  proved require @has_only_stars(visible)
+  claim @has_only_stars(visible)
   claim every star in result {
-    star < visible.size and fits(visible[star], here, field_of_view)
+    star < visible.size and can_hop(visible[star], here, field_of_view)
   }
 
   (x, y, z) = @cube_of(here.direction)
