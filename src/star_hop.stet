@@ -1,4 +1,6 @@
 // Finds a chain of stars that leads from one that the naked eye can see to a target.
+part proofs/dead_ends
+
 import ./catalog { Object }
 import ./geometry { degrees_between }
 import ./observer { FieldOfView }
@@ -35,12 +37,42 @@ spec fn can_hop(from: Visible, to: Visible, field_of_view: FieldOfView) -> Bool 
 
 spec fn is_star(stop: Visible) -> Bool { stop.object.kind is :star | :double_star }
 
+spec fn is_naked_eye_star(stop: Visible, eyes: Eyes) -> Bool {
+  is_star(stop) and stop.object.magnitude <= eyes.naked_eye_magnitude
+}
+
 // A chain begins at a naked-eye star, and each hop is from a star and fits the field of view.
 pub spec fn can_follow(chain: [Visible], eyes: Eyes) -> Bool {
   chain.size >= 1
-    and is_star(chain[0])
-    and chain[0].object.magnitude <= eyes.naked_eye_magnitude
+    and is_naked_eye_star(chain[0], eyes)
     and every i in 1..chain.size { can_hop(chain[i - 1], chain[i], eyes.field_of_view) }
+}
+
+// This is true of any chain that she can follow, since a straight line is shorter than an arc. The
+// prover has no trigonometry, so that much is only tested.
+pub spec fn can_be_found(chain: [Visible], eyes: Eyes) -> Bool {
+  can_follow(chain, eyes)
+    and every i in 1..chain.size { is_short_hop(chain[i - 1], chain[i], eyes.field_of_view) }
+}
+
+spec fn is_short_hop(from: Visible, to: Visible, field_of_view: FieldOfView) -> Bool {
+  can_hop(from, to, field_of_view) and is_short(from, to, field_of_view)
+}
+
+// Along each axis, its ends are less than one field apart. Only claims and tests call this.
+fn is_short(from: Visible, to: Visible, field_of_view: FieldOfView) -> Bool {
+  (a, b) = (in_fields(from.direction, field_of_view), in_fields(to.direction, field_of_view))
+  are_close(a.0, b.0) and are_close(a.1, b.1) and are_close(a.2, b.2)
+}
+
+// A sphere's radius is at most 5,730 fields. The margin is for rounding.
+fn are_close(a: F64, b: F64) -> Bool {
+  a.abs() <= 6_000.0 and b.abs() <= 6_000.0 and (a - b).abs() <= 0.9999999995
+}
+
+fn in_fields(direction: Direction, field_of_view: FieldOfView) -> (F64, F64, F64) {
+  width = F64(field_of_view).to_radians()
+  (direction.x / width, direction.y / width, direction.z / width)
 }
 
 // Finds the first of `targets`, which are positions in `visible`, that a chain leads to. Returns
@@ -54,13 +86,32 @@ pub fn first_reachable(visible: [Visible], targets: [Size], eyes: Eyes) -> (Size
       and are_among(chain, visible)
   }
 
+  // No chain leads to any of the targets that it passed over.
+  claim every i in 0..(if result is some((chosen, _)) { chosen } else { targets.size }) {
+    targets[i] < visible.size and is_out_of_reach(visible[targets[i]], visible, eyes)
+  }
+
   // A search that fails has only visited stars that lead nowhere, so the next one can skip them.
   var unvisited = Unvisited(visible, eyes.field_of_view)
   for chosen, target in targets {
+    invariant unvisited.is_ready(visible, eyes)
+    invariant every i in 0..chosen {
+      targets[i] < visible.size and is_out_of_reach(visible[targets[i]], visible, eyes)
+    }
+
     if search_from(target, visible, eyes, edit unvisited) is some(chain) { return (chosen, chain) }
+    proof dead_end_is_out_of_reach(unvisited, visible[target], visible, eyes)
   }
 
   none
+}
+
+pub spec fn is_out_of_reach(target: Visible, visible: [Visible], eyes: Eyes) -> Bool {
+  every chain: List<Visible> {
+    if can_be_found(chain, eyes) and are_among(chain, visible) {
+      not identical(chain[chain.size - 1], target)
+    }
+  }
 }
 
 pub spec fn are_among(chain: [Visible], visible: [Visible]) -> Bool {
@@ -88,8 +139,11 @@ fn search_from(
   edit unvisited: Unvisited,
 ) -> List<Visible>? {
   require target < visible.size
-  proved require unvisited.has_only_stars(visible)
-  claim unvisited.has_only_stars(visible)
+  proved require unvisited.is_ready(visible, eyes)
+  claim if result is none {
+    unvisited.is_ready(visible, eyes) and unvisited.is_dead_end(visible[target], visible, eyes)
+  }
+
   claim if result is some(chain) {
     can_follow(chain, eyes)
       and identical(chain[chain.size - 1], visible[target])
@@ -99,12 +153,19 @@ fn search_from(
   var steps: List<Step> = [Step { stop: target, next: 0 }], at: Size = 0
   while at < steps.size {
     invariant are_linked(steps, visible, eyes.field_of_view)
+    invariant unvisited.has_only_stars(visible) and unvisited.field_of_view == eyes.field_of_view
+    invariant at <= steps.size and steps.size >= 1 and steps[0].stop == target
+    invariant every i in 0..at { unvisited.is_dead_end(visible[steps[i].stop], visible, eyes) }
+    invariant every star in 0..visible.size {
+      if is_star(visible[star]) and not unvisited.has(star, visible) {
+        unvisited.is_dead_end(visible[star], visible, eyes)
+          or any step in steps { step.stop == star }
+      }
+    }
 
     here = visible[steps[at].stop]
     if eyes.can_start_at(here.object) { return chain_from(at, steps, visible, eyes.field_of_view) }
-    for star in unvisited.take_near(here, visible, eyes.field_of_view) {
-      steps.push(Step { stop: star, next: at })
-    }
+    for star in unvisited.take_near(here, visible) { steps.push(Step { stop: star, next: at }) }
 
     at += 1
   }
@@ -137,63 +198,91 @@ fn chain_from(
 
 // The stars that no search has reached yet. Their directions are sorted into cubes as wide as the
 // field of view, so all that are within one hop of a point are in the 27 cubes around it.
-type Unvisited { cube_width: F64, cubes: Map<Cube, List<Size>> = Map() }
+type Unvisited { field_of_view: FieldOfView, cubes: Map<Cube, List<Size>> = Map() }
 type Cube = (Int, Int, Int)
 
-spec fn Unvisited.has_only_stars(self, visible: [Visible]) -> Bool {
-  every _, stars in @cubes {
-    every star in stars { star < visible.size and is_star(visible[star]) }
-  }
-}
-
 fn Unvisited.new(visible: [Visible], field_of_view: FieldOfView) -> Unvisited {
-  claim result.has_only_stars(visible)
+  claim result.field_of_view == field_of_view and result.has_only_stars(visible)
+  claim every star in 0..visible.size {
+    if is_star(visible[star]) { result.has(star, visible) }
+  }
 
-  var unvisited = Unvisited { cube_width: F64(field_of_view).to_radians() }
+  var unvisited = Unvisited { field_of_view }
   for at, seen in visible {
+    invariant unvisited.field_of_view == field_of_view and unvisited.has_only_stars(visible)
+    invariant every star in 0..at {
+      if is_star(visible[star]) { unvisited.has(star, visible) }
+    }
+
     if not seen.object.kind.is_star { continue }
-    cube = unvisited.cube_of(seen.direction)
-    unvisited.cubes.get_or_insert(cube, []).push(at)
+    unvisited.cubes.get_or_insert(cube_of(seen, field_of_view), []).push(at)
   }
 
   unvisited
 }
 
-fn Unvisited.cube_of(self, direction: Direction) -> Cube {
-  (@layer(direction.x), @layer(direction.y), @layer(direction.z))
+fn cube_of(stop: Visible, field_of_view: FieldOfView) -> Cube {
+  claim result == cube_at(stop, field_of_view)
+
+  width = F64(field_of_view).to_radians()
+  Direction { x, y, z } = stop.direction
+  (layer(x / width), layer(y / width), layer(z / width))
 }
 
-fn Unvisited.layer(self, coordinate: F64) -> Int {
-  (coordinate / @cube_width).floor().to_int(-10_000, 10_000)
-    else panic("a field is at least 0.01° wide")
+fn layer(scaled: F64) -> Int {
+  scaled.floor().to_int(-10_000, 10_000) else panic("a field is at least 0.01° wide")
 }
 
 // Removes the stars that are within one hop of `here`, and returns them, brightest first.
-fn Unvisited.take_near(
-  edit self,
-  here: Visible,
-  visible: [Visible],
-  field_of_view: FieldOfView,
-) -> List<Size> {
+fn Unvisited.take_near(edit self, here: Visible, visible: [Visible]) -> List<Size> {
   proved require @has_only_stars(visible)
-  claim @has_only_stars(visible)
-  claim every star in result {
-    star < visible.size and can_hop(visible[star], here, field_of_view)
+  claim @has_moved(old self, result, here, visible)
+  claim every star in 0..visible.size {
+    if is_short_hop(visible[star], here, @field_of_view) { not @has(star, visible) }
   }
 
-  (x, y, z) = @cube_of(here.direction)
+  (x, y, z) = cube_of(here, @field_of_view)
   var near = List<Size>()
   for offset in 0..27 {
-    edit stars =
-      @cubes.get((x + offset % 3 - 1, y + offset / 3 % 3 - 1, z + offset / 9 - 1)) else continue
-    var far = List<Size>()
-    for star in stars {
-      if is_one_hop(visible[star], here, field_of_view) { near.push(star) } else { far.push(star) }
+    invariant @has_moved(old self, near, here, visible)
+    invariant every star in 0..visible.size {
+      if is_short_hop(visible[star], here, @field_of_view)
+          and offset_from(here, visible[star], @field_of_view) < offset {
+        not @has(star, visible)
+      }
     }
 
-    stars = far
+    cube = (x + offset % 3 - 1, y + offset / 3 % 3 - 1, z + offset / 9 - 1)
+    proof { short_hops_are_neighbors(here, visible, @field_of_view) }
+    near.append(@take_from(cube, here, visible))
   }
 
+  proof { short_hops_are_neighbors(here, visible, @field_of_view) }
   near.sort_by(star => visible[star].object.magnitude)
+  near
+}
+
+// Does that for one cube.
+fn Unvisited.take_from(edit self, cube: Cube, here: Visible, visible: [Visible]) -> List<Size> {
+  proved require @has_only_stars(visible)
+  claim @has_moved(old self, result, here, visible)
+  claim every star in 0..visible.size {
+    if cube_at(visible[star], @field_of_view) == cube
+        and fits(visible[star], here, @field_of_view) {
+      not @has(star, visible)
+    }
+  }
+
+  field_of_view = @field_of_view
+  edit stars = @cubes.get(cube) else return []
+  var near = List<Size>(), far = List<Size>()
+  for done, star in stars {
+    invariant every kept in far { stars.has(kept) }
+    invariant every i in 0..done { near.has(stars[i]) or far.has(stars[i]) }
+
+    if is_one_hop(visible[star], here, field_of_view) { near.push(star) } else { far.push(star) }
+  }
+
+  stars = far
   near
 }

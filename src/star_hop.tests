@@ -1,5 +1,6 @@
 import random
 import ./catalog { Kind }
+import ./plain_sky { any_point, moved }
 
 const binoculars = Eyes { field_of_view: 5, naked_eye_magnitude: 3.0 }
 
@@ -84,4 +85,29 @@ test "it finds the first target that has a chain, in the fewest hops" (
   expected = List.filled_by(40, i => i).first_where(i => counts.has(i)).map(i => (i, counts[i]))
   found = first_reachable(visible, List.filled_by(40, i => Size(i)), eyes)
   expect found.map(((chosen, chain)) => (Int(chosen), chain.size - 1)) == expected
+}
+
+// The proof that no chain is overlooked covers only short hops, so each hop that fits has to be
+// one.
+fn fits_and_is_short(from: Visible, to: Visible, field: FieldOfView) -> Bool {
+  is_one_hop(from, to, field) and is_short(from, to, field)
+}
+
+test "the longest hop of each field is short, even if it runs straight along an axis" {
+  for hundredths in 1..=18_000 {
+    half = F64(hundredths) / 200.0 - 1e-12
+    (south, north) = (seen("s", :star, 0.0, -half, 1.0), seen("n", :star, 0.0, half, 1.0))
+    expect fits_and_is_short(south, north, Degrees.units(hundredths))
+  }
+}
+
+test "a hop that just fits is short, anywhere in the sky" (seed: u64, field: FieldOfView) {
+  var rng = random.new(seed)
+  from = any_point(edit rng)
+  to = moved(from, rng.float() * 360.0, F64(field) - 1e-8)
+  expect fits_and_is_short(
+    seen("from", :star, from.around, from.up, 1.0),
+    seen("to", :star, to.around, to.up, 1.0),
+    field,
+  )
 }
