@@ -21,6 +21,11 @@ pub fn Misses.new(log: [Entry], site: Str, catalog: [(Text, Object)], now: Momen
     result.is_resting(object) == was_too_faint_tonight(log, site, object, now)
   }
 
+  claim every object: Text { result.history(object) == history_in(log, site, object) }
+  claim every object: Object {
+    result.is_doubtful(object) == is_likely_too_faint(log, site, catalog, object, now)
+  }
+
   var clouded_over = Set<Text>(), too_faint = Set<Text>(), too_faint_tonight = Set<Text>()
   for entry in log {
     if entry.outcome is :clouded_over { clouded_over.add(entry.object) }
@@ -41,13 +46,34 @@ pub fn Misses.new(log: [Entry], site: Str, catalog: [(Text, Object)], now: Momen
 const one_night = 12h
 
 fn brightest_of_each_kind(ids: Set<Text>, catalog: [(Text, Object)]) -> Map<Kind, F64> {
+  claim are_brightest(result, ids, catalog)
+
   var brightest = Map<Kind, F64>()
-  for (id, object) in catalog {
+  for at, (id, object) in catalog {
+    invariant are_brightest(brightest, ids, catalog[..at])
+
     if not ids.has(id) { continue }
     brightest[object.kind] = min(object.magnitude, brightest.get(object.kind) else object.magnitude)
   }
 
   brightest
+}
+
+spec fn are_brightest(
+  brightest: Map<Kind, F64>,
+  ids: Set<Text>,
+  catalog: [(Text, Object)],
+) -> Bool {
+  (every listed in catalog {
+    if ids.has(listed.0) {
+      brightest.get(listed.1.kind) is some(magnitude) and magnitude <= listed.1.magnitude
+    }
+  })
+    and every kind, magnitude in brightest {
+      any listed in catalog {
+        ids.has(listed.0) and listed.1.kind == kind and listed.1.magnitude == magnitude
+      }
+    }
 }
 
 // She isn't sent to it again tonight, as a target or as a star to hop by.
@@ -75,4 +101,34 @@ pub spec fn was_too_faint_tonight(log: [Entry], site: Str, object: Str, now: Mom
       and entry.site == site
       and now - entry.at < 12h
   }
+}
+
+pub spec fn history_in(log: [Entry], site: Str, object: Str) -> History {
+  if any entry in log {
+    entry.object == object and entry.outcome is :too_faint and entry.site == site
+  } {
+    return :too_faint
+  }
+
+  if any entry in log { entry.object == object and entry.outcome is :clouded_over } {
+    return :clouded_over
+  }
+
+  :untried
+}
+
+pub spec fn is_likely_too_faint(
+  log: [Entry],
+  site: Str,
+  catalog: [(Text, Object)],
+  object: Object,
+  now: Moment,
+) -> Bool {
+  any listed in catalog {
+    was_too_faint_tonight(log, site, listed.0, now) and is_as_hard(object, listed.1)
+  }
+}
+
+spec fn is_as_hard(object: Object, missed: Object) -> Bool {
+  object.kind == missed.kind and object.magnitude >= missed.magnitude
 }
