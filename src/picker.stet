@@ -5,11 +5,11 @@ import ./catalog { Object }
 import ./clouds { Cover, is_cloudy, Patch }
 import ./forecast { Forecast, time_left }
 import ./geometry { on_sphere }
-import ./misses { Misses, was_too_faint_tonight }
+import ./misses { history_in, is_likely_too_faint, Misses, was_too_faint_tonight }
 import ./observer { Entry, Setup }
 import ./site { clears, Site }
 import ./sky { Degrees, Direction }
-import ./star_hop { can_follow, Eyes, Visible }
+import ./star_hop { are_among, can_be_found, can_follow, Eyes, Visible }
 
 // All that a pick depends on. `for_awards` is the objects of the awards that she hasn't earned.
 pub data Situation {
@@ -32,21 +32,24 @@ pub NoTarget is Json
 
 pub fn pick(situation: Situation) -> Offer {
   claim if succeeds {
-    every stop in result.chain {
-      is_in_catalog(stop, situation) and is_in_clear_sky(stop, situation)
-    }
+    every stop in result.chain { is_in_view(stop, situation) }
   }
 
   claim if succeeds { can_follow(result.chain, situation.eyes()) }
-  claim if succeeds { not has_found(situation.log, result.target().id) }
+  claim if succeeds { is_wanted(result.target(), situation) }
+  claim if succeeds { result.minutes_left == situation.time_left(result.target()) }
 
-  claim if succeeds {
-    every stop in result.chain { is_bright_enough(stop, situation) }
+  spec is_dark = situation.site.sky(situation.now).sun().altitude <= -6
+  claim (fails :daylight) == not is_dark
+  claim if is_dark {
+    (fails :nothing_in_view) == every target: Visible {
+      not (is_in_view(target, situation) and is_wanted(target, situation))
+    }
   }
 
-  claim if succeeds { situation.site.sky(situation.now).sun().altitude <= -6 }
-  claim if succeeds {
-    result.minutes_left == situation.time_left(result.target()) >= 5
+  // After dark, if there's a chain that she could be offered, then she's offered one.
+  claim every chain: List<Visible> {
+    if is_dark and could_offer(chain, situation) { succeeds }
   }
 
   if situation.site.sky(situation.now).sun().altitude > dusk { fail NoTarget.daylight }
@@ -55,6 +58,13 @@ pub fn pick(situation: Situation) -> Offer {
   if candidates.is_empty() { fail NoTarget.nothing_in_view }
 
   targets = candidates.map(candidate => candidate.at)
+  prove every way: List<Visible> {
+    if could_offer(way, situation) {
+      are_among(way, visible)
+        and any i in 0..targets.size { identical(way[way.size - 1], visible[targets[i]]) }
+    }
+  }
+
   (chosen, chain) =
     star_hop.first_reachable(visible, targets, situation.eyes()) else fail NoTarget.no_star_chain
   Offer { chain, minutes_left: candidates[chosen].minutes_left }
@@ -70,8 +80,26 @@ fn Situation.eyes(self) -> Eyes {
   Eyes { field_of_view: @setup.field_of_view, naked_eye_magnitude: @site.naked_eye_magnitude }
 }
 
-spec fn is_in_catalog(stop: Visible, situation: Situation) -> Bool {
-  any listed in situation.catalog { listed.0 == stop.id and identical(listed.1, stop.object) }
+spec fn could_offer(chain: [Visible], situation: Situation) -> Bool {
+  can_be_found(chain, situation.eyes())
+    and (every stop in chain { is_in_view(stop, situation) })
+    and is_wanted(chain[chain.size - 1], situation)
+}
+
+spec fn is_wanted(target: Visible, situation: Situation) -> Bool {
+  (target.object.kind is not :star or situation.for_awards.has(target.id))
+    and not has_found(situation.log, target.id)
+    and situation.time_left(target) >= 5
+}
+
+spec fn is_in_view(stop: Visible, situation: Situation) -> Bool {
+  is_listed(stop, situation.catalog)
+    and is_in_clear_sky(stop, situation)
+    and is_bright_enough(stop, situation)
+}
+
+spec fn is_listed(stop: Visible, catalog: [(Text, Object)]) -> Bool {
+  any listed in catalog { listed.0 == stop.id and identical(listed.1, stop.object) }
 }
 
 // The stop is where its coordinates put it, and neither a rooftop nor a cloud is in the way.
@@ -95,16 +123,25 @@ spec fn is_bright_enough(stop: Visible, situation: Situation) -> Bool {
 }
 
 fn visible_objects(situation: Situation) -> List<Visible> {
-  claim every seen in result {
-    is_in_catalog(seen, situation)
-      and is_in_clear_sky(seen, situation)
-      and is_bright_enough(seen, situation)
+  claim every seen in result { is_in_view(seen, situation) }
+  claim every stop: Visible {
+    if is_in_view(stop, situation) {
+      any seen in result { identical(stop, seen) }
+    }
   }
 
   (overhead, cover) = (situation.site.sky(situation.now), Cover(situation.patches, situation.now))
   missed = situation.misses()
   var visible = List<Visible>()
-  for (id, object) in situation.catalog {
+  for at, (id, object) in situation.catalog {
+    invariant every stop: Visible {
+      if is_listed(stop, situation.catalog[..at])
+          and is_in_clear_sky(stop, situation)
+          and is_bright_enough(stop, situation) {
+        any seen in visible { identical(stop, seen) }
+      }
+    }
+
     if object.magnitude > situation.setup.limiting_magnitude or missed.is_resting(id) { continue }
     direction = object.direction()
     position = overhead.position_of(direction)
@@ -123,8 +160,14 @@ data Candidate { at: Size, minutes_left: Int }
 fn ranked_candidates(visible: [Visible], situation: Situation) -> List<Candidate> {
   claim every candidate in result {
     candidate.at < visible.size
-      and not has_found(situation.log, visible[candidate.at].id)
-      and candidate.minutes_left == situation.time_left(visible[candidate.at]) >= 5
+      and is_wanted(visible[candidate.at], situation)
+      and candidate.minutes_left == situation.time_left(visible[candidate.at])
+  }
+
+  claim every at in 0..visible.size {
+    if is_wanted(visible[at], situation) {
+      any candidate in result { candidate.at == at }
+    }
   }
 
   found = found_objects(situation.log)
