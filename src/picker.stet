@@ -5,7 +5,7 @@ import ./catalog { Object }
 import ./clouds { Cover, is_cloudy, Patch }
 import ./forecast { Forecast, time_left }
 import ./geometry { on_sphere }
-import ./misses { history_in, is_likely_too_faint, Misses, was_too_faint_tonight }
+import ./misses { History, history_in, is_likely_too_faint, Misses, was_too_faint_tonight }
 import ./observer { Entry, Setup }
 import ./site { clears, Site }
 import ./sky { Degrees, Direction }
@@ -52,6 +52,22 @@ pub fn pick(situation: Situation) -> Offer {
     if is_dark and could_offer(chain, situation) { succeeds }
   }
 
+  // None of the others comes before it.
+  claim every chain: List<Visible> {
+    if succeeds and could_offer(chain, situation) {
+      not comes_before(chain[chain.size - 1], result.target(), situation)
+    }
+  }
+
+  // The harm: she's never kept on something that can wait while another target is about to vanish.
+  claim every chain: List<Visible> {
+    if succeeds
+        and could_offer(chain, situation)
+        and is_last_chance(chain[chain.size - 1], situation) {
+      result.minutes_left <= situation.time_left(chain[chain.size - 1])
+    }
+  }
+
   if situation.site.sky(situation.now).sun().altitude > dusk { fail NoTarget.daylight }
   visible = visible_objects(situation)
   candidates = ranked_candidates(visible, situation)
@@ -90,6 +106,35 @@ spec fn is_wanted(target: Visible, situation: Situation) -> Bool {
   (target.object.kind is not :star or situation.for_awards.has(target.id))
     and not has_found(situation.log, target.id)
     and situation.time_left(target) >= 5
+}
+
+spec fn is_last_chance(target: Visible, situation: Situation) -> Bool {
+  situation.time_left(target) < 60 and not situation.doubts(target)
+}
+
+// The order in NOTES.md.
+spec fn comes_before(a: Visible, b: Visible, situation: Situation) -> Bool {
+  if situation.doubts(a) != situation.doubts(b) { return situation.doubts(b) }
+
+  (a_minutes, b_minutes) = (situation.time_left(a), situation.time_left(b))
+  if a_minutes != b_minutes and (a_minutes < 60 or b_minutes < 60) { return a_minutes < b_minutes }
+
+  (a_history, b_history) = (situation.history(a), situation.history(b))
+  if a_history != b_history { return a_history is :clouded_over or b_history is :too_faint }
+
+  for_awards = situation.for_awards
+  if for_awards.has(a.id) != for_awards.has(b.id) { return for_awards.has(a.id) }
+  if a_minutes != b_minutes { return a_minutes < b_minutes }
+  if a.object.magnitude != b.object.magnitude { return a.object.magnitude < b.object.magnitude }
+  a.id < b.id
+}
+
+spec fn Situation.doubts(self, target: Visible) -> Bool {
+  is_likely_too_faint(@log, @setup.site, @catalog, target.object, @now)
+}
+
+spec fn Situation.history(self, target: Visible) -> History {
+  history_in(@log, @setup.site, target.id)
 }
 
 spec fn is_in_view(stop: Visible, situation: Situation) -> Bool {
@@ -170,6 +215,12 @@ fn ranked_candidates(visible: [Visible], situation: Situation) -> List<Candidate
     }
   }
 
+  claim every later in 0..result.size {
+    every earlier in 0..later {
+      not comes_before(visible[result[later].at], visible[result[earlier].at], situation)
+    }
+  }
+
   found = found_objects(situation.log)
   forecast = Forecast(situation.site, situation.now)
   var candidates = List<Candidate>()
@@ -184,6 +235,7 @@ fn ranked_candidates(visible: [Visible], situation: Situation) -> List<Candidate
   }
 
   missed = situation.misses()
+  proof ranks_keep_the_order(missed, situation)
   candidates.sort_by(candidate => {
     rank(visible[candidate.at], candidate.minutes_left, missed, situation.for_awards)
   })
@@ -200,7 +252,7 @@ fn rank(
   minutes_left: Int,
   missed: Misses,
   for_awards: Set<Text>,
-) -> (Bool, Int, Int, Bool, Int, F64) {
+) -> (Bool, Int, Int, Bool, Int, F64, Str) {
   (
     missed.is_doubtful(target.object),
     min(minutes_left, urgent_minutes),
@@ -208,5 +260,18 @@ fn rank(
     not for_awards.has(target.id),
     minutes_left,
     target.object.magnitude,
+    target.id[..],
   )
+}
+
+proof fn ranks_keep_the_order(missed: Misses, situation: Situation) {
+  require identical(missed, situation.misses())
+  claim every a: Visible {
+    every b: Visible {
+      if comes_before(a, b, situation) {
+        rank(a, situation.time_left(a), missed, situation.for_awards)
+          < rank(b, situation.time_left(b), missed, situation.for_awards)
+      }
+    }
+  }
 }

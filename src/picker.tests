@@ -179,3 +179,8 @@ test "she gets each target once, and none is left to set while one that can wait
     }
   }
 }
+
+test "of two targets that tie in everything, the lower id comes first" {
+  twins = [object("b", :galaxy, 200.0, -0.0), object("a", :galaxy, 200.0, 0.0)]
+  expect tour(evening(twins)) == ["a", "b"] and tour(evening(twins.reversed())) == ["a", "b"]
+}
