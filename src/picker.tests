@@ -3,8 +3,9 @@ import time
 import ./catalog { Kind }
 import ./names { Id }
 import ./observer { Outcome }
+import ./plain_picker { any_night, Goal, goals }
 import ./site { Rooftop }
-import ./sky { Position }
+import ./sky { Latitude, Longitude, Position }
 
 // At this midnight on the equator, right ascension 180° is overhead. So an object on the celestial
 // equator at 90° + n is n degrees up in the west, and sets in 4n minutes.
@@ -183,4 +184,38 @@ test "she gets each target once, and none is left to set while one that can wait
 test "of two targets that tie in everything, the lower id comes first" {
   twins = [object("b", :galaxy, 200.0, -0.0), object("a", :galaxy, 200.0, 0.0)]
   expect tour(evening(twins)) == ["a", "b"] and tour(evening(twins.reversed())) == ["a", "b"]
+}
+
+// Checks that she gets the plain picker's targets in its order, and returns them.
+fn follow_plain_picker(take night: Situation) -> List<Goal> {
+  expected = goals(night)
+  for goal in expected {
+    offer = pick(night)
+    id = offer.target().id
+    expect Goal { id, minutes_left: offer.minutes_left, hops: offer.chain.size - 1 } == goal
+    night.log.push(Entry { object: id, outcome: :found, site: "roof", at: night.now })
+  }
+
+  expect pick(night) fails :nothing_in_view | :no_star_chain
+  expected
+}
+
+test "at any site, under any rooftops and clouds, she gets what a plain picker would offer" (
+  latitude: Latitude,
+  longitude: Longitude,
+  seed: u64,
+) {
+  var rng = random.new(seed)
+  _ = follow_plain_picker(any_night(latitude, longitude, edit rng))
+}
+
+test "from pole to pole, those nights have targets that are about to vanish, and long chains" {
+  var rng = random.new(1), offered = List<Goal>()
+  for latitude in -90..=90 by 10 {
+    offered += follow_plain_picker(any_night(F64(latitude), F64(latitude * 2), edit rng))
+  }
+
+  expect offered.count(goal => goal.minutes_left < 60) >= 10
+  expect offered.count(goal => goal.minutes_left >= 60) >= 10
+  expect offered.count(goal => goal.hops >= 2) >= 10
 }

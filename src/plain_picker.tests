@@ -1,0 +1,182 @@
+// A slow, plain picker that's written from NOTES.md on plain_sky.tests, and nights to try it on.
+import random
+import ./catalog { Kind, Object }
+import ./clouds { Patch }
+import ./observer { Entry, Outcome, Setup }
+import ./picker { Situation }
+import ./plain_sky { any_moment, distance, moved, Point }
+import ./site { Rooftop, Site }
+import ./sky { Degrees, Latitude, Longitude, Position }
+
+// A night with rooftops, clouds and a log. Its objects are gathered around the skyline, where the
+// rules matter. Those within 0.05° of an edge are left out, since the two skies differ by 0.02°.
+pub fn any_night(latitude: Latitude, longitude: Longitude, edit rng: random.Rng) -> Situation {
+  var now = any_moment(edit rng)
+  while plain_sky.sun(latitude, longitude, now).up > -7.0 { now = any_moment(edit rng) }
+
+  skyline = List.filled_by(rng.below(6), _ => Rooftop {
+    from: whole(rng.below(361)),
+    to: whole(rng.below(361)),
+    altitude: whole(rng.below(35)),
+  })
+
+  var middle = plain_sky.any_point(edit rng)
+  while not (10.0 < plain_sky.position(middle, latitude, longitude, now).up < 40.0) {
+    middle = plain_sky.any_point(edit rng)
+  }
+
+  patches = List.filled_by(rng.below(3), _ => {
+    center = plain_sky.position(moved(middle, rng.float() * 360.0, 25.0), latitude, longitude, now)
+    Patch {
+      center: Position {
+        azimuth: whole(center.around.to_int_clamped(0, 359)),
+        altitude: whole(center.up.to_int_clamped(-90, 90)),
+      },
+      until: now + 10m * (rng.below(4) - 1),
+    }
+  })
+
+  catalog = List.filled_by(60, i => {
+    Point { around, up } = moved(middle, rng.float() * 360.0, rng.float().sqrt() * 25.0)
+    kind: Kind = if i % 2 == 0 { :star } else { Kind.all[rng.below(5)] }
+    (
+      "{i}",
+      Object { name: "Something", kind, ra: around, dec: up, magnitude: F64(2 + rng.below(8)) },
+    )
+  })
+
+  var night = Situation {
+    now,
+    catalog,
+    site: Site { name: "Roof", latitude, longitude, naked_eye_magnitude: 3.0, skyline },
+    patches,
+    setup: Setup { site: "roof", field_of_view: whole(5 + rng.below(10)), limiting_magnitude: 8.0 },
+    log: List.filled_by(rng.below(30), _ => Entry {
+      object: "{rng.below(62)}",
+      outcome: Outcome.all[rng.below(3)],
+      site: if rng.below(4) == 0 { "yard" } else { "roof" },
+      at: now - 6h * rng.below(5),
+    }),
+    for_awards: Set.of(List.filled_by(15, _ => "{rng.below(60)}")),
+  }
+
+  night.catalog = catalog.filter(((_, object)) => not is_near_an_edge(object, night))
+  night
+}
+
+fn whole(degrees: Int) -> Degrees { Degrees.units(degrees * 100) }
+
+fn is_near_an_edge(object: Object, night: Situation) -> Bool {
+  for look in 0..=36 {
+    place = place_of(object, night, 5 * look)
+    for bearing in [45.0, 135.0, 225.0, 315.0] {
+      beside = moved(place, bearing, 0.05)
+      if is_up(beside, night) != is_up(place, night) { return true }
+      if look == 0 and is_clear(beside, night) != is_clear(place, night) { return true }
+    }
+  }
+
+  false
+}
+
+pub data Goal { id: Text, minutes_left: Int, hops: Int }
+
+// Each target that she can reach, in the order that they're offered.
+pub fn goals(night: Situation) -> List<Goal> {
+  in_view = night.catalog.filter(((id, object)) => {
+    place = place_of(object, night, 0)
+    is_up(place, night)
+      and is_clear(place, night)
+      and object.magnitude <= night.setup.limiting_magnitude
+      and not was_too_faint(id, night, 12h)
+  })
+
+  hops = hop_counts(in_view, night)
+  var ranked = List<((Bool, Int, Int, Bool, Int, F64, Text), Goal)>()
+  for (id, object) in in_view {
+    is_for_award = night.for_awards.has(id)
+    if was(id, :found, night) or (object.kind is :star and not is_for_award) { continue }
+
+    var minutes = 0
+    while minutes < 180 and is_up(place_of(object, night, minutes + 5), night) { minutes += 5 }
+    if minutes == 0 { continue }
+
+    is_doubtful = night.catalog.any(((other_id, other)) => {
+      was_too_faint(other_id, night, 12h)
+        and other.kind == object.kind
+        and other.magnitude <= object.magnitude
+    })
+
+    urgency = if minutes < 60 { minutes } else { 999 }
+    chance = if was_too_faint(id, night, 999h) {
+      2
+    } else if was(id, :clouded_over, night) {
+      0
+    } else {
+      1
+    }
+
+    goal = Goal { id, minutes_left: minutes, hops: hops.get(id) else continue }
+    ranked.push(
+      ((is_doubtful, urgency, chance, not is_for_award, minutes, object.magnitude, id), goal)
+    )
+  }
+
+  ranked.sorted_by(((rank, _)) => rank).map(((_, goal)) => goal)
+}
+
+// The fewest hops from a naked-eye star to each object that has a chain.
+fn hop_counts(in_view: [(Text, Object)], night: Situation) -> Map<Text, Int> {
+  stars = in_view.filter(((_, object)) => object.kind is :star | :double_star)
+  var counts = Map<Text, Int>()
+  for (id, star) in stars {
+    if star.magnitude <= night.site.naked_eye_magnitude { counts[id] = 0 }
+  }
+
+  for hops in 0..stars.size {
+    for (from, star) in stars {
+      if counts.get(from) != hops { continue }
+      for (to, object) in in_view {
+        apart = distance(coordinates(star), coordinates(object))
+        if not counts.has(to) and apart <= F64(night.setup.field_of_view) { counts[to] = hops + 1 }
+      }
+    }
+  }
+
+  counts
+}
+
+fn was(id: Str, outcome: Outcome, night: Situation) -> Bool {
+  night.log.any(entry => entry.object == id and entry.outcome == outcome)
+}
+
+fn was_too_faint(id: Str, night: Situation, lately: Duration) -> Bool {
+  night.log.any(entry => {
+    entry.object == id
+      and entry.outcome is :too_faint
+      and entry.site == night.setup.site
+      and entry.at > night.now - lately
+  })
+}
+
+fn coordinates(object: Object) -> Point { Point { around: object.ra, up: object.dec } }
+
+fn place_of(object: Object, night: Situation, minutes: Int) -> Point {
+  Site { latitude, longitude, .. } = night.site
+  plain_sky.position(coordinates(object), latitude, longitude, night.now + 1m * minutes)
+}
+
+fn is_up(place: Point, night: Situation) -> Bool {
+  place.up > 0.0 and night.site.skyline.all(rooftop => {
+    (from, to) = (F64(rooftop.from), F64(rooftop.to))
+    is_behind = if from <= to { from <= place.around <= to } else { not (to < place.around < from) }
+    not is_behind or place.up > F64(rooftop.altitude)
+  })
+}
+
+fn is_clear(place: Point, night: Situation) -> Bool {
+  night.patches.all(patch => {
+    center = Point { around: F64(patch.center.azimuth), up: F64(patch.center.altitude) }
+    patch.until <= night.now or distance(center, place) > 15.0
+  })
+}
