@@ -3,6 +3,7 @@
 import server/private_rows { Private }
 import server/saved_state { Tx }
 import server/store
+import ./access { Viewer }
 import ./award { Award }
 import ./catalog { Object }
 import ./clouds { Patch }
@@ -48,6 +49,19 @@ pub fn State.remove_member(edit self, edit tx: Tx, _member_id: Str) {
   _ = @log.remove_range(:under(tx.user_id))
 }
 
+// Whether `rule` is true of each report of cloud that a change saves, given its id.
+inline fn all_cloud_reports(
+  before: State,
+  after: State,
+  writer: Viewer,
+  rule: fn(Str, Entry) -> Bool,
+) -> Bool {
+  after.log.all_changes(before.log, ((_, id), _, stored) => {
+    entry = writer.entry(stored else return true) else return true
+    entry.outcome is not :clouded_over or rule(id, entry)
+  })
+}
+
 pub State is saved_state.Stored {
   keeps_members = true
 
@@ -86,6 +100,26 @@ pub State is saved_state.Stored {
       and log.all_new_values(before.log, row => row.owner, owner => owner == tx.user_id)
     kept_own_log = tx.keeps_rule("a member changes only her own log", own_log)
     proved require kept_own_log
+
+    writer = access.writer_for(tx)
+    leaves_patch = all_cloud_reports(before, after, writer, (id, entry) => {
+      writer.setup(after) is some(setup)
+        and setup.site == entry.site
+        and patches.get((entry.site, id)) is some(patch)
+        and patch.until == tx.now + 30m
+    })
+
+    kept_leaves_patch = tx.keeps_rule("a report of cloud leaves a patch at her site", leaves_patch)
+    proved require kept_leaves_patch
+
+    is_centered = all_cloud_reports(before, after, writer, (id, entry) => {
+      sites.get(entry.site) is some(site)
+        and objects.get(entry.object) is some(object)
+        and patches.get((entry.site, id)) is some(patch)
+        and patch.center == site.sky(tx.now).position_of(object.direction())
+    })
+
+    tx.guard_rule("a report's patch is centered on its object", is_centered)
 
     only_expired = patches.all_old_rows(before.patches, patch => patch.until <= tx.now)
     kept_only_expired = tx.keeps_rule("a cloudy patch stays until its time is up", only_expired)

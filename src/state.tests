@@ -1,5 +1,6 @@
 // These tests break each rule in `State.rules` on purpose. The routes never do, so nothing else
 // would notice if a rule were weakened or removed.
+import ./names { Id }
 import ./sky { Position }
 
 const vega = Object { name: "Vega", kind: :star, ra: 279.2347, dec: 38.7837, magnitude: 0.03 }
@@ -25,6 +26,7 @@ fn sample_state() -> State {
   state.objects.put("listed", vega)
   state.awards.put("first", award_for("listed"))
   state.sites.put("roof", roof)
+  state.sites.put("park", roof)
   state.setups.put("ann", Private("ann", binoculars))
   add_entry(edit state, "ann", 0)
   add_patch(edit state, "expired", Moment.epoch())
@@ -99,6 +101,27 @@ test "a member changes only her own log" {
 test "a log has at most 20,000 entries" {
   expect is_allowed("ann", state => for i in 1..20_000 { add_entry(edit state, "ann", i) })
   expect not is_allowed("ann", state => for i in 1..20_001 { add_entry(edit state, "ann", i) })
+}
+
+// Ann, who's on the roof, logs cloud over Vega at this site, and the change saves this patch there.
+fn may_report_cloud(site: Id, patch: Patch?) -> Bool {
+  is_allowed("ann", state => {
+    state.log.put(("ann", "1"), Private("ann", Entry { ..sighting, outcome: :clouded_over, site }))
+    if patch is some(saved) { state.patches.put((site, "1"), saved) }
+  })
+}
+
+test "a report of cloud leaves a patch over its object, at her site" {
+  center = roof.sky(Moment.epoch()).position_of(vega.direction())
+  patch = Patch { center, until: Moment.epoch() + 30m }
+  expect may_report_cloud("roof", patch)
+  expect not may_report_cloud("roof", none)
+  expect not may_report_cloud("park", patch)
+  expect not may_report_cloud("roof", Patch { ..patch, until: patch.until - 1ms })
+  expect not may_report_cloud("roof", Patch {
+    ..patch,
+    center: Position { ..center, altitude: 40 },
+  })
 }
 
 test "a cloudy patch stays until its time is up" {
