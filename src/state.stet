@@ -74,7 +74,18 @@ pub State is saved_state.Stored {
     by_organizer = objects.all_changes(before.objects, (_, _, _) => is_organizer)
       and sites.all_changes(before.sites, (_, _, _) => is_organizer)
       and awards.all_changes(before.awards, (_, _, _) => is_organizer)
-    tx.guard_rule("only the organizer changes the catalog, the sites and the awards", by_organizer)
+    kept_by_organizer = tx.keeps_rule(
+      "only the organizer changes the catalog, the sites and the awards",
+      by_organizer,
+    )
+    proved require kept_by_organizer
+
+    only_known = awards.all_changes(before.awards, (_, _, award) => {
+      (award else return true).objects.all(object => objects.has(object))
+    })
+
+    kept_only_known = tx.keeps_rule("an award lists only objects in the catalog", only_known)
+    proved require kept_only_known
 
     tx.guard_rule(
       "an object stays in the catalog while an award lists it",

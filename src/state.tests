@@ -79,6 +79,12 @@ test "an object stays in the catalog while an award lists it" {
   expect is_allowed("organizer", state => state.objects.put("listed", Object { ..vega, ra: 1.0 }))
 }
 
+test "an award lists only objects in the catalog" {
+  id = each("first", "second")
+  expect is_allowed("organizer", state => state.awards.put(id, award_for("vega")))
+  expect not is_allowed("organizer", state => state.awards.put(id, award_for("unknown")))
+}
+
 test "there are at most 100 awards" {
   award = award_for("vega")
   expect is_allowed("organizer", state => for i in 1..100 { state.awards.put("{i}", award) })

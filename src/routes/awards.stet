@@ -65,7 +65,8 @@ fn save(caller: Staff<Text>, request: Request, id: Id, form: AwardForm) -> Respo
   }
 
   database.write(request, caller, (state, _) => {
-    if form.objects.find_where(object => not state.objects.has(object)) is some(at) {
+    listed = objects.keys()  // in the order that they were sent
+    if listed.find_where(object => not state.objects.has(object)) is some(at) {
       unknown = error.bad_request("there's no such object", code: "unknown_object")
       fail error.with_field(unknown, "objects[{at}]")
     }
