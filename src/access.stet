@@ -37,5 +37,15 @@ pub fn Viewer.entry(self, stored: Private<Entry>) -> Entry? {
 }
 
 pub fn Viewer.log(self, state: State) -> List<Entry> {
-  state.log.all().under(@reader.owner).filter_map(row => @entry(row.value()))
+  claim every entry: Entry { result.has(entry) == @has_logged(state, entry) }
+
+  rows = state.log.all().under(@reader.owner).to_list()
+  prove every (key, stored) in rows { key.0 == @reader.owner and state.log.row(key) == stored }
+  rows.filter_map(((_, stored)) => @entry(stored))
+}
+
+pub spec fn Viewer.has_logged(self, state: State, entry: Entry) -> Bool {
+  any key: (Text, Text) {
+    key.0 == @reader.owner and state.log.row(key) is some(stored) and @entry(stored) == entry
+  }
 }

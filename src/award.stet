@@ -29,6 +29,32 @@ pub spec fn has_found(log: [Entry], object: Str) -> Bool {
   any entry in log { entry.outcome is :found and entry.object == object }
 }
 
+// How many of the award's objects she has found, each counted once.
+pub spec fn Award.finds_in(self, log: [Entry]) -> Int {
+  @objects.count(object => has_found(log, object))
+}
+
+pub proof fn it_is_earned_by_enough_objects(award: Award, log: [Entry]) {
+  claim award.progress(found_objects(log)) == award.finds_in(log)
+  claim award.is_earned(found_objects(log)) == (award.finds_in(log) >= award.needed)
+}
+
+// The harm: an award for several objects is never earned by seeing one of them again and again.
+pub proof fn one_object_is_not_enough(award: Award, log: [Entry], object: Text) {
+  require award.needed >= 2
+  require every entry in log {
+    if entry.outcome is :found { entry.object == object }
+  }
+
+  claim not award.is_earned(found_objects(log))
+}
+
+// Nor is an award ever lost by a later report.
+pub proof fn it_stays_earned(award: Award, log: [Entry], later: [Entry], longer_log: [Entry]) {
+  require longer_log == log + later and award.is_earned(found_objects(log))
+  claim award.is_earned(found_objects(longer_log))
+}
+
 // A report adds 1 if it's her first find of one of the award's objects. Any other adds nothing.
 pub proof fn an_object_counts_once(award: Award, log: [Entry], entry: Entry, longer_log: [Entry]) {
   require longer_log == log + [entry]

@@ -3,10 +3,11 @@ import error
 import json { Json }
 import server/http { Request, Response, SignedIn, Staff }
 import server/verbs { Verbs }
-import /src/access
-import /src/award { Award, found_objects }
+import /src/access { Viewer }
+import /src/award { Award, found_objects, has_found }
 import /src/names { Id, Name }
-import /src/state { database }
+import /src/observer { Entry }
+import /src/state { database, State }
 
 pub fn add_routes(edit router: http.Router<Text>) {
   router.read("GET /awards", list)
@@ -15,7 +16,7 @@ pub fn add_routes(edit router: http.Router<Text>) {
   router.with(http.Options { max_body: 1 << 20 }, group => group.write("PUT /awards/:id", save))
 }
 
-data Standing is Json { id: Text, name: Text, needed: Int, found: Int, earned: Bool }
+pub data Standing is Json { id: Text, name: Text, needed: Int, found: Int, earned: Bool }
 
 fn standing(id: Str, award: Award, found: Set<Text>) -> Standing {
   Standing {
@@ -27,28 +28,52 @@ fn standing(id: Str, award: Award, found: Set<Text>) -> Standing {
   }
 }
 
-data Standings is Json { items: List<Standing> }
-
-fn list(caller: SignedIn<Text>, request: Request) -> Standings {
-  database.read(request, state => {
-    found = found_objects(access.viewer_for(caller).log(state))
-    Standings { items: state.awards.all().map(row => standing(row.key(), row.value(), found)) }
-  })
+spec fn Standing.is_for(self, award: Award, log: [Entry]) -> Bool {
+  @needed == award.needed and @found == award.finds_in(log) and @earned == (@found >= @needed)
 }
 
-data Checklist is Json { award: Standing, found: List<Text>, not_found: List<Text> }
+pub data Standings is Json { items: List<Standing> }
+
+fn list(caller: SignedIn<Text>, request: Request) -> Standings {
+  database.read(request, state => standings(access.viewer_for(caller), state))
+}
+
+pub fn standings(viewer: Viewer, state: State) -> Standings {
+  spec awards = state.awards.entries()
+  claim result.items.size == awards.size and every i in 0..awards.size {
+    result.items[i].id == awards[i].0 and result.items[i].is_for(awards[i].1, viewer.log(state))
+  }
+
+  found = found_objects(viewer.log(state))
+  items = state.awards.all()
+    .keys()
+    .map(id => standing(id, state.awards.get(id) else panic("it was just listed"), found))
+  Standings { items }
+}
+
+pub data Checklist is Json { award: Standing, found: List<Text>, not_found: List<Text> }
 
 fn show(caller: SignedIn<Text>, request: Request, id: Id) -> Checklist {
-  database.read(request, state => {
-    award = error.found(state.awards.get(id))
-    found = found_objects(access.viewer_for(caller).log(state))
-    objects = award.objects.keys()
-    Checklist {
-      award: standing(id, award, found),
-      found: objects.filter(object => found.has(object)),
-      not_found: objects.filter(object => not found.has(object)),
-    }
-  })
+  database.read(request, state => checklist(access.viewer_for(caller), state, id))
+}
+
+pub fn checklist(viewer: Viewer, state: State, id: Str) -> Checklist {
+  spec log = viewer.log(state)
+  claim succeeds == state.awards.has(id)
+  claim if succeeds and state.awards.row(id) is some(award) {
+    result.award.is_for(award, log)
+      and result.found == award.objects.keys().filter(object => has_found(log, object))
+      and result.not_found == award.objects.keys().filter(object => not has_found(log, object))
+  }
+
+  award = error.found(state.awards.get(id))
+  found = found_objects(viewer.log(state))
+  objects = award.objects.keys()
+  Checklist {
+    award: standing(id, award, found),
+    found: objects.filter(object => found.has(object)),
+    not_found: objects.filter(object => not found.has(object)),
+  }
 }
 
 type Listed = List<Id> where 1 <= it.size <= 5_000, "must have 1 to 5,000 objects"
