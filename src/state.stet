@@ -29,7 +29,15 @@ fn State.is_listed(self, object: Str) -> Bool {
   @awards.all().any(row => row.value().objects.has(object))
 }
 
-pub fn State.patches_over(self, site: Str) -> List<Patch> { @patches.all().under(site).values() }
+pub fn State.patches_over(self, site: Str) -> List<Patch> {
+  claim every patch: Patch { result.has(patch) == @has_patch(site, patch) }
+
+  @patches.all().under(site).to_list().map(((_, patch)) => patch)
+}
+
+pub spec fn State.has_patch(self, site: Str, patch: Patch) -> Bool {
+  any key: (Text, Text) { key.0 == site and @patches.row(key) == patch }
+}
 
 pub fn State.remove_expired_patches(edit self, now: Moment) {
   claim every key: (Text, Text) {

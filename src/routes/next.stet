@@ -6,8 +6,11 @@ import server/verbs { Verbs }
 import /src/access { Viewer }
 import /src/award { found_objects }
 import /src/catalog { Kind }
+import /src/clouds { is_within_15_degrees, Patch }
+import /src/observer { Entry }
 import /src/picker { NoTarget, Situation }
-import /src/sky { Degrees }
+import /src/site { clears }
+import /src/sky { Azimuth, Degrees, Position }
 import /src/star_hop { Visible }
 import /src/state { database, State }
 import ./setups
@@ -18,45 +21,114 @@ pub fn add_routes(edit router: http.Router<Text>) {
 }
 
 // `hop` is the distance from the stop before, which the first doesn't have.
-data Stop is Json {
+pub data Stop is Json {
   id: Text,
   name: Text,
   kind: Kind,
   magnitude: F64,
   altitude: Degrees,
-  azimuth: Degrees,
+  azimuth: Azimuth,
   hop: Degrees?,
 }
 
-data Advice {
+pub data Advice {
   target: Text? = none,
   minutes_left: Int? = none,
   chain: List<Stop> = [],
   reason: NoTarget? = none,  // why there's no target
 }
 
-Advice is Json { writes_null = true }
+pub Advice is Json { writes_null = true }
 
 fn next(caller: SignedIn<Text>, request: Request) -> Advice {
   now = Clock.now()
-  database.read(request, state => advise(situation_of(access.viewer_for(caller), state, now)))
+  database.read(request, state => advice_for(access.viewer_for(caller), state, now))
 }
 
-fn situation_of(viewer: Viewer, state: State, now: Moment) -> Situation {
-  (setup, site) = setups.current(state, viewer)
-  log = viewer.log(state)
-  found = found_objects(log)
-  var for_awards = Set<Text>()
-  for row in state.awards.all() {
-    award = row.value()
-    if not award.is_earned(found) { for_awards.add_all(award.objects) }
+pub fn advice_for(viewer: Viewer, state: State, now: Moment) -> Advice {
+  // The harm, in terms of just the reply and what's stored: no stop is behind her site's skyline,
+  // or in a current patch there.
+  claim if succeeds {
+    viewer.setup(state) is some(setup)
+      and state.sites.row(setup.site) is some(site)
+      and every stop in result.chain {
+        clears(site.skyline, stop.position()) and every patch: Patch {
+          if state.has_patch(setup.site, patch) and now < patch.until {
+            not is_within_15_degrees(patch.center, stop.position())
+          }
+        }
+      }
   }
 
+  claim succeeds == (viewer.setup(state) is some(setup) and state.sites.has(setup.site))
+
+  advise(situation_of(viewer, state, now))
+}
+
+spec fn Stop.position(self) -> Position { Position { altitude: @altitude, azimuth: @azimuth } }
+
+fn situation_of(viewer: Viewer, state: State, now: Moment) -> Situation {
+  claim if succeeds {
+    result.now == now
+      and identical(result.catalog, state.objects.entries())
+      and identical(viewer.setup(state), some(result.setup))
+      and identical(state.sites.row(result.setup.site), some(result.site))
+      and result.patches == state.patches_over(result.setup.site)
+      and result.log == viewer.log(state)
+      and identical(result.for_awards, objects_for_awards(state, result.log))
+  }
+
+  (setup, site) = setups.current(state, viewer)
+  log = viewer.log(state)
+  for_awards = objects_for_awards(state, log)
   patches = state.patches_over(setup.site)
   Situation { now, catalog: state.objects.all().to_list(), site, patches, setup, log, for_awards }
 }
 
+// The objects of the awards that she hasn't earned.
+fn objects_for_awards(state: State, log: [Entry]) -> Set<Text> {
+  claim every object: Text {
+    result.has(object) == any id: Text { counts_toward(object, id, state, log) }
+  }
+
+  found = found_objects(log)
+  var objects = Set<Text>()
+  ids = state.awards.all().keys()
+  for at, id in ids {
+    invariant every object: Text {
+      objects.has(object) == any i in 0..at { counts_toward(object, ids[i], state, log) }
+    }
+
+    if state.awards.get(id) is some(award) and not award.is_earned(found) {
+      objects.add_all(award.objects)
+    }
+  }
+
+  objects
+}
+
+spec fn counts_toward(object: Str, award_id: Str, state: State, log: [Entry]) -> Bool {
+  state.awards.row(award_id) is some(award)
+    and award.objects.has(object)
+    and award.finds_in(log) < award.needed
+}
+
 fn advise(situation: Situation) -> Advice {
+  claim if picker.pick(situation) returns offer {
+    result.target == offer.target().id
+      and result.minutes_left == offer.minutes_left
+      and result.reason is none
+      and result.chain.size == offer.chain.size
+      and every at in 0..offer.chain.size { result.chain[at].shows(offer.chain, at) }
+  }
+
+  claim if picker.pick(situation) fails reason {
+    result.reason == reason
+      and result.target is none
+      and result.minutes_left is none
+      and result.chain.is_empty()
+  }
+
   offer = picker.pick(situation) catch reason { return Advice { reason } }
   Advice {
     target: offer.target().id,
@@ -76,4 +148,14 @@ fn stop(chain: [Visible], at: Size) -> Stop {
     azimuth: position.azimuth,
     hop: if at > 0 { star_hop.hop_length(chain[at - 1], chain[at]) } else { none },
   }
+}
+
+spec fn Stop.shows(self, chain: [Visible], at: Size) -> Bool {
+  at < chain.size
+    and @id == chain[at].id
+    and @name == chain[at].object.name
+    and @kind == chain[at].object.kind
+    and @magnitude == chain[at].object.magnitude
+    and @position() == chain[at].position
+    and if at == 0 { @hop is none } else { @hop == star_hop.hop_length(chain[at - 1], chain[at]) }
 }
