@@ -322,6 +322,30 @@ test "nobody else can tell what Ann has found" {
   })
 }
 
+test "nobody else can tell what was too faint for Ann, or what she observes with" {
+  two_worlds.run(with_server, worlds => {
+    (ann, bo) = (set_up_customer("ann").people[0], set_up_customer("bo").people[0])
+    expect organizer().post("/catalog", gemini_catalog).status() == 200
+    _ = worlds.secretly(owner: ann, outsiders: [bo, organizer(), anonymous()], () => {
+      expect ann.put("/me/setup", binoculars.replace("6", "7")).status() == 200
+      report(ann, "m35", "too_faint")
+    })
+  })
+}
+
+test "others see a cloudy patch, but can't tell who reported it" {
+  two_worlds.run(with_server, worlds => {
+    (olga, ann, bo, cy) = (open_club(), observer("ann"), observer("bo"), observer("cy"))
+    expect olga.put("/awards/orion", orion_award).status() == 204
+    _ = worlds.secretly_either(
+      owner: ann,
+      outsiders: [cy, olga, anonymous()],
+      () => report(ann, "m42", "clouded_over"),
+      () => report(bo, "m42", "clouded_over"),
+    )
+  })
+}
+
 test "an old session needs the password to delete the account" {
   with_server(() => {
     ann = sign_up("ann")

@@ -2,9 +2,10 @@
 // it's sent.
 import json { Json }
 import server/http { Request, SignedIn }
+import server/store
 import server/verbs { Verbs }
 import /src/access { Viewer }
-import /src/award { found_objects }
+import /src/award { Award, found_objects }
 import /src/catalog { Kind }
 import /src/clouds { is_within_15_degrees, Patch }
 import /src/observer { Entry }
@@ -75,31 +76,31 @@ fn situation_of(viewer: Viewer, state: State, now: Moment) -> Situation {
       and identical(state.sites.row(result.setup.site), some(result.site))
       and result.patches == state.patches_over(result.setup.site)
       and result.log == viewer.log(state)
-      and identical(result.for_awards, objects_for_awards(state, result.log))
+      and identical(result.for_awards, objects_for_awards(state.awards, result.log))
   }
 
   (setup, site) = setups.current(state, viewer)
   log = viewer.log(state)
-  for_awards = objects_for_awards(state, log)
+  for_awards = objects_for_awards(state.awards, log)
   patches = state.patches_over(setup.site)
   Situation { now, catalog: state.objects.all().to_list(), site, patches, setup, log, for_awards }
 }
 
 // The objects of the awards that she hasn't earned.
-fn objects_for_awards(state: State, log: [Entry]) -> Set<Text> {
+fn objects_for_awards(awards: store.Table<Text, Award>, log: [Entry]) -> Set<Text> {
   claim every object: Text {
-    result.has(object) == any id: Text { counts_toward(object, id, state, log) }
+    result.has(object) == any id: Text { counts_toward(object, id, awards, log) }
   }
 
   found = found_objects(log)
   var objects = Set<Text>()
-  ids = state.awards.all().keys()
+  ids = awards.all().keys()
   for at, id in ids {
     invariant every object: Text {
-      objects.has(object) == any i in 0..at { counts_toward(object, ids[i], state, log) }
+      objects.has(object) == any i in 0..at { counts_toward(object, ids[i], awards, log) }
     }
 
-    if state.awards.get(id) is some(award) and not award.is_earned(found) {
+    if awards.get(id) is some(award) and not award.is_earned(found) {
       objects.add_all(award.objects)
     }
   }
@@ -107,8 +108,13 @@ fn objects_for_awards(state: State, log: [Entry]) -> Set<Text> {
   objects
 }
 
-spec fn counts_toward(object: Str, award_id: Str, state: State, log: [Entry]) -> Bool {
-  state.awards.row(award_id) is some(award)
+spec fn counts_toward(
+  object: Str,
+  award_id: Str,
+  awards: store.Table<Text, Award>,
+  log: [Entry],
+) -> Bool {
+  awards.row(award_id) is some(award)
     and award.objects.has(object)
     and award.finds_in(log) < award.needed
 }
