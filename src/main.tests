@@ -8,6 +8,7 @@ import ./club {
   binoculars, club_settings, gemini_catalog, honolulu, log_in, observer, open_club, organizer,
   orion_award, report, sign_up, winter_catalog,
 }
+import ./plain_club { Action, PlainClub }
 
 with scenarios
 
@@ -277,6 +278,32 @@ test "her misses and the awards that she hasn't earned change her next target" {
     expect bo.get("/me/next").text_at("reason") == "nothing_in_view"
     move_clock(day)
     expect bo.get("/me/next").text_at("target") == "m42"
+  })
+}
+
+type Actions = List<Action> where it.size <= 24
+
+test "whatever members do, each is sent what a plain club would send her" (actions: Actions) {
+  with_server(() => {
+    var club = PlainClub.open()
+    for action in actions {
+      club.act(action)
+      club.check_replies()
+    }
+  })
+}
+
+test "a member who leaves takes her setup and log with her, but not her clouds" {
+  with_server(() => {
+    (_, ann) = (open_club(), observer("ann"))
+    expect report(ann, "m42", "clouded_over").status() == 201
+    expect ann.call("DELETE", "/me", `{"password":"ann password"}`).status() == 204
+    expect ann.get("/me/log").status() == 401
+
+    namesake = sign_up("ann")
+    expect namesake.get("/me/setup").status() == 404
+    expect namesake.get("/me/log").int_at("items.size") == 0
+    expect namesake.get("/sites/roof/clouds").int_at("patches.size") == 1
   })
 }
 

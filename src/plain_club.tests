@@ -1,0 +1,123 @@
+// A club that's kept in plain lists beside the real server. It trusts `picker.pick`, which has its
+// own proofs and tests, and checks all that lies between that and a member.
+import json { Json }
+import server/scenarios { kill, move_clock, start, TestClient }
+import ./catalog { Kind, Object }
+import ./clouds { Patch }
+import ./club { binoculars, gemini_catalog, honolulu, open_club, report, winter_catalog }
+import ./observer { Entry, Outcome, Setup }
+import ./picker { Situation }
+import ./site { Rooftop, Site }
+
+pub type Person = ann | bo
+pub type Sight = m42 | alnilam | m35 | tejat
+pub type Place = roof | roofs  // One id begins with the other, and their clouds mustn't mix.
+
+pub type Action =
+  | report(Person, Sight, Outcome)
+  | take_back_oldest(Person)
+  | go_to(Person, Place)
+  | wait
+  | crash
+
+type Member { client: TestClient, place: Place = :roof, log: List<(Text, Entry)> = [] }
+
+pub type PlainClub { members: List<Member>, patches: List<(Place, Patch)> = [] }
+
+const award_objects: List<Text> = ["m42", "m35", "tejat"]
+
+pub fn PlainClub.open() -> PlainClub {
+  olga = open_club()
+  expect olga.post("/catalog", gemini_catalog).status() == 200
+  expect olga.put("/sites/roofs", honolulu.replace("21.3", "40")).status() == 200
+  award = json.object().put("name", "Winter").put("objects", award_objects).put("needed", 2)
+  expect olga.put("/awards/winter", award.finish()).status() == 204
+  PlainClub { members: Person.all.map(person => Member { client: club.observer(person.name) }) }
+}
+
+pub fn PlainClub.act(edit self, action: Action) {
+  match action {
+    :report(person, sight, outcome) => {
+      edit member = @members[Int(person)]
+      id = report(member.client, sight.name, outcome.name).text_at("id")
+      now = Clock.now()
+      member.log.push((id, Entry { object: sight.name, outcome, site: member.place.name, at: now }))
+      for (listed, object) in all_objects() {
+        if outcome is not :clouded_over or listed != sight.name { continue }
+        center = site_at(member.place).sky(now).position_of(object.direction())
+        @patches.push((member.place, Patch { center, until: now + 30m }))
+      }
+    }
+    :take_back_oldest(person) => {
+      edit member = @members[Int(person)]
+      (id, _) = member.log.first() else return
+      expect member.client.delete("/me/log/{id}").status() == 204
+      member.log.remove(0)
+    }
+    :go_to(person, place) => {
+      edit member = @members[Int(person)]
+      expect member.client.put("/me/setup", binoculars.replace("roof", place.name)).status() == 200
+      member.place = place
+    }
+    :wait => move_clock(17m)
+    :crash => {
+      kill()
+      start([])
+    }
+  }
+}
+
+pub fn PlainClub.check_replies(self) {
+  for member in @members {
+    log = member.log.map(((_, entry)) => entry)
+    listed = member.client.get("/me/log")
+    expect listed.int_at("items.size") == log.size
+    for at, (id, _) in member.log.reversed() { expect listed.text_at("items.{at}.id") == id }
+
+    finds =
+      award_objects.count(id => log.any(entry => entry.object == id and entry.outcome is :found))
+    standings = member.client.get("/awards")
+    expect standings.int_at("items.0.found") == finds
+    expect standings.json_at("items.0.earned") == "{finds >= 2}"
+
+    advice = member.client.get("/me/next")
+    situation = Situation {
+      now: Clock.now(),
+      catalog: all_objects(),
+      site: site_at(member.place),
+      patches: @patches.filter(((place, _)) => place == member.place).map(((_, patch)) => patch),
+      setup: Setup { site: member.place.name, field_of_view: 6, limiting_magnitude: 9.0 },
+      log,
+      for_awards: if finds < 2 { Set.of(award_objects) } else { Set() },
+    }
+
+    offer = picker.pick(situation) catch reason {
+      expect advice.text_at("reason") == reason.name
+      continue
+    }
+
+    expect advice.text_at("target") == offer.target().id
+    expect advice.int_at("chain.size") == offer.chain.size
+  }
+}
+
+fn site_at(place: Place) -> Site {
+  Site {
+    name: "School roof",
+    latitude: if place is :roof { 21.3 } else { 40.0 },
+    longitude: -157.86,
+    naked_eye_magnitude: 3.0,
+    skyline: [Rooftop { from: 240, to: 300, altitude: 15 }],
+  }
+}
+
+data Listing is Json { id: Text, kind: Kind, ra: F64, dec: F64, magnitude: F64 }
+data Batch is Json { objects: List<Listing> }
+
+fn all_objects() -> List<(Text, Object)> {
+  listings = [winter_catalog, gemini_catalog].flat_map(batch => json.decode<Batch>(batch).objects)
+  listings.map(listing => {
+    Listing { id, kind, ra, dec, magnitude } = listing
+    (id, Object { name: "Something", kind, ra, dec, magnitude })
+  })
+}
