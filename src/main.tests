@@ -2,7 +2,7 @@
 import tasks
 import server/access_test { Customer }
 import server/request_search
-import server/scenarios { anonymous, day, kill, move_clock, power_loss, start, wait }
+import server/scenarios { anonymous, day, kill, move_clock, power_loss, start, stored_rows, wait }
 import server/two_worlds
 import ./club {
   binoculars, club_settings, gemini_catalog, honolulu, log_in, observer, open_club, organizer,
@@ -71,6 +71,27 @@ test "a member saves her site and field of view" {
       == "unknown_site"
     expect ann.put("/me/setup", binoculars.replace("6", "0")).status() == 400
     expect ann.get("/me/setup").json_at("field_of_view") == "6.00"
+  })
+}
+
+// The proofs begin at what's stored, so that has to be what was sent.
+test "an object, a site and a setup are saved as they're sent, and replace the old ones" {
+  with_server(() => {
+    (olga, ann) = (open_club(), observer("ann"))
+    object = `{"id":"alnilam","name":"Sirius","kind":"double_star","ra":101.2872,"dec":-16.7161,`
+      + `"magnitude":-1.46}`
+    expect olga.post("/catalog", "\{\"objects\":[{object}]}").status() == 200
+    site = `"name":"Quay","latitude":-33.87,"longitude":151.21,"naked_eye_magnitude":1.5,`
+      + `"skyline":[{"from":350.25,"to":10.50,"altitude":40.75},{"from":0.00,"to":360.00,"altitude":5.00}]`
+    expect olga.put("/sites/roof", "\{{site}}").status() == 200
+    setup = `{"site":"roof","field_of_view":1.25,"limiting_magnitude":11.5}`
+    expect ann.put("/me/setup", setup).status() == 200
+
+    kill()
+    start([])
+    expect ann.get("/catalog").json_at("items.0") == object
+    expect ann.get("/sites").json_at("items.0") == "\{\"id\":\"roof\",{site}}"
+    expect ann.get("/me/setup").body == setup
   })
 }
 
@@ -146,6 +167,7 @@ test "a report of cloud marks a patch at that site for half an hour" {
     over_roof = bo.get("/sites/roof/clouds")
     expect over_roof.int_at("patches.size") == 1
     expect over_roof.json_at("patches.0.azimuth") == "248.40"
+    expect over_roof.json_at("patches.0.altitude") == "32.54"
     expect bo.get("/sites/yard/clouds").int_at("patches.size") == 0
 
     move_clock(30m)
@@ -297,8 +319,11 @@ test "a member who leaves takes her setup and log with her, but not her clouds" 
   with_server(() => {
     (_, ann) = (open_club(), observer("ann"))
     expect report(ann, "m42", "clouded_over").status() == 201
+    expect stored_rows("log").size == 1 and stored_rows("setups").size == 1
     expect ann.call("DELETE", "/me", `{"password":"ann password"}`).status() == 204
     expect ann.get("/me/log").status() == 401
+    wait(1m)
+    expect stored_rows("log").is_empty() and stored_rows("setups").is_empty()
 
     namesake = sign_up("ann")
     expect namesake.get("/me/setup").status() == 404

@@ -121,11 +121,17 @@ pub State is saved_state.Stored {
     proved require kept_own_log
 
     writer = access.writer_for(tx)
+    as_it_happens = log.all_changes(before.log, (_, _, stored) => {
+      entry = writer.entry(stored else return true) else return true
+      entry.at == tx.now and writer.setup(after) is some(setup) and setup.site == entry.site
+    })
+
+    kept_as_it_happens =
+      tx.keeps_rule("a report is logged for her site, at the time that it arrives", as_it_happens)
+    proved require kept_as_it_happens
+
     leaves_patch = all_cloud_reports(before, after, writer, (id, entry) => {
-      writer.setup(after) is some(setup)
-        and setup.site == entry.site
-        and patches.get((entry.site, id)) is some(patch)
-        and patch.until == tx.now + 30m
+      patches.get((entry.site, id)) is some(patch) and patch.until == entry.at + 30m
     })
 
     kept_leaves_patch = tx.keeps_rule("a report of cloud leaves a patch at her site", leaves_patch)

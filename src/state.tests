@@ -104,6 +104,15 @@ test "a member changes only her own log" {
   expect not is_allowed("bo", state => state.log.put(("bo", "0"), Private("ann", sighting)))
 }
 
+test "a report is logged for her site, at the time that it arrives" {
+  expect is_allowed("ann", state => add_entry(edit state, "ann", 1))
+  entry = each(Entry { ..sighting, site: "park" }, Entry { ..sighting, at: Moment.epoch() - 1ms })
+  expect not is_allowed(
+    "ann",
+    state => state.log.put(("ann", each("0", "1")), Private("ann", entry)),
+  )
+}
+
 test "a log has at most 20,000 entries" {
   expect is_allowed("ann", state => for i in 1..20_000 { add_entry(edit state, "ann", i) })
   expect not is_allowed("ann", state => for i in 1..20_001 { add_entry(edit state, "ann", i) })
