@@ -44,7 +44,12 @@ pub fn standings(viewer: Viewer, state: State) -> Standings {
     result.items[i].id == awards[i].0 and result.items[i].is_for(awards[i].1, viewer.log(state))
   }
 
-  found = found_objects(viewer.log(state))
+  log = viewer.log(state)
+  found = found_objects(log)
+
+  // Without this step, a fresh search doesn't find the proof.
+  prove every award: Award { award.progress(found) == award.finds_in(log) }
+
   items = state.awards.all()
     .keys()
     .map(id => standing(id, state.awards.get(id) else panic("it was just listed"), found))
