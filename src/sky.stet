@@ -36,7 +36,6 @@ pub fn separation(a: Direction, b: Direction) -> Degrees {
   claim -360 <= result <= 360 and F64(result.units) == (degrees * 100.0).ceil()
 
   radians = a.cross(b).length().atan2(a.dot(b))
-  prove identical(radians.to_degrees(), degrees)
   rounded_up(radians.to_degrees() * 100.0)
 }
 

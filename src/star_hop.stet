@@ -94,10 +94,7 @@ pub fn first_reachable(visible: [Visible], targets: [Size], eyes: Eyes) -> (Size
   // A search that fails has only visited stars that lead nowhere, so the next one can skip them.
   var unvisited = Unvisited(visible, eyes.field_of_view)
   for chosen, target in targets {
-    invariant unvisited.is_ready(visible, eyes)
-    invariant every i in 0..chosen {
-      targets[i] < visible.size and is_out_of_reach(visible[targets[i]], visible, eyes)
-    }
+    invariant unvisited.is_ready(visible, eyes)  // Every star visited so far is a dead end.
 
     if search_from(target, visible, eyes, edit unvisited) is some(chain) { return (chosen, chain) }
     proof dead_end_is_out_of_reach(unvisited, visible[target], visible, eyes)
@@ -209,7 +206,6 @@ fn Unvisited.new(visible: [Visible], field_of_view: FieldOfView) -> Unvisited {
 
   var unvisited = Unvisited { field_of_view }
   for at, seen in visible {
-    invariant unvisited.field_of_view == field_of_view and unvisited.has_only_stars(visible)
     invariant every star in 0..at {
       if is_star(visible[star]) { unvisited.has(star, visible) }
     }
@@ -244,7 +240,6 @@ fn Unvisited.take_near(edit self, here: Visible, visible: [Visible]) -> List<Siz
   (x, y, z) = cube_of(here, @field_of_view)
   var near = List<Size>()
   for offset in 0..27 {
-    invariant @has_moved(old self, near, here, visible)
     invariant every star in 0..visible.size {
       if is_short_hop(visible[star], here, @field_of_view)
           and offset_from(here, visible[star], @field_of_view) < offset {

@@ -113,9 +113,9 @@ proof fn short_hops_are_neighbors(here: Visible, visible: [Visible], field_of_vi
     }
   } by {
     (a, b) = (in_fields(star.direction, field_of_view), in_fields(here.direction, field_of_view))
-    layers_adjoin(a.0, b.0)
-    layers_adjoin(a.1, b.1)
-    layers_adjoin(a.2, b.2)
+    layers_adjoin(a.0, b.0)  // along x
+    layers_adjoin(a.1, b.1)  // along y
+    layers_adjoin(a.2, b.2)  // along z
   }
 }
 
