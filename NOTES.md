@@ -4,8 +4,9 @@
 - **How large is a cloudy patch, and how long does it last?** The spec doesn't say. Here it's the sky within 15° of the object that was reported, for 30 minutes, and for everyone at that site.
 - **What does "fits the field of view" mean?** Here both ends of a hop can be seen at once, so a hop may be as long as the field is wide. For a margin, a member gives a smaller field.
 - **What does "already missed" change?** Here an object that was too faint rests for the night, and others like it go last. One that was clouded over gets a second chance ahead of those she hasn't tried.
+- **What counts as "about to vanish"?** Here only the target's own going behind the skyline, within an hour. It isn't hurried by dawn, or because the only stars that lead to it are about to set.
 - **What if the catalog has one object under two ids,** such as m31 and ngc-224? Here they're two objects, so an award that lists both counts both.
-- **Who may join?** Anyone who can reach the service. Members are trusted: their reports aren't checked against the sky, and one member's clouds hide that patch from the others.
+- **Who may join?** Anyone who can reach the service. Members are trusted: their reports aren't checked against the sky, and one member's clouds hide that patch from the others. She could also use up the club's 2,000 patches, and everyone's reports of cloud would then be refused until some expired.
 - **May the organizer read members' logs or progress?** Here, no. A member shows her own progress to claim an award.
 
 ## What must always hold
@@ -19,14 +20,14 @@
 
 ## Other rules
 - A target is anything in the catalog that she hasn't found, at any site. A plain `star` is one only while it's on an award that she hasn't earned.
-- A target has to stay above the skyline for 5 more minutes, and to have a chain. Otherwise the next best is offered.
+- A target has to be above the skyline 5 minutes from now too, and to have a chain. Otherwise the next best is offered.
 - Targets are put in order by these, each settling only a tie in those above it:
   1. Last come those that are no brighter than an object of the same kind that was too faint for her at this site in the last 12 hours.
   2. Those with under an hour left come first, soonest first.
-  3. Those that were ever clouded over for her come before those she hasn't tried, and then those that were ever too faint at this site.
+  3. Those that were ever clouded over for her come before those she hasn't tried, and then those that were ever too faint at this site, even if they were clouded over too.
   4. Those on an award that she hasn't earned come first.
   5. The soonest to vanish, then the brightest, then the lowest id.
-- `minutes_left` is the time until the target goes behind the skyline, in steps of 5 and at most 180. It takes no account of dawn or cloud.
+- `minutes_left` is the time until the target goes behind the skyline, in steps of 5 and at most 180. It takes no account of dawn or cloud, and may miss a mast that hides the target for under 5 minutes.
 - A chain hops only by `star` and `double_star` objects. A target that's itself a naked-eye star is the whole chain.
 - The Moon and the planets aren't known, and moonlight isn't allowed for.
 - A report may be about any object in the catalog, offered or not. It's logged for the site in her setup, at the time that it arrives.

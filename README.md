@@ -71,29 +71,57 @@ NOTES.md has the order in which targets are picked, the limits and the open ques
 
 ## What's proved, and what's tested
 
-**Proved** of every pick, given the positions and angles that the program works out:
-- The target and each star on the way are above the horizon and every rooftop, and outside every
-  cloudy patch that's still current.
-- The chain starts at a naked-eye star, and no hop is longer than her field of view is wide.
-- The Sun is at least 6° below the horizon.
+**Proved** of every answer to `/me/next`, from the stored catalog, her site, its clouds, her setup
+and her log. These take the altitudes and azimuths that the program works out as given:
+- Each stop is the catalog's object of that id. It's above the horizon and every rooftop, and more
+  than 15° from the center of every current cloudy patch at her site.
+- The chain starts at a naked-eye star, each stop before the target is a star, and no hop is longer
+  than her field of view is wide.
+- The answer is `daylight` just when the Sun is less than 6° below the horizon.
 - The target isn't one that she has found. Nothing in the chain is fainter than her limit, or was too
   faint for her at that site in the last 12 hours.
+- `minutes_left` is at least 5. The target is above the skyline at every fifth minute until then, and
+  unless that's 180, behind it 5 minutes later. Nothing is proved of the minutes in between.
+- After dark, she's offered a target whenever a chain leads to one, and no target that she could
+  reach comes before it in NOTES.md's order. So she's never kept on something that can wait while
+  another has under an hour left, unless that one is likely too faint. These rest on one fact that's
+  only tested: along each axis, the ends of a hop that fits are less than one field apart.
+- After dark, the answer is `nothing_in_view` just when no target is in view.
 
-**Also proved:**
-- A report adds one to her progress if it's her first find of an object on the award's list, and
-  otherwise adds nothing.
-- No route changes another member's setup or log, or edits or removes a cloudy patch before its time
-  is up. A member's rows are only opened for the member who is signed in.
+**Proved** of the awards:
+- Her progress is the number of the award's objects that her log has a find of, and it's `earned`
+  just when that reaches `needed`. A checklist sorts the objects by the same log.
+- A report adds one if it's her first find of an object on the list, and otherwise nothing. Seeing
+  one object again and again never earns an award that needs two, and a later report never undoes
+  an award.
 
-**Checked on every change:** only the organizer changes the catalog, the sites and the awards, an
-object that an award lists stays in the catalog, and the limits hold.
+**Proved** of every route that saves:
+- Only the organizer changes the catalog, the sites and the awards, and an award is saved only with
+  objects that are in the catalog.
+- Nobody changes another member's setup or log.
+- A report is logged for her site, at the time that it arrives. A report of cloud leaves a patch at
+  that site for 30 minutes, and no patch is edited or removed before its time is up.
+
+**Proved** of privacy: a member's rows are only opened for the member who is signed in. Other
+members' setups and logs make no difference to her next target or her awards, or to a refusal of
+those. The cloudy patches do, since they're shared.
+
+The proofs take the store and sign-in on trust, and say nothing of a request that panics or runs out
+of time. Those about replies stop at the value that a handler turns into JSON.
+
+**Checked on every change:** a report's patch is centered on its object, an object stays in the
+catalog while an award lists it, and the limits hold.
 
 **Only tested:**
-- The astronomy: positions, the Sun, the angle between two stars and the 15° reach of a patch. It's
-  compared with a textbook's worked examples and with separate formulas, to about 0.02°.
-- That a target is offered whenever one can be reached, that the chain has the fewest hops, and the
-  order of targets.
-- That the routes pass the right site, clouds and log to the pick and the awards, and send back what
-  those return.
-- That reports survive crashes, and that members can act at the same time.
+- The astronomy: the positions of the stars and the Sun, and that the formulas for angles are good
+  trigonometry. It's compared with a textbook's worked examples, and with separate formulas at any
+  place from 2000 to 2060, to 0.02°.
+- That the chain has the fewest hops. Whole picks are also compared with a plain picker that has its
+  own astronomy, at any site and under rooftops and clouds.
+- That a valid request is accepted, that what's stored is what was sent, and that each handler passes
+  on the real caller and the time.
+- That no other reply, such as a page of her log, gives away what someone else has reported, and
+  that a patch doesn't say who reported it. How long a reply takes isn't tested for leaks.
+- That reports survive crashes, that members can act at the same time, and that leaving deletes her
+  setup and log.
 - Speed. With every limit reached, a pick takes about a quarter of a second.

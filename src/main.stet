@@ -4,10 +4,15 @@
 // What must never happen, and what stops it:
 // - A member is sent behind the skyline, into a cloudy patch, out in daylight, or along a hop that
 //   doesn't fit her field of view. The claims on `picker.pick` rule those out.
-// - An object counts twice toward an award. See `award.an_object_counts_once`.
+// - She's sent to what can wait while another target vanishes, or is told that there's none when
+//   there is. They rule those out too. routes/next.stet ties a pick to the store and the reply.
+// - A report of cloud leaves no patch, or leaves it in the wrong place. `State.rules` refuses that.
+// - An object counts twice toward an award, or one is earned too soon. See the proofs in
+//   award.stet.
 // - A member changes the catalog, a site or an award. `State.rules` refuses that, whichever route
 //   tries.
-// - Someone reads or changes another member's rows. access.stet and `State.rules` refuse that.
+// - Someone reads or changes another member's rows. access.stet and `State.rules` refuse that,
+//   and privacy.stet proves that her targets and awards don't depend on them.
 
 import cores
 import settings
