@@ -285,6 +285,19 @@ test "when two members report cloud at once, neither is sent into either patch" 
   })
 }
 
+test "a flood of cloud reports at another site doesn't get Bo sent into his own clouds" {
+  set_time_limit(120s)
+  with_server(() => {
+    (olga, ann, bo) = (open_club(), observer("ann"), observer("bo"))
+    expect olga.put("/sites/yard", honolulu).status() == 200
+    expect ann.put("/me/setup", binoculars.replace("roof", "yard")).status() == 200
+    for _ in 0..2_000 { _ = report(ann, "m42", "clouded_over") }
+
+    expect report(bo, "m42", "clouded_over").status() == 201
+    expect bo.get("/me/next").text_at("reason") == "nothing_in_view"
+  })
+}
+
 test "her misses and the awards that she hasn't earned change her next target" {
   with_server(() => {
     (olga, ann, bo) = (open_club(), observer("ann"), observer("bo"))
