@@ -1,6 +1,7 @@
 // These tests break each rule in `State.rules` on purpose. The routes never do, so nothing else
 // would notice if a rule were weakened or removed.
 import ./names { Id }
+import ./observer { Outcome }
 import ./sky { Position }
 
 const vega = Object { name: "Vega", kind: :star, ra: 279.2347, dec: 38.7837, magnitude: 0.03 }
@@ -44,7 +45,10 @@ fn add_patch(edit state: State, id: Str, until: Moment) {
 
 // Returns whether the rules let `user_id` make this edit to the sample state.
 fn is_allowed(user_id: Str, make_edit: fn(edit State)) -> Bool {
-  before = sample_state()
+  is_allowed_in(sample_state(), user_id, make_edit)
+}
+
+fn is_allowed_in(before: State, user_id: Str, make_edit: fn(edit State)) -> Bool {
   role = if user_id == "organizer" { organizer_role } else { 0 }
   var after = copy before, tx = saved_state.fake_tx(user_id, Moment.epoch(), role)
   make_edit(edit after)
@@ -137,6 +141,32 @@ test "a report of cloud leaves a patch over its object, at her site" {
     ..patch,
     center: Position { ..center, altitude: 40 },
   })
+}
+
+// A limit that members share would let one of them shut out the rest.
+test "however much the others have saved, she may save her setup and make any report" {
+  var crowded = sample_state()
+  for i in 0..60_000 {
+    crowded.setups.put("{i}", Private("{i}", binoculars))
+    add_entry(edit crowded, "{i}", 0)
+    add_patch(edit crowded, "other-{i}", Moment.epoch() + 30m)
+  }
+
+  center = roof.sky(Moment.epoch()).position_of(vega.direction())
+  sites: List<Id> = ["roof", "park"]
+  for site in sites {
+    setup = Private("ann", Setup { ..binoculars, site, field_of_view: 7 })
+    expect is_allowed_in(crowded, "ann", state => state.setups.put("ann", setup))
+    crowded.setups.put("ann", setup)
+    for outcome in Outcome.all {
+      expect is_allowed_in(crowded, "ann", state => {
+        state.log.put(("ann", "1"), Private("ann", Entry { ..sighting, outcome, site }))
+        if outcome is :clouded_over {
+          state.patches.put((site, "1"), Patch { center, until: Moment.epoch() + 30m })
+        }
+      })
+    }
+  }
 }
 
 test "a cloudy patch stays until its time is up" {
