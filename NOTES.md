@@ -6,7 +6,7 @@
 - **What does "already missed" change?** Here an object that was too faint rests for the night, and others like it go last. One that was clouded over gets a second chance ahead of those she hasn't tried.
 - **What counts as "about to vanish"?** Here only the target's own going behind the skyline, within an hour. It isn't hurried by dawn, or because the only stars that lead to it are about to set.
 - **What if the catalog has one object under two ids,** such as m31 and ngc-224? Here they're two objects, so an award that lists both counts both.
-- **Who may join?** Anyone who can reach the service. Members are trusted: their reports aren't checked against the sky, and one member's clouds hide that patch from the others. She could also use up the club's 2,000 patches, and everyone's reports of cloud would then be refused until some expired.
+- **Who may join?** Anyone who can reach the service. Members are trusted: their reports aren't checked against the sky, and one member's clouds hide that patch from the others.
 - **May the organizer read members' logs or progress?** Here, no. A member shows her own progress to claim an award.
 
 ## What must always hold
@@ -17,6 +17,7 @@
 5. What's about to vanish comes before what can wait, unless tonight has shown that it's likely too faint for me.
 6. I'm never told to aim a telescope while the Sun is up.
 7. Only I can read or change my log, and only the organizer can change the catalog, the sites and the awards.
+8. Nobody else can use up a limit on my reports.
 
 ## Other rules
 - A target is anything in the catalog that she hasn't found, at any site. A plain `star` is one only while it's on an award that she hasn't earned.
@@ -34,4 +35,5 @@
 - A cloudy patch is centered on where the object is when the report arrives, and doesn't drift. It doesn't say who reported it, and it stays if she deletes the entry or leaves.
 - Progress follows her log and the award's current list. Finds from before the award count, and deleting a find or changing the list can undo an earned award.
 - Removing an object or a site keeps the log entries that name it. A member whose site is removed gets 409 until she chooses another.
-- The limits are 50,000 objects (5,000 in a request), 360 rooftops at a site, 100 awards of 5,000 objects each, 20,000 entries in a log, and 2,000 current cloudy patches in the whole club. A write that would pass one is refused whole.
+- The limits are 50,000 objects (5,000 in a request), 360 rooftops at a site, 100 awards of 5,000 objects each, and 20,000 entries in a log. A write that would pass one is refused whole.
+- A member may send 200 reports of cloud in any 30 minutes, counting retries, and then gets 429. A restart clears the count.

@@ -7,6 +7,8 @@
 // - She's sent to what can wait while another target vanishes, or is told that there's none when
 //   there is. They rule those out too. routes/next.stet ties a pick to the store and the reply.
 // - A report of cloud leaves no patch, or leaves it in the wrong place. `State.rules` refuses that.
+// - A report is refused because others have used up a limit. Each limit on reports is for one
+//   member, which state.tests checks of `State.rules`.
 // - An object counts twice toward an award, or one is earned too soon. See the proofs in
 //   award.stet.
 // - A member changes the catalog, a site or an award. `State.rules` refuses that, whichever route

@@ -298,6 +298,22 @@ test "a flood of cloud reports at another site doesn't get Bo sent into his own 
   })
 }
 
+test "a member may report cloud 200 times in half an hour, and old patches don't pile up" {
+  with_server(() => {
+    (_, ann) = (open_club(), observer("ann"))
+    statuses = tasks.map_index(210, _ => report(ann, "m42", "clouded_over").status())
+    expect statuses.sorted() == List.filled(200, 201) + List.filled(10, 429)
+    expect stored_rows("patches").size == 200 and stored_rows("log").size == 200
+    expect ["too_faint", "found"].all(outcome => report(ann, "m42", outcome).status() == 201)
+
+    wait(29m)
+    expect report(ann, "m42", "clouded_over").status() == 429
+    wait(2m)
+    expect report(ann, "m42", "clouded_over").status() == 201
+    expect stored_rows("patches").size == 1
+  })
+}
+
 test "her misses and the awards that she hasn't earned change her next target" {
   with_server(() => {
     (olga, ann, bo) = (open_club(), observer("ann"), observer("bo"))

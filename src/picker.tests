@@ -4,6 +4,7 @@ import ./catalog { Kind }
 import ./names { Id }
 import ./observer { Outcome }
 import ./plain_picker { any_night, Goal, goals }
+import ./plain_sky { any_point, Point }
 import ./site { Rooftop }
 import ./sky { Latitude, Longitude, Position }
 
@@ -76,6 +77,21 @@ test "a cloudy patch hides its targets until it has passed" {
 
   situation.now += 30m
   expect target(situation) == "west"
+}
+
+test "under an overcast sky, she runs out of targets before her 200 reports of cloud" {
+  var situation = evening([]), rng = random.new(1)
+  situation.catalog = List.filled_by(2_000, i => {
+    Point { around: ra, up: dec } = any_point(edit rng)
+    ("{i}", Object { name: "Something", kind: :double_star, ra, dec, magnitude: 2.0 })
+  })
+
+  for _ in 0..200 {
+    offer = pick(situation) catch _ { break }
+    situation.patches.push(clouds.patch_around(offer.target().position, midnight))
+  }
+
+  expect pick(situation) fails :nothing_in_view
 }
 
 test "a target is passed over if the only way to it is by a hidden star" {

@@ -18,10 +18,17 @@ pub type State {
   pub awards: store.Table<Text, Award> = store.Table(),
   pub setups: store.Table<Text, Private<Setup>> = store.Table(),       // by member
   pub log: store.Table<(Text, Text), Private<Entry>> = store.Table(),  // by member and id
-  pub patches: store.Table<(Text, Text), Patch> = store.Table(),       // by site and id
+  pub patches: Patches = store.Table(),                                // by site and id
 }
 
 pub State is store.Tables
+
+pub type Patches = store.Table<(Text, Text), Patch, store.InMemory, PatchIndexes>
+pub data PatchIndexes { until: store.Index<Moment> }
+
+pub PatchIndexes is store.Indexes<(Text, Text), Patch> {
+  fn add_keys(edit self, _key: (Text, Text), patch: Patch) { @until.add(patch.until) }
+}
 
 pub const database = saved_state.Database<State>.new()
 
@@ -39,12 +46,13 @@ pub spec fn State.has_patch(self, site: Str, patch: Patch) -> Bool {
   any key: (Text, Text) { key.0 == site and @patches.row(key) == patch }
 }
 
+// Other writers wait for this, so any past the first thousand are left for the next call.
 pub fn State.remove_expired_patches(edit self, now: Moment) {
   claim every key: (Text, Text) {
     if (old @patches).row(key) is some(patch) and now < patch.until { @patches.row(key) == patch }
   }
 
-  for key in @patches.all().keys() {
+  for key in @patches.all_by(it => it.until).through(now).limit(1_000).keys() {
     if @patches.get(key) is some(patch) and patch.until <= now { @patches.remove(key) }
   }
 }
@@ -149,12 +157,6 @@ pub State is saved_state.Stored {
     only_expired = patches.all_old_rows(before.patches, patch => patch.until <= tx.now)
     kept_only_expired = tx.keeps_rule("a cloudy patch stays until its time is up", only_expired)
     proved require kept_only_expired
-
-    tx.guard_rule(
-      "there are at most 2,000 cloudy patches",
-      patches.size() <= 2_000,
-      message: "There are too many reports of cloud. Try again in a few minutes.",
-    )
 
     tx.guard_rule(
       "a log has at most 20,000 entries",

@@ -182,15 +182,13 @@ test "a cloudy patch stays until its time is up" {
   expect state.patches.all().keys() == [("roof", "current")]
 }
 
-test "there are at most 2,000 cloudy patches" {
-  expect is_allowed(
-    "ann",
-    state => for i in 2..2_000 { add_patch(edit state, "{i}", Moment.epoch()) },
-  )
-  expect not is_allowed(
-    "ann",
-    state => for i in 2..2_001 { add_patch(edit state, "{i}", Moment.epoch()) },
-  )
+test "expired patches are removed a thousand at a time" {
+  var state = sample_state()
+  for i in 1..1_500 { add_patch(edit state, "{i}", Moment.epoch()) }
+  for left in [501, 1] {
+    state.remove_expired_patches(Moment.epoch())
+    expect state.patches.size() == left
+  }
 }
 
 test "a removed member's rows are deleted, and nobody else's are" {

@@ -134,9 +134,12 @@ def main():
         ids = list(catalog)
         assert check_offer(ann, 5, catalog, site)
 
-        report_many(ann, [ids[1]] * 2_000, "clouded_over")
-        call(ann, "POST", "/me/log", {"object": ids[1], "outcome": "clouded_over"}, 409)
-        report_many(ann, ids[:9_000] * 2, "found")
+        setup = call(ann, "GET", "/me/setup")
+        for member in [sign_in("/join", f"member{number}") for number in range(10)] + [ann]:
+            call(member, "PUT", "/me/setup", setup)
+            report_many(member, [ids[1]] * 200, "clouded_over")
+            call(member, "POST", "/me/log", {"object": ids[1], "outcome": "clouded_over"}, 429)
+        report_many(ann, ids[:9_900] * 2, "found")
         call(ann, "POST", "/me/log", {"object": ids[1], "outcome": "found"}, 409)
 
         server.kill()
@@ -151,7 +154,7 @@ def main():
         assert len(timed("awards", ann, "GET", "/awards")["items"]) == 100
         checklist = timed("one award", ann, "GET", "/awards/0")
         listed = set(checklist["found"] + checklist["not_found"])
-        assert checklist["award"]["found"] == len(listed & set(ids[:9_000]))
+        assert checklist["award"]["found"] == len(listed & set(ids[:9_900]))
         for path in ["/catalog", "/me/log"]:
             assert timed(path, ann, "GET", f"{path}?limit=1000")["next"]
         timed("removing an object", olga, "DELETE", f"/catalog/{ids[0]}", status=204)

@@ -3,6 +3,7 @@ import error
 import json { Json }
 import server/http { Created, Reply, Request, Response, SignedIn }
 import server/private_rows { Private }
+import server/rate
 import server/verbs { Verbs }
 import /src/access
 import /src/clouds
@@ -39,7 +40,13 @@ fn list(caller: SignedIn<Text>, request: Request, wanted: Wanted) -> Page<EntryV
 
 data Report is Json { object: Id, outcome: Outcome }
 
+// Each patch slows the picks at its site. The limit is for each member, so that nobody can use up
+// another's. Fewer than this cover the whole sky, if she reports each target that she's offered.
+const cloud_reports = rate.Rate { name: "reports of cloud", n: 200, per: 30m }
+
 fn report(caller: SignedIn<Text>, request: Request, sent: Report) -> Response {
+  if sent.outcome is :clouded_over { rate.enforce(cloud_reports, caller.id) }
+
   database.write(request, caller, (state, tx) => {
     (setup, site) = setups.current(state, access.writer_for(tx))
     object = state.objects.get(sent.object)
