@@ -106,6 +106,19 @@ test "a target is passed over if the only way to it is by a hidden star" {
   expect target(situation) == "east"
 }
 
+test "a chain doesn't start at a star that sets in a few seconds" {
+  var situation = evening([])
+  situation.catalog = [
+    object("setting", :star, 90.2, 1.0),
+    object("galaxy", :galaxy, 94.0),
+    object("staying", :star, 98.0, 2.0),
+  ]
+  expect pick(situation).chain.map(stop => stop.id) == ["staying", "galaxy"]
+
+  situation.catalog.truncate(2)
+  expect pick(situation) fails :no_star_chain
+}
+
 test "she isn't sent to what she has found, or to what's too faint for her" {
   var situation = evening([object("seen", :galaxy, 120.0), object("dim", :galaxy, 120.0, 10.1)])
   situation.log = [Entry { object: "seen", outcome: :found, site: "yard", at: Moment.epoch() }]
