@@ -39,6 +39,11 @@ pub fn pick(situation: Situation) -> Offer {
   claim if succeeds { is_wanted(result.target(), situation) }
   claim if succeeds { result.minutes_left == situation.time_left(result.target()) }
 
+  // She has time to follow it.
+  claim if succeeds {
+    every stop in result.chain { situation.time_left(stop) >= 5 }
+  }
+
   spec is_dark = situation.site.sky(situation.now).sun().altitude <= -6
   claim (fails :daylight) == not is_dark
   claim if is_dark {
