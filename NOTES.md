@@ -21,7 +21,7 @@
 
 ## Other rules
 - A target is anything in the catalog that she hasn't found, at any site. A plain `star` is one only while it's on an award that she hasn't earned.
-- A target has to be above the skyline 5 minutes from now too, and to have a chain. Otherwise the next best is offered.
+- A target has to have a chain, and it and each star on the way have to be above the skyline 5 minutes from now too. Otherwise the next best is offered.
 - Targets are put in order by these, each settling only a tie in those above it:
   1. Last come those that are no brighter than an object of the same kind that was too faint for her at this site in the last 12 hours.
   2. Those with under an hour left come first, soonest first.

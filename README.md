@@ -76,7 +76,7 @@ and her log. These take the altitudes and azimuths that the program works out as
 - Each stop is the catalog's object of that id. It's above the horizon and every rooftop, and more
   than 15° from the center of every current cloudy patch at her site.
 - The chain starts at a naked-eye star, each stop before the target is a star, and no hop is longer
-  than her field of view is wide.
+  than her field of view is wide. Each stop is above the skyline 5 minutes later too.
 - The answer is `daylight` just when the Sun is less than 6° below the horizon.
 - The target isn't one that she has found. Nothing in the chain is fainter than her limit, or was too
   faint for her at that site in the last 12 hours.

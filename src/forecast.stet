@@ -34,6 +34,19 @@ pub fn Forecast.minutes_left(self, object: Direction, skyline: [Rooftop]) -> Int
   (first_hidden else @skies.size) * step_minutes
 }
 
+// Whether `minutes_left` is more than 0, which only takes one look.
+pub fn Forecast.has_time_left(self, object: Direction, skyline: [Rooftop]) -> Bool {
+  claim every place: Site {
+    every now: Moment {
+      if @is_for(place, now) and place.skyline == skyline {
+        result == (time_left(place, object, now) >= 5)
+      }
+    }
+  }
+
+  site.is_above(skyline, @skies[0].position_of(object))
+}
+
 pub spec fn Forecast.is_for(self, site: Site, now: Moment) -> Bool {
   @skies.size == 36 and every look in 0..36 { identical(@skies[look], sky_at(look, site, now)) }
 }

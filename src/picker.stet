@@ -110,7 +110,6 @@ spec fn could_offer(chain: [Visible], situation: Situation) -> Bool {
 spec fn is_wanted(target: Visible, situation: Situation) -> Bool {
   (target.object.kind is not :star or situation.for_awards.has(target.id))
     and not has_found(situation.log, target.id)
-    and situation.time_left(target) >= 5
 }
 
 spec fn is_last_chance(target: Visible, situation: Situation) -> Bool {
@@ -146,6 +145,7 @@ spec fn is_in_view(stop: Visible, situation: Situation) -> Bool {
   is_listed(stop, situation.catalog)
     and is_in_clear_sky(stop, situation)
     and is_bright_enough(stop, situation)
+    and situation.time_left(stop) >= 5
 }
 
 spec fn is_listed(stop: Visible, catalog: [(Text, Object)]) -> Bool {
@@ -172,6 +172,7 @@ spec fn is_bright_enough(stop: Visible, situation: Situation) -> Bool {
     and not was_too_faint_tonight(situation.log, situation.setup.site, stop.id, situation.now)
 }
 
+// What she can see now, and will stay long enough for her to hop there.
 fn visible_objects(situation: Situation) -> List<Visible> {
   claim every seen in result { is_in_view(seen, situation) }
   claim every stop: Visible {
@@ -181,13 +182,14 @@ fn visible_objects(situation: Situation) -> List<Visible> {
   }
 
   (overhead, cover) = (situation.site.sky(situation.now), Cover(situation.patches, situation.now))
-  missed = situation.misses()
+  (missed, forecast) = (situation.misses(), Forecast(situation.site, situation.now))
   var visible = List<Visible>()
   for at, (id, object) in situation.catalog {
     invariant every stop: Visible {
       if is_listed(stop, situation.catalog[..at])
           and is_in_clear_sky(stop, situation)
-          and is_bright_enough(stop, situation) {
+          and is_bright_enough(stop, situation)
+          and situation.time_left(stop) >= 5 {
         any seen in visible { identical(stop, seen) }
       }
     }
@@ -195,7 +197,9 @@ fn visible_objects(situation: Situation) -> List<Visible> {
     if object.magnitude > situation.setup.limiting_magnitude or missed.is_resting(id) { continue }
     direction = object.direction()
     position = overhead.position_of(direction)
-    if site.is_above(situation.site.skyline, position) and not cover.hides(position) {
+    if site.is_above(situation.site.skyline, position)
+        and forecast.has_time_left(direction, situation.site.skyline)
+        and not cover.hides(position) {
       visible.push(Visible { id, object, direction, position })
     }
   }
@@ -234,9 +238,8 @@ fn ranked_candidates(visible: [Visible], situation: Situation) -> List<Candidate
     is_target = seen.object.kind is not :star or situation.for_awards.has(seen.id)
     if not is_target or found.has(seen.id) { continue }
 
-    // It has to stay long enough for her to hop there.
     minutes_left = forecast.minutes_left(seen.direction, situation.site.skyline)
-    if minutes_left > 0 { candidates.push(Candidate { at, minutes_left }) }
+    candidates.push(Candidate { at, minutes_left })
   }
 
   missed = situation.misses()

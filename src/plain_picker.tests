@@ -86,6 +86,7 @@ pub fn goals(night: Situation) -> List<Goal> {
   in_view = night.catalog.filter(((id, object)) => {
     place = place_of(object, night, 0)
     is_up(place, night)
+      and is_up(place_of(object, night, 5), night)
       and is_clear(place, night)
       and object.magnitude <= night.setup.limiting_magnitude
       and not was_too_faint(id, night, 12h)
@@ -99,7 +100,6 @@ pub fn goals(night: Situation) -> List<Goal> {
 
     var minutes = 0
     while minutes < 180 and is_up(place_of(object, night, minutes + 5), night) { minutes += 5 }
-    if minutes == 0 { continue }
 
     is_doubtful = night.catalog.any(((other_id, other)) => {
       was_too_faint(other_id, night, 12h)
