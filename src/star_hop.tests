@@ -45,6 +45,11 @@ test "a target that's a naked-eye star needs no hops" {
   expect route([seen("pleiades", :cluster, 56.75, 24.12, 1.6)]) == ""
 }
 
+test "a hop of exactly 3° fits a field of 3°" {
+  pair = [seen("star", :star, 10.0, 0.0, 1.0), seen("galaxy", :galaxy, 10.0, -3.0, 5.0)]
+  expect route(pair, Eyes { ..binoculars, field_of_view: 3 }) == "star galaxy"
+}
+
 // The fewest hops from a naked-eye star to each object, by trying every pair again and again.
 fn plain_hop_counts(visible: [Visible], eyes: Eyes) -> Map<Int, Int> {
   var counts = Map<Int, Int>()
