@@ -100,7 +100,7 @@ fn fits_and_is_short(from: Visible, to: Visible, field: FieldOfView) -> Bool {
 
 test "the longest hop of each field is short, even if it runs straight along an axis" {
   for hundredths in 1..=18_000 {
-    half = F64(hundredths) / 200.0 - 1e-12
+    half = F64(hundredths) / 200.0
     (south, north) = (seen("s", :star, 0.0, -half, 1.0), seen("n", :star, 0.0, half, 1.0))
     expect fits_and_is_short(south, north, Degrees.units(hundredths))
   }
@@ -115,4 +115,21 @@ test "a hop that just fits is short, anywhere in the sky" (seed: u64, field: Fie
     seen("to", :star, to.around, to.up, 1.0),
     field,
   )
+}
+
+test "a hop as long as the field fits, and one that's any longer doesn't" (
+  seed: u64,
+  field: FieldOfView,
+) {
+  var rng = random.new(seed)
+  ra = F64(rng.below(36_000)) / 100.0
+  dec = F64(rng.below(18_001 - field.units) - 9_000) / 100.0
+  north = min(dec + F64(field), 90.0)
+  expect fits_and_is_short(seen("s", :star, ra, dec, 1.0), seen("n", :star, ra, north, 1.0), field)
+
+  west = seen("w", :star, ra, 0.0, 1.0)
+  for excess in [0.0, 1e-11] {
+    east = seen("e", :star, (ra + F64(field) + excess).floor_mod(360.0), 0.0, 1.0)
+    expect is_one_hop(west, east, field) == (excess == 0.0 or field == 180)
+  }
 }
