@@ -31,12 +31,13 @@ pub fn direction(around: F64, up: F64) -> Direction {
 pub fn Position.direction(self) -> Direction { direction(F64(@azimuth), F64(@altitude)) }
 
 // The angle between two directions. It's rounded up, so that a hop never seems shorter than it is.
+// A trillionth of a degree comes off first, or a float's error could turn 3° into 3.01°.
 pub fn separation(a: Direction, b: Direction) -> Degrees {
   spec degrees = degrees_between((a.x, a.y, a.z), (b.x, b.y, b.z))
-  claim -360 <= result <= 360 and F64(result.units) == (degrees * 100.0).ceil()
+  claim -360 <= result <= 360 and F64(result.units) == (degrees * 100.0 - 1e-10).ceil()
 
   radians = a.cross(b).length().atan2(a.dot(b))
-  rounded_up(radians.to_degrees() * 100.0)
+  rounded_up(radians.to_degrees() * 100.0 - 1e-10)
 }
 
 fn rounded_up(hundredths: F64) -> Degrees {

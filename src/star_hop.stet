@@ -21,10 +21,12 @@ fn is_one_hop(from: Visible, to: Visible, field_of_view: FieldOfView) -> Bool {
   hop_length(from, to) <= field_of_view
 }
 
-// The angle between the two is no more than the field is wide. Both are in hundredths of a degree.
+// The angle between the two is no more than the field is wide, give or take a trillionth of a
+// degree. Both are in hundredths of a degree.
 pub spec fn fits(from: Visible, to: Visible, field_of_view: FieldOfView) -> Bool {
   (a, b) = (from.direction, to.direction)
-  (degrees_between((a.x, a.y, a.z), (b.x, b.y, b.z)) * 100.0).ceil() <= F64(field_of_view.units)
+  (degrees_between((a.x, a.y, a.z), (b.x, b.y, b.z)) * 100.0 - 1e-10).ceil()
+    <= F64(field_of_view.units)
 }
 
 fn Eyes.can_start_at(self, object: Object) -> Bool {
