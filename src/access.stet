@@ -25,13 +25,16 @@ pub fn writer_for(tx: Tx) -> Viewer {
 
 // Returns none if she hasn't saved one.
 pub fn Viewer.setup(self, state: State) -> Setup? {
+  claim (result is not none)
+    == (state.setups.row(@reader.owner) is some(row) and row.owner == @reader.owner)
+
   stored = try state.setups.get(@reader.owner)
   stored.read(@reader)
 }
 
 // Returns none if the entry is someone else's.
 pub fn Viewer.entry(self, stored: Private<Entry>) -> Entry? {
-  claim if result is not none { stored.owner == @reader.owner }
+  claim (result is not none) == (stored.owner == @reader.owner)
 
   stored.read(@reader)
 }
