@@ -4,9 +4,10 @@
 - **How large is a cloudy patch, and how long does it last?** The spec doesn't say. Here it's the sky within 15° of the object that was reported, for 30 minutes, and for everyone at that site.
 - **What does "fits the field of view" mean?** Here both ends of a hop can be seen at once, so a hop may be as long as the field is wide. For a margin, a member gives a smaller field.
 - **What does "already missed" change?** Here an object that was too faint rests for the night, and others like it go last. One that was clouded over gets a second chance ahead of those she hasn't tried.
-- **What counts as "about to vanish"?** Here only the target's own going behind the skyline, within an hour. It isn't hurried by dawn, or because the only stars that lead to it are about to set.
-- **What if the catalog has one object under two ids,** such as m31 and ngc-224? Here they're two objects, so an award that lists both counts both.
-- **Who may join?** Anyone who can reach the service. Members are trusted: their reports aren't checked against the sky, and one member's clouds hide that patch from the others.
+- **What counts as "about to vanish"?** Here only the target's own going behind the skyline, within an hour. It isn't hurried by dawn, or because the only stars that lead to it are about to set. So she can lose a target whose chain sets first, and `minutes_left` can be 180 just before dawn. It could count down to whichever ends first.
+- **What if the catalog has one object under two ids,** such as m31 and ngc-224? Here they're two objects, so an award that lists both counts both, and one galaxy can earn an award that needs two. Equal coordinates can't settle it, since a cluster may share them with its nebula. The catalog would need aliases.
+- **Who may join?** Anyone who can reach the service. Members are trusted: their reports aren't checked against the sky, and one member's clouds hide that patch from the others. She can cover a site's whole sky, and the organizer can't clear a patch or remove her. One address may also open 600 accounts an hour. Their logs can fill the store, and 500 accounts' clouds slow a site's picks to 5 seconds. Joining could take an invitation.
+- **May the organizer leave?** Here yes, like any member. The club then has none until the service is started with a new `ORGANIZER_NAME`, since the old name isn't given the role again. Her leaving could be refused.
 - **May the organizer read members' logs or progress?** Here, no. A member shows her own progress to claim an award.
 
 ## What must always hold

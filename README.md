@@ -76,7 +76,8 @@ and her log. These take the altitudes and azimuths that the program works out as
 - Each stop is the catalog's object of that id. It's above the horizon and every rooftop, and more
   than 15° from the center of every current cloudy patch at her site.
 - The chain starts at a naked-eye star, each stop before the target is a star, and no hop is longer
-  than her field of view is wide. Each stop is above the skyline 5 minutes later too.
+  than her field of view is wide, to a trillionth of a degree.
+- Each stop is above the skyline 5 minutes later too.
 - The answer is `daylight` just when the Sun is less than 6° below the horizon.
 - The target isn't one that she has found. Nothing in the chain is fainter than her limit, or was too
   faint for her at that site in the last 12 hours.
@@ -110,7 +111,7 @@ The proofs take the store and sign-in on trust, and say nothing of a request tha
 of time. Those about replies stop at the value that a handler turns into JSON.
 
 **Checked on every change:** a report's patch is centered on its object, an object stays in the
-catalog while an award lists it, and the limits hold.
+catalog while an award lists it, and the limits on what's stored hold.
 
 **Only tested:**
 - The astronomy: the positions of the stars and the Sun, and that the formulas for angles are good
@@ -120,8 +121,11 @@ catalog while an award lists it, and the limits hold.
   own astronomy, at any site and under rooftops and clouds.
 - That a valid request is accepted, that what's stored is what was sent, and that each handler passes
   on the real caller and the time.
+- The limit on a member's reports of cloud, and that nobody else's reports get hers refused.
 - That no other reply, such as a page of her log, gives away what someone else has reported, and
   that a patch doesn't say who reported it. How long a reply takes isn't tested for leaks.
 - That reports survive crashes, that members can act at the same time, and that leaving deletes her
   setup and log.
-- Speed. With every limit reached, a pick takes about a quarter of a second.
+- Speed. With a full catalog that's spread over the sky, a full log and 2,200 patches, a pick takes
+  about half a second. A crowded catalog is far slower: with 25,000 galaxies just out of reach of
+  25,000 stars, it took 18 seconds.
