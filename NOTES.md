@@ -1,14 +1,7 @@
 # Notes
 
 ## Open questions
-- **How large is a cloudy patch, and how long does it last?** The spec doesn't say. Here it's the sky within 15° of the object that was reported, for 30 minutes, and for everyone at that site.
-- **What does "fits the field of view" mean?** Here both ends of a hop can be seen at once, so a hop may be as long as the field is wide. For a margin, a member gives a smaller field.
-- **What does "already missed" change?** Here an object that was too faint rests for the night, and others like it go last. One that was clouded over gets a second chance ahead of those she hasn't tried.
-- **What counts as "about to vanish"?** Here only the target's own going behind the skyline, within an hour. It isn't hurried by dawn, or because the only stars that lead to it are about to set. So she can lose a target whose chain sets first, and `minutes_left` can be 180 just before dawn. It could count down to whichever ends first.
-- **What if the catalog has one object under two ids,** such as m31 and ngc-224? Here they're two objects, so an award that lists both counts both, and one galaxy can earn an award that needs two. Equal coordinates can't settle it, since a cluster may share them with its nebula. The catalog would need aliases.
-- **Who may join?** Anyone who can reach the service. Members are trusted: their reports aren't checked against the sky, and one member's clouds hide that patch from the others. She can cover a site's whole sky, and the organizer can't clear a patch or remove her. One address may also open 600 accounts an hour. Their logs can fill the store, and 500 accounts' clouds slow a site's picks to 5 seconds. Joining could take an invitation.
-- **May the organizer leave?** Here yes, like any member. The club then has none until the service is started with a new `ORGANIZER_NAME`, since the old name isn't given the role again. Her leaving could be refused.
-- **May the organizer read members' logs or progress?** Here, no. A member shows her own progress to claim an award.
+None.
 
 ## What must always hold
 1. I'm never sent to something that's below my site's skyline.
@@ -30,11 +23,19 @@
   4. Those on an award that she hasn't earned come first.
   5. The soonest to vanish, then the brightest, then the lowest id.
 - `minutes_left` is the time until the target goes behind the skyline, in steps of 5 and at most 180. It takes no account of dawn or cloud, and may miss a mast that hides the target for under 5 minutes.
+- A target isn't hurried because its guide stars will set.
+- An object that was too faint for her rests for 12 hours at that site, as a target and as a star to hop by.
+- A hop may be as long as the field is wide. For a margin, a member gives a smaller field.
 - A chain hops only by `star` and `double_star` objects. A target that's itself a naked-eye star is the whole chain.
 - The Moon and the planets aren't known, and moonlight isn't allowed for.
 - A report may be about any object in the catalog, offered or not. It's logged for the site in her setup, at the time that it arrives.
-- A cloudy patch is centered on where the object is when the report arrives, and doesn't drift. It doesn't say who reported it, and it stays if she deletes the entry or leaves.
+- A cloudy patch is the sky within 15° of the object that was reported, for 30 minutes, and for everyone at that site.
+- A patch is centered on where the object is when the report arrives, and doesn't drift. It doesn't say who reported it, and it stays if she deletes the entry or leaves.
 - Progress follows her log and the award's current list. Finds from before the award count, and deleting a find or changing the list can undo an earned award.
+- Two ids are two objects, even at the same coordinates.
+- Anyone who can reach the service may join, and is trusted. Her reports aren't checked against the sky, and the organizer can't clear a patch or remove her.
+- The organizer can't read members' logs or progress. A member shows her own progress to claim an award.
+- A pick may be slow on the crowded catalog that README.md describes.
 - Removing an object or a site keeps the log entries that name it. A member whose site is removed gets 409 until she chooses another.
 - The limits are 50,000 objects (5,000 in a request), 360 rooftops at a site, 100 awards of 5,000 objects each, and 20,000 entries in a log. A write that would pass one is refused whole.
 - A member may send 200 reports of cloud in any 30 minutes, counting retries, and then gets 429. A restart clears the count.

@@ -12,6 +12,9 @@ stars to it, and reports how it went. Her reports make a log that counts toward 
 It listens on `HOST` and `PORT` (127.0.0.1:8080), and keeps its data in `DATA` (data/). The two
 settings above create the organizer's account the first time.
 
+Anyone who can reach the service may join, and is trusted: one member's reports of cloud can hide a
+site's whole sky from the others. So run it where only the club can reach it.
+
 The organizer sets up the club:
 
     token() { sed 's/.*"token":"\([^"]*\)".*/Authorization: Bearer \1/'; }
@@ -23,6 +26,9 @@ The organizer sets up the club:
     curl -X PUT 127.0.0.1:8080/sites/roof -H "$olga" --json '{"name":"Library roof",
       "latitude":41.88,"longitude":-87.63,"skyline":[{"from":280,"to":330,"altitude":15}]}'
     curl -X PUT 127.0.0.1:8080/awards/first -H "$olga" --json '{"name":"First galaxy","objects":["m31"]}'
+
+List each object once. Two ids are two objects, so with both m31 and ngc-224 on an award, one galaxy
+would count twice.
 
 A member goes observing:
 
