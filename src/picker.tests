@@ -4,8 +4,8 @@ import ./catalog { Kind }
 import ./names { Id }
 import ./observer { Outcome }
 import ./plain_picker { any_night, Goal, goals }
-import ./plain_sky { any_point, Point }
-import ./site { Rooftop }
+import ./plain_sky { any_point, moved, Point }
+import ./site { Rooftop, Skyline }
 import ./sky { Latitude, Longitude, Position }
 
 // At this midnight on the equator, right ascension 180° is overhead. So an object on the celestial
@@ -117,6 +117,53 @@ test "a chain doesn't start at a star that sets in a few seconds" {
 
   situation.catalog.truncate(2)
   expect pick(situation) fails :no_star_chain
+}
+
+// An empty sky at latitude 40°.
+fn city(now: Moment, skyline: Skyline) -> Situation {
+  var situation = Situation { ..evening([]), now, catalog: [] }
+  situation.site = Site { ..situation.site, latitude: 40.0, skyline }
+  situation.setup.limiting_magnitude = 9.0
+  situation
+}
+
+// Adds an object that's at this azimuth and altitude when she asks.
+fn Situation.place(edit self, id: Str, kind: Kind, magnitude: F64, azimuth: F64, altitude: F64) {
+  turned = (@now - midnight).float_seconds() * 360.0 / 86_164.09
+  zenith = Point { around: 180.0577 + turned, up: @site.latitude }
+  Point { around: ra, up: dec } = moved(zenith, azimuth, 90.0 - altitude)
+  object = Object { name: "Something", kind, ra, dec, magnitude }
+  position = @site.sky(@now).position_of(object.direction())
+  expect (F64(position.azimuth), F64(position.altitude)) == (azimuth, altitude)
+  @catalog.push((id, object))
+}
+
+fn advice(situation: Situation) -> (Text, Int) {
+  offer = pick(situation)
+  (offer.target().id, offer.minutes_left)
+}
+
+test "a target isn't offered if a mast will hide it for a part of the next 5 minutes" {
+  var situation = city(midnight, [Rooftop { from: 180.9, to: 181.8, altitude: 80 }])
+  situation.place("a", :double_star, 2.0, 180.42, 49.96)
+  expect pick(situation) fails :nothing_in_view
+}
+
+test "a chain doesn't go by a star that a mast will hide for a part of the next 5 minutes" {
+  var situation = city(midnight, [Rooftop { from: 180.9, to: 181.8, altitude: 80 }])
+  situation.place("a", :star, 2.0, 180.42, 49.96)
+  situation.place("g", :galaxy, 6.0, 185.0, 50.0)
+  expect pick(situation) fails :no_star_chain
+}
+
+test "a mast hurries a target that goes behind it, but not one that passes over it" {
+  var situation = city(midnight, [Rooftop { from: 188.2, to: 189.1, altitude: 80 }])
+  situation.place("a", :double_star, 2.0, 180.0, 50.0)
+  situation.place("b", :double_star, 1.0, 90.0, 50.0)
+  expect advice(situation) == ("a", 20)
+
+  situation.site.skyline = [Rooftop { from: 188.2, to: 189.1, altitude: 40 }]
+  expect advice(situation) == ("b", 180)
 }
 
 test "she isn't sent to what she has found, or to what's too faint for her" {
