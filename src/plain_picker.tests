@@ -8,23 +8,31 @@ import ./plain_sky { any_moment, distance, moved, Point }
 import ./site { Rooftop, Site }
 import ./sky { Degrees, Latitude, Longitude, Position }
 
-// A night with rooftops, clouds and a log. Its objects are gathered around the skyline, where the
-// rules matter. Those within 0.05° of an edge are left out, since the two skies differ by 0.02°.
+// A night with rooftops, masts, clouds and a log. Its objects are gathered around the skyline,
+// where the rules matter. The two skies differ by 0.02°, so those for which 0.05° matters are left
+// out.
 pub fn any_night(latitude: Latitude, longitude: Longitude, edit rng: random.Rng) -> Situation {
   var now = any_moment(edit rng)
   while plain_sky.sun(latitude, longitude, now).up > -7.0 { now = any_moment(edit rng) }
-
-  skyline = List.filled_by(rng.below(6), _ => Rooftop {
-    from: whole(rng.below(361)),
-    to: whole(rng.below(361)),
-    altitude: whole(rng.below(35)),
-  })
 
   var middle = plain_sky.any_point(edit rng)
   while not (10.0 < plain_sky.position(middle, latitude, longitude, now).up < 40.0) {
     middle = plain_sky.any_point(edit rng)
   }
 
+  buildings = List.filled_by(rng.below(6), _ => Rooftop {
+    from: whole(rng.below(361)),
+    to: whole(rng.below(361)),
+    altitude: whole(rng.below(35)),
+  })
+
+  toward_middle = plain_sky.position(middle, latitude, longitude, now).around.to_int_clamped(0, 359)
+  masts = List.filled_by(rng.below(3), _ => {
+    from = (toward_middle + rng.below(60) - 30).floor_mod(360)
+    Rooftop { from: whole(from), to: whole(from) + 0.5, altitude: whole(rng.below(60)) }
+  })
+
+  skyline = buildings + masts
   patches = List.filled_by(rng.below(3), _ => {
     center = plain_sky.position(moved(middle, rng.float() * 360.0, 25.0), latitude, longitude, now)
     Patch {
@@ -67,27 +75,54 @@ pub fn any_night(latitude: Latitude, longitude: Longitude, edit rng: random.Rng)
 fn whole(degrees: Int) -> Degrees { Degrees.units(degrees * 100) }
 
 fn is_near_an_edge(object: Object, night: Situation) -> Bool {
-  for look in 0..=36 {
-    place = place_of(object, night, 5 * look)
-    for bearing in [45.0, 135.0, 225.0, 315.0] {
-      beside = moved(place, bearing, 0.05)
-      if is_up(beside, night) != is_up(place, night) { return true }
-      if look == 0 and is_clear(beside, night) != is_clear(place, night) { return true }
-    }
+  places = watch(object, night)
+  minutes = minutes_up(places, night)
+  [45.0, 135.0, 225.0, 315.0].any(bearing => {
+    beside = places.map(place => moved(place, bearing, 0.05))
+    minutes_up(beside, night) != minutes or is_clear(beside[0], night) != is_clear(places[0], night)
+  })
+}
+
+// Where the object is every 15 seconds for three hours.
+fn watch(object: Object, night: Situation) -> List<Point> {
+  Site { latitude, longitude, .. } = night.site
+  List.filled_by(4 * 180 + 1, look => {
+    plain_sky.position(coordinates(object), latitude, longitude, night.now + 15s * look)
+  })
+}
+
+fn minutes_up(places: [Point], night: Situation) -> Int {
+  skyline = night.site.skyline
+  for look in 0..4 * 180 {
+    (here, next) = (places[look], places[look + 1])
+
+    is_hidden = not (is_up(here, skyline) and is_up(next, skyline))
+      or skyline.any(rooftop => passes_behind_an_edge(rooftop, here, next))
+    if is_hidden { return look / 20 * 5 }
   }
 
-  false
+  180
 }
+
+// No look may find the object behind a rooftop that has no width, or whose corner it cuts.
+fn passes_behind_an_edge(rooftop: Rooftop, here: Point, next: Point) -> Bool {
+  [rooftop.from, rooftop.to].any(edge => {
+    share = turn(here.around, F64(edge)) / turn(here.around, next.around)
+    0.0 <= share <= 1.0 and here.up + share * (next.up - here.up) <= F64(rooftop.altitude)
+  })
+}
+
+// From -180° to 180°, and clockwise is positive.
+fn turn(from: F64, to: F64) -> F64 { (to - from + 180.0).floor_mod(360.0) - 180.0 }
 
 pub data Goal { id: Text, minutes_left: Int, hops: Int }
 
 // Each target that she can reach, in the order that they're offered.
 pub fn goals(night: Situation) -> List<Goal> {
   in_view = night.catalog.filter(((id, object)) => {
-    place = place_of(object, night, 0)
-    is_up(place, night)
-      and is_up(place_of(object, night, 5), night)
-      and is_clear(place, night)
+    places = watch(object, night)
+    minutes_up(places, night) >= 5
+      and is_clear(places[0], night)
       and object.magnitude <= night.setup.limiting_magnitude
       and not was_too_faint(id, night, 12h)
   })
@@ -98,9 +133,7 @@ pub fn goals(night: Situation) -> List<Goal> {
     is_for_award = night.for_awards.has(id)
     if was(id, :found, night) or (object.kind is :star and not is_for_award) { continue }
 
-    var minutes = 0
-    while minutes < 180 and is_up(place_of(object, night, minutes + 5), night) { minutes += 5 }
-
+    minutes = minutes_up(watch(object, night), night)
     is_doubtful = night.catalog.any(((other_id, other)) => {
       was_too_faint(other_id, night, 12h)
         and other.kind == object.kind
@@ -161,13 +194,8 @@ fn was_too_faint(id: Str, night: Situation, lately: Duration) -> Bool {
 
 fn coordinates(object: Object) -> Point { Point { around: object.ra, up: object.dec } }
 
-fn place_of(object: Object, night: Situation, minutes: Int) -> Point {
-  Site { latitude, longitude, .. } = night.site
-  plain_sky.position(coordinates(object), latitude, longitude, night.now + 1m * minutes)
-}
-
-fn is_up(place: Point, night: Situation) -> Bool {
-  place.up > 0.0 and night.site.skyline.all(rooftop => {
+fn is_up(place: Point, skyline: [Rooftop]) -> Bool {
+  place.up > 0.0 and skyline.all(rooftop => {
     (from, to) = (F64(rooftop.from), F64(rooftop.to))
     is_behind = if from <= to { from <= place.around <= to } else { not (to < place.around < from) }
     not is_behind or place.up > F64(rooftop.altitude)
