@@ -12,17 +12,20 @@ None.
 6. I'm never told to aim a telescope while the Sun is up.
 7. Only I can read or change my log, and only the organizer can change the catalog, the sites and the awards.
 8. Nobody else can use up a limit on my reports.
+9. My target stays above the skyline for every one of the minutes that I'm told I have.
+10. I'm never told 5 or more minutes fewer than I have, unless I'm told 180.
 
 ## Other rules
 - A target is anything in the catalog that she hasn't found, at any site. A plain `star` is one only while it's on an award that she hasn't earned.
-- A target has to have a chain, and it and each star on the way have to be above the skyline 5 minutes from now too. Otherwise the next best is offered.
+- A target has to have a chain, and it and each star on the way have to stay above the skyline for the whole of the next 5 minutes. Otherwise the next best is offered.
 - Targets are put in order by these, each settling only a tie in those above it:
   1. Last come those that are no brighter than an object of the same kind that was too faint for her at this site in the last 12 hours.
   2. Those with under an hour left come first, soonest first.
   3. Those that were ever clouded over for her come before those she hasn't tried, and then those that were ever too faint at this site, even if they were clouded over too.
   4. Those on an award that she hasn't earned come first.
   5. The soonest to vanish, then the brightest, then the lowest id.
-- `minutes_left` is the time until the target goes behind the skyline, in steps of 5 and at most 180. It takes no account of dawn or cloud, and may miss a mast that hides the target for under 5 minutes.
+- `minutes_left` counts to the first moment that the target is behind the skyline, however soon it comes out again. It's rounded down to a multiple of 5, is at most 180, and takes no account of dawn or cloud.
+- Something that never gets more than 0.02° behind the skyline may count either way. That's an angle on the sky, and not a difference of azimuths.
 - A target isn't hurried because its guide stars will set.
 - An object that was too faint for her rests for 12 hours at that site, as a target and as a star to hop by.
 - A hop may be as long as the field is wide. For a margin, a member gives a smaller field.

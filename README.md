@@ -83,12 +83,16 @@ and her log. These take the altitudes and azimuths that the program works out as
   than 15° from the center of every current cloudy patch at her site.
 - The chain starts at a naked-eye star, each stop before the target is a star, and no hop is longer
   than her field of view is wide, to a trillionth of a degree.
-- Each stop is above the skyline 5 minutes later too.
 - The answer is `daylight` just when the Sun is less than 6° below the horizon.
 - The target isn't one that she has found. Nothing in the chain is fainter than her limit, or was too
   faint for her at that site in the last 12 hours.
-- `minutes_left` is at least 5. The target is above the skyline at every fifth minute until then, and
-  unless that's 180, behind it 5 minutes later. Nothing is proved of the minutes in between.
+- `minutes_left` is a multiple of 5, from 5 to 180. Unless it's 180, the target is behind the skyline
+  at some moment before 5 more have passed.
+- The target is above the skyline at every fifth minute of those. At any millisecond in between, it's
+  either clear of each rooftop, or on its way between two positions, at most 5 minutes apart, that
+  the rooftop doesn't stand between or that are both higher. The same goes for each star of the
+  chain, for 5 minutes. That it can't be more than 0.02° behind such a rooftop is only tested.
+- Nothing is passed over for lack of time unless it's behind the skyline within 5 minutes.
 - After dark, she's offered a target whenever a chain leads to one, and no target that she could
   reach comes before it in NOTES.md's order. So she's never kept on something that can wait while
   another has under an hour left, unless that one is likely too faint. These rest on one fact that's
@@ -123,8 +127,10 @@ catalog while an award lists it, and the limits on what's stored hold.
 - The astronomy: the positions of the stars and the Sun, and that the formulas for angles are good
   trigonometry. It's compared with a textbook's worked examples, and with separate formulas at any
   place from 2000 to 2060, to 0.02°.
+- That an object keeps close to the direct way between two positions, so that no mast is missed.
+  Objects are watched second by second, at any site, past rooftops of any width.
 - That the chain has the fewest hops. Whole picks are also compared with a plain picker that has its
-  own astronomy, at any site and under rooftops and clouds.
+  own astronomy, at any site and under rooftops, masts and clouds.
 - That a valid request is accepted, that what's stored is what was sent, and that each handler passes
   on the real caller and the time.
 - The limit on a member's reports of cloud, and that nobody else's reports get hers refused.

@@ -1,74 +1,74 @@
 // How long an object has before it goes behind the skyline.
-import ./site { clears, Rooftop, Site }
+import ./site { Site }
 import ./sky { Direction, Sky }
+import ./track { Look, Track }
 
-// Something that hides an object for less than a step, such as a mast, may go unnoticed.
 const step_minutes = 5
+const step_ms = step_minutes * 60_000
 const max_minutes = 180
 
-// The sky over a site after each step.
-pub type Forecast { skies: List<Sky> }
+// The sky over a site now, and after each step.
+pub type Forecast { pub readonly site: Site, pub readonly now: Moment, skies: List<Sky> }
+  claim @skies.size == 37
+  claim every step, sky in @skies { identical(sky, @site.sky(@now + 1ms * (300_000 * step))) }
 
 pub fn Forecast.new(site: Site, now: Moment) -> Forecast {
-  claim result.is_for(site, now)
+  claim identical(result.site, site) and result.now == now
 
-  Forecast {
-    skies: List.filled_by(
-      max_minutes / step_minutes,
-      i => site.sky(now + 1m * (step_minutes * (i + 1))),
-    ),
-  }
+  steps = max_minutes / step_minutes
+  skies = List.filled_by(steps + 1, step => site.sky(now + 1ms * (step_ms * step)))
+  Forecast { site, now, skies }
 }
 
 // Rounded down to a whole step, and at most three hours.
-pub fn Forecast.minutes_left(self, object: Direction, skyline: [Rooftop]) -> Int {
-  claim every place: Site {
-    every now: Moment {
-      if @is_for(place, now) and place.skyline == skyline {
-        result == time_left(place, object, now)
-      }
-    }
-  }
-
-  first_hidden = @skies.find_where(sky => not site.is_above(skyline, sky.position_of(object)))
-  (first_hidden else @skies.size) * step_minutes
-}
-
-// Whether `minutes_left` is more than 0, which only takes one look.
-pub fn Forecast.has_time_left(self, object: Direction, skyline: [Rooftop]) -> Bool {
-  claim every place: Site {
-    every now: Moment {
-      if @is_for(place, now) and place.skyline == skyline {
-        result == (time_left(place, object, now) >= 5)
-      }
-    }
-  }
-
-  site.is_above(skyline, @skies[0].position_of(object))
-}
-
-pub spec fn Forecast.is_for(self, site: Site, now: Moment) -> Bool {
-  @skies.size == 36 and every look in 0..36 { identical(@skies[look], sky_at(look, site, now)) }
-}
-
-// She looks every 5 minutes for three hours. This is when she last sees the object, before the
-// first look that finds it behind the skyline.
-pub spec fn time_left(site: Site, object: Direction, now: Moment) -> Int {
+pub fn Forecast.minutes_left(self, object: Direction) -> Int {
   claim 0 <= result <= 180 and result % 5 == 0
-  claim every look in 0..result / 5 { is_up_at(look, site, object, now) }
-  claim result == 180 or not is_up_at(result / 5, site, object, now)
+  claim @is_up_for(object, result)
+  claim result == 180 or @is_lost_within(object, result + 5)
+  claim (result >= 5) == @has_time_left(object)
 
-  for look in 0..36 {
-    if not is_up_at(look, site, object, now) { return 5 * look }
+  var from = @look(object, 0)
+  for step in 0..@skies.size - 1 {
+    invariant from == @look(object, step) and @is_up_for(object, 5 * step)
+    invariant step == 0 or @has_time_left(object)
+
+    to = @look(object, step + 1)
+    if not @track(object).stays_up(from, to) { return step * step_minutes }
+    prove @is_up_during(object, step)
+    from = to
   }
 
-  180
+  (@skies.size - 1) * step_minutes
 }
 
-type Look = Int where 0 <= it < 36
+// Whether `minutes_left` is more than 0, which only takes one step.
+pub fn Forecast.has_time_left(self, object: Direction) -> Bool {
+  claim if result { @is_up_for(object, 5) } else { @track(object).is_ever_hidden(0, 300_000) }
 
-spec fn is_up_at(look: Look, site: Site, object: Direction, now: Moment) -> Bool {
-  clears(site.skyline, sky_at(look, site, now).position_of(object))
+  @track(object).stays_up(@look(object, 0), @look(object, 1))
 }
 
-spec fn sky_at(look: Look, site: Site, now: Moment) -> Sky { site.sky(now + 1m * (5 * (look + 1))) }
+fn Forecast.track(self, object: Direction) -> Track { Track { site: @site, object, start: @now } }
+
+fn Forecast.look(self, object: Direction, step: Size) -> Look {
+  claim result == @track(object).look(300_000 * step)
+
+  Look { ms: step_ms * step, position: @skies[step].position_of(object) }
+}
+
+pub spec fn Forecast.is_lost_within(self, object: Direction, minutes: Int) -> Bool {
+  opaque
+  0 <= minutes <= 180 and @track(object).is_ever_hidden(0, 60_000 * minutes)
+}
+
+pub spec fn Forecast.is_up_for(self, object: Direction, minutes: Int) -> Bool {
+  opaque
+  minutes <= 180 and every step in 0..minutes / 5 { @is_up_during(object, step) }
+}
+
+type Step = Int where 0 <= it < 36
+
+spec fn Forecast.is_up_during(self, object: Direction, step: Step) -> Bool {
+  opaque
+  @track(object).is_up_throughout(300_000 * step, 300_000 * (step + 1))
+}

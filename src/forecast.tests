@@ -1,6 +1,7 @@
 import random
 import time
 import ./plain_sky { any_moment, any_point }
+import ./site { Rooftop }
 import ./sky { Azimuth, Degrees, Latitude, Longitude, Position }
 
 // At this midnight on the equator, an object at right ascension 90° + n is n degrees up in the
@@ -19,7 +20,7 @@ test "the time left is rounded down to 5 minutes, and is at most three hours" {
   cases = [(1.2, 0), (1.3, 5), (14.9, 55), (15.1, 60), (45.0, 175), (45.2, 180), (80.0, 180)]
   for (degrees_up, minutes) in cases {
     object = sky.direction(90.0 + degrees_up, 0.0)
-    expect Forecast(equator, midnight).minutes_left(object, []) == minutes
+    expect Forecast(equator, midnight).minutes_left(object) == minutes
   }
 }
 
@@ -28,8 +29,26 @@ test "an object's time is up when it goes behind a tower, though it comes out ag
   skyline: List<Rooftop> = [Rooftop { from: 179, to: 190, altitude: 75 }]
   north = Site { ..equator, latitude: 20.0, skyline }
   object = sky.direction(190.0, 0.0)
-  expect Forecast(north, midnight).minutes_left(object, skyline) == 35
-  expect Forecast(north, midnight + 1h).minutes_left(object, skyline) == 180
+  expect Forecast(north, midnight).minutes_left(object) == 35
+  expect Forecast(north, midnight + 1h).minutes_left(object) == 180
+}
+
+test "a mast with no width is seen, even due north or a hair from the zenith" {
+  // These cross the meridian in 42 minutes.
+  (dec, bearing) = each((30.0, 0), (30.0, 36_000), (-30.0, 18_000), (0.03, 0), (-0.03, 18_000))
+  mast = Rooftop { from: Degrees.units(bearing), to: Degrees.units(bearing), altitude: 90 }
+  forecast = Forecast(Site { ..equator, skyline: [mast] }, midnight)
+  expect forecast.minutes_left(sky.direction(190.5, dec)) == 40
+}
+
+test "an object that only tops a mast in the middle of a step isn't hidden by it" {
+  // It's 89.5° up as it crosses the meridian, and 89.2° at the looks before and after.
+  object = sky.direction(190.65, -0.5)
+  cases: List<(Degrees, Int)> = [(89.45, 180), (89.55, 40)]
+  for (altitude, minutes) in cases {
+    place = Site { ..equator, skyline: [Rooftop { from: 175, to: 185, altitude }] }
+    expect Forecast(place, midnight).minutes_left(object) == minutes
+  }
 }
 
 // Where the object is at each second of the next three hours.
@@ -91,10 +110,10 @@ test "watched every second, an object stays up for its minutes, and not for 5 mo
 
     place.skyline = skyline
     forecast = Forecast(place, now)
-    minutes = forecast.minutes_left(object, skyline)
+    minutes = forecast.minutes_left(object)
     expect not seen[..60 * minutes].any(position => is_well_hidden(skyline, position))
     expect minutes == 180 or meets(skyline, seen[..=60 * (minutes + 5)])
-    expect forecast.has_time_left(object, skyline) == (minutes > 0)
+    expect forecast.has_time_left(object) == (minutes > 0)
   }
 }
 

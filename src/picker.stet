@@ -3,7 +3,7 @@ import json { Json }
 import ./award { found_objects, has_found }
 import ./catalog { Object }
 import ./clouds { Cover, is_cloudy, Patch }
-import ./forecast { Forecast, time_left }
+import ./forecast { Forecast }
 import ./geometry { on_sphere }
 import ./misses { History, history_in, is_likely_too_faint, Misses, was_too_faint_tonight }
 import ./observer { Entry, Setup }
@@ -39,9 +39,22 @@ pub fn pick(situation: Situation) -> Offer {
   claim if succeeds { is_wanted(result.target(), situation) }
   claim if succeeds { result.minutes_left == situation.time_left(result.target()) }
 
+  // The harm: she doesn't lose it sooner than she's told, and isn't told 5 minutes too few.
+  claim if succeeds {
+    situation.forecast().is_up_for(result.target().direction, result.minutes_left)
+  }
+
+  claim if succeeds and result.minutes_left != 180 {
+    situation.forecast().is_lost_within(result.target().direction, result.minutes_left + 5)
+  }
+
   // She has time to follow it.
   claim if succeeds {
-    every stop in result.chain { situation.time_left(stop) >= 5 }
+    5 <= result.minutes_left <= 180 and result.minutes_left % 5 == 0
+  }
+
+  claim if succeeds {
+    every stop in result.chain { situation.forecast().is_up_for(stop.direction, 5) }
   }
 
   spec is_dark = situation.site.sky(situation.now).sun().altitude <= -6
@@ -88,7 +101,8 @@ pub fn pick(situation: Situation) -> Offer {
 
   (chosen, chain) =
     star_hop.first_reachable(visible, targets, situation.eyes()) else fail NoTarget.no_star_chain
-  Offer { chain, minutes_left: candidates[chosen].minutes_left }
+  minutes_left = situation.forecast().minutes_left(visible[targets[chosen]].direction)
+  Offer { chain, minutes_left }
 }
 
 // The Sun's altitude at the end of civil twilight, when the bright stars come out.
@@ -145,7 +159,7 @@ spec fn is_in_view(stop: Visible, situation: Situation) -> Bool {
   is_listed(stop, situation.catalog)
     and is_in_clear_sky(stop, situation)
     and is_bright_enough(stop, situation)
-    and situation.time_left(stop) >= 5
+    and situation.has_time_for(stop)
 }
 
 spec fn is_listed(stop: Visible, catalog: [(Text, Object)]) -> Bool {
@@ -161,8 +175,20 @@ spec fn is_in_clear_sky(stop: Visible, situation: Situation) -> Bool {
     and not is_cloudy(situation.patches, stop.position, situation.now)
 }
 
+// Something that grazes the skyline may count either way, so these two go by the forecast. Its own
+// claims say which answers it may give.
 spec fn Situation.time_left(self, target: Visible) -> Int {
-  time_left(@site, target.direction, @now)
+  @forecast().minutes_left(target.direction)
+}
+
+spec fn Situation.has_time_for(self, stop: Visible) -> Bool {
+  @forecast().has_time_left(stop.direction)
+}
+
+fn Situation.forecast(self) -> Forecast {
+  claim identical(result.site, @site) and result.now == @now
+
+  Forecast(@site, @now)
 }
 
 fn Situation.misses(self) -> Misses { Misses(@log, @setup.site, @catalog, @now) }
@@ -175,6 +201,7 @@ spec fn is_bright_enough(stop: Visible, situation: Situation) -> Bool {
 // What she can see now, and will stay long enough for her to hop there.
 fn visible_objects(situation: Situation) -> List<Visible> {
   claim every seen in result { is_in_view(seen, situation) }
+  claim every seen in result { situation.forecast().is_up_for(seen.direction, 5) }
   claim every stop: Visible {
     if is_in_view(stop, situation) {
       any seen in result { identical(stop, seen) }
@@ -182,14 +209,16 @@ fn visible_objects(situation: Situation) -> List<Visible> {
   }
 
   (overhead, cover) = (situation.site.sky(situation.now), Cover(situation.patches, situation.now))
-  (missed, forecast) = (situation.misses(), Forecast(situation.site, situation.now))
+  (missed, forecast) = (situation.misses(), situation.forecast())
   var visible = List<Visible>()
   for at, (id, object) in situation.catalog {
+    invariant every seen in visible { is_in_view(seen, situation) }
+    invariant every seen in visible { situation.forecast().is_up_for(seen.direction, 5) }
     invariant every stop: Visible {
       if is_listed(stop, situation.catalog[..at])
           and is_in_clear_sky(stop, situation)
           and is_bright_enough(stop, situation)
-          and situation.time_left(stop) >= 5 {
+          and situation.has_time_for(stop) {
         any seen in visible { identical(stop, seen) }
       }
     }
@@ -197,8 +226,14 @@ fn visible_objects(situation: Situation) -> List<Visible> {
     if object.magnitude > situation.setup.limiting_magnitude or missed.is_resting(id) { continue }
     direction = object.direction()
     position = overhead.position_of(direction)
+    prove every stop: Visible {
+      if identical(stop.object, object) and is_in_clear_sky(stop, situation) {
+        identical(stop.direction, direction) and stop.position == position
+      }
+    }
+
     if site.is_above(situation.site.skyline, position)
-        and forecast.has_time_left(direction, situation.site.skyline)
+        and forecast.has_time_left(direction)
         and not cover.hides(position) {
       visible.push(Visible { id, object, direction, position })
     }
@@ -231,14 +266,14 @@ fn ranked_candidates(visible: [Visible], situation: Situation) -> List<Candidate
   }
 
   found = found_objects(situation.log)
-  forecast = Forecast(situation.site, situation.now)
+  forecast = situation.forecast()
   var candidates = List<Candidate>()
   for at, seen in visible {
     // A plain star is only there to hop by, unless an award asks for it.
     is_target = seen.object.kind is not :star or situation.for_awards.has(seen.id)
     if not is_target or found.has(seen.id) { continue }
 
-    minutes_left = forecast.minutes_left(seen.direction, situation.site.skyline)
+    minutes_left = forecast.minutes_left(seen.direction)
     candidates.push(Candidate { at, minutes_left })
   }
 

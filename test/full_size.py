@@ -151,6 +151,13 @@ def main():
         with ThreadPoolExecutor(16) as pool:
             list(pool.map(lambda _: call(ann, "GET", "/me/next"), range(16)))
 
+        # Nearly everything now goes behind a mast within minutes.
+        masts = [{"from": at, "to": at, "altitude": 90} for at in range(360)]
+        call(olga, "PUT", "/sites/roof", site | {"skyline": masts})
+        call(ann, "PUT", "/me/setup", setup | {"field_of_view": 180})
+        advice = timed("next, among masts", ann, "GET", "/me/next")
+        assert advice["minutes_left"] == 5, advice
+
         assert len(timed("awards", ann, "GET", "/awards")["items"]) == 100
         checklist = timed("one award", ann, "GET", "/awards/0")
         listed = set(checklist["found"] + checklist["not_found"])
