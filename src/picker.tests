@@ -166,6 +166,21 @@ test "a mast hurries a target that goes behind it, but not one that passes over 
   expect advice(situation) == ("b", 180)
 }
 
+test "dawn ends every target's time, and with under 5 minutes of dark there's none" {
+  var dawn = midnight + 5h
+  while plain_sky.sun(40.0, 0.0, dawn).up <= -6.0 { dawn += 1s }
+
+  (until_dawn, minutes) = each((22m, 20), (7m, 5), (3m, 0))
+  var situation = city(dawn - until_dawn, [Rooftop { from: 260, to: 290, altitude: 20 }])
+  situation.place("a", :double_star, 1.0, 180.0, 50.0)
+  situation.place("b", :double_star, 2.0, 270.0, 28.0)  // The rooftop hides it in 42 minutes.
+  if minutes == 0 {
+    expect pick(situation) fails :daylight
+  } else {
+    expect advice(situation) == ("a", minutes)
+  }
+}
+
 test "she isn't sent to what she has found, or to what's too faint for her" {
   var situation = evening([object("seen", :galaxy, 120.0), object("dim", :galaxy, 120.0, 10.1)])
   situation.log = [Entry { object: "seen", outcome: :found, site: "yard", at: Moment.epoch() }]
