@@ -3,10 +3,10 @@ import time
 import ./catalog { Kind }
 import ./names { Id }
 import ./observer { Outcome }
-import ./plain_picker { any_night, Goal, goals }
-import ./plain_sky { any_point, moved, Point }
+import ./plain_picker { any_night, Goal, goals, minutes_to_dawn }
+import ./plain_sky { any_moment, any_point, moved, Point }
 import ./site { Rooftop, Skyline }
-import ./sky { Latitude, Longitude, Position }
+import ./sky { Latitude, Longitude, Position, Sky }
 
 // At this midnight on the equator, right ascension 180° is overhead. So an object on the celestial
 // equator at 90° + n is n degrees up in the west, and sets in 4n minutes.
@@ -279,6 +279,11 @@ test "of two targets that tie in everything, the lower id comes first" {
 
 // Checks that she gets the plain picker's targets in its order, and returns them.
 fn follow_plain_picker(take night: Situation) -> List<Goal> {
+  if minutes_to_dawn(night) == 0 {
+    expect pick(night) fails :daylight
+    return []
+  }
+
   expected = goals(night)
   for goal in expected {
     offer = pick(night)
@@ -309,4 +314,61 @@ test "from pole to pole, those nights have targets that are about to vanish, and
   expect offered.count(goal => goal.minutes_left < 60) >= 10
   expect offered.count(goal => goal.minutes_left >= 60) >= 10
   expect offered.count(goal => goal.hops >= 2) >= 10
+}
+
+// Asks at many moments of the hours around `middle`, about a target that's too high to set, and
+// compares each answer with a watch on the Sun at every second.
+fn check_dawn(latitude: Latitude, longitude: Longitude, middle: Moment, edit rng: random.Rng) {
+  var situation = evening([])
+  situation.site = Site { ..situation.site, latitude, longitude }
+  start = middle - 200m
+  is_light =
+    List.filled_by(400 * 60, second => situation.site.sky(start + 1s * second).sun().altitude > -6)
+  for _ in 0..40 {
+    asked = if rng.below(2) == 0 { rng.below(210 * 60) } else { 190 * 60 + rng.below(20 * 60) }
+    situation.now = start + 1s * asked
+    situation.catalog = [("high", any_high_star(situation, edit rng))]
+    first_light = is_light[asked..=asked + 180 * 60].find(true)
+    minutes = first_light.map(second => max(second - 1, 0) / 300 * 5) else 180
+    if minutes == 0 {
+      expect pick(situation) fails :daylight
+    } else {
+      expect pick(situation).minutes_left == minutes
+    }
+  }
+}
+
+fn any_high_star(situation: Situation, edit rng: random.Rng) -> Object {
+  loop {
+    Point { around: ra, up: dec } = any_point(edit rng)
+    star = Object { name: "Something", kind: :double_star, ra, dec, magnitude: 2.0 }
+    if situation.site.sky(situation.now).position_of(star.direction()).altitude > 50 { return star }
+  }
+}
+
+test "around any dawn or dusk, it stays dark for her minutes, and not for 5 more" (
+  latitude: Latitude,
+  longitude: Longitude,
+  seed: u64,
+) {
+  var rng = random.new(seed), twilight = any_moment(edit rng)
+  while (plain_sky.sun(latitude, longitude, twilight).up + 6.0).abs() > 0.05 {
+    twilight = any_moment(edit rng)
+  }
+
+  check_dawn(latitude, longitude, twilight, edit rng)
+}
+
+test "in the polar night, a dawn counts even if it's over in a minute or two" (seed: u64) {
+  var rng = random.new(seed), noon = midnight - 24h * (60 + rng.below(60)) + 11h
+  while Sky(70.0, 0.0, noon).sun().azimuth < 180 { noon += 1s }
+
+  // Finds the furthest north that it gets light.
+  var light = 60.0, dark = 89.0
+  for _ in 0..30 {
+    between = (light + dark) / 2.0
+    if Sky(between, 0.0, noon).sun().altitude > -6 { light = between } else { dark = between }
+  }
+
+  check_dawn(light - 0.001 * rng.float(), 0.0, noon, edit rng)
 }

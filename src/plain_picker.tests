@@ -13,7 +13,11 @@ import ./sky { Degrees, Latitude, Longitude, Position }
 // out.
 pub fn any_night(latitude: Latitude, longitude: Longitude, edit rng: random.Rng) -> Situation {
   var now = any_moment(edit rng)
-  while plain_sky.sun(latitude, longitude, now).up > -7.0 { now = any_moment(edit rng) }
+  while plain_sky.sun(latitude, longitude, now).up > -7.0
+      or minutes_below(-6.05, latitude, longitude, now)
+        != minutes_below(-5.95, latitude, longitude, now) {
+    now = any_moment(edit rng)
+  }
 
   var middle = plain_sky.any_point(edit rng)
   while not (10.0 < plain_sky.position(middle, latitude, longitude, now).up < 40.0) {
@@ -115,6 +119,21 @@ fn passes_behind_an_edge(rooftop: Rooftop, here: Point, next: Point) -> Bool {
 // From -180° to 180°, and clockwise is positive.
 fn turn(from: F64, to: F64) -> F64 { (to - from + 180.0).floor_mod(360.0) - 180.0 }
 
+pub fn minutes_to_dawn(night: Situation) -> Int {
+  minutes_below(-6.0, night.site.latitude, night.site.longitude, night.now)
+}
+
+// How long the Sun stays below an altitude.
+fn minutes_below(altitude: F64, latitude: F64, longitude: F64, now: Moment) -> Int {
+  for minute in 0..180 {
+    if plain_sky.sun(latitude, longitude, now + 1m * (minute + 1)).up > altitude {
+      return minute / 5 * 5
+    }
+  }
+
+  180
+}
+
 pub data Goal { id: Text, minutes_left: Int, hops: Int }
 
 // Each target that she can reach, in the order that they're offered.
@@ -133,7 +152,7 @@ pub fn goals(night: Situation) -> List<Goal> {
     is_for_award = night.for_awards.has(id)
     if was(id, :found, night) or (object.kind is :star and not is_for_award) { continue }
 
-    minutes = minutes_up(watch(object, night), night)
+    minutes = min(minutes_up(watch(object, night), night), minutes_to_dawn(night))
     is_doubtful = night.catalog.any(((other_id, other)) => {
       was_too_faint(other_id, night, 12h)
         and other.kind == object.kind
