@@ -12,7 +12,7 @@ None.
 6. I'm never told to aim a telescope while the Sun is up.
 7. Only I can read or change my log, and only the organizer can change the catalog, the sites and the awards.
 8. Nobody else can use up a limit on my reports.
-9. My target stays above the skyline for every one of the minutes that I'm told I have.
+9. My target stays above the skyline, and the sky stays dark, for every one of the minutes that I'm told I have.
 10. I'm never told 5 or more minutes fewer than I have, unless I'm told 180.
 
 ## Other rules
@@ -24,7 +24,8 @@ None.
   3. Those that were ever clouded over for her come before those she hasn't tried, and then those that were ever too faint at this site, even if they were clouded over too.
   4. Those on an award that she hasn't earned come first.
   5. The soonest to vanish, then the brightest, then the lowest id.
-- `minutes_left` counts to the first moment that the target is behind the skyline, however soon it comes out again. It's rounded down to a multiple of 5, is at most 180, and takes no account of dawn or cloud.
+- `minutes_left` counts to the first moment that the target is behind the skyline, however soon it comes out again, or to dawn if that's first. It's rounded down to a multiple of 5, is at most 180, and takes no account of cloud. The order uses this number, so all that outlast the night tie on time.
+- Dawn is the moment when the Sun is first less than 6° below the horizon. With under 5 minutes of dark left, the answer is `daylight`.
 - Something that never gets more than 0.02° behind the skyline may count either way. That's an angle on the sky, and not a difference of azimuths.
 - A target isn't hurried because its guide stars will set.
 - An object that was too faint for her rests for 12 hours at that site, as a target and as a star to hop by.

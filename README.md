@@ -83,21 +83,25 @@ and her log. These take the altitudes and azimuths that the program works out as
   than 15° from the center of every current cloudy patch at her site.
 - The chain starts at a naked-eye star, each stop before the target is a star, and no hop is longer
   than her field of view is wide, to a trillionth of a degree.
-- The answer is `daylight` just when the Sun is less than 6° below the horizon.
+- It's light when the Sun is less than 6° below the horizon. The answer is always `daylight` then,
+  and otherwise only if it gets light within 5 minutes.
 - The target isn't one that she has found. Nothing in the chain is fainter than her limit, or was too
   faint for her at that site in the last 12 hours.
-- `minutes_left` is a multiple of 5, from 5 to 180. Unless it's 180, the target is behind the skyline
-  at some moment before 5 more have passed.
+- `minutes_left` is a multiple of 5, from 5 to 180. Unless it's 180, it gets light or the target is
+  behind the skyline at some moment before 5 more have passed.
+- In each 5 of those minutes, it's dark at every second, or the Sun is more than 6° down at both
+  ends. That it can't get light between two such ends is only tested.
 - The target is above the skyline at every fifth minute of those. At any millisecond in between, it's
   either clear of each rooftop, or on its way between two positions, at most 5 minutes apart, that
   the rooftop doesn't stand between or that are both higher. The same goes for each star of the
   chain, for 5 minutes. That it can't be more than 0.02° behind such a rooftop is only tested.
 - Nothing is passed over for lack of time unless it's behind the skyline within 5 minutes.
-- After dark, she's offered a target whenever a chain leads to one, and no target that she could
-  reach comes before it in NOTES.md's order. So she's never kept on something that can wait while
-  another has under an hour left, unless that one is likely too faint. These rest on one fact that's
-  only tested: along each axis, the ends of a hop that fits are less than one field apart.
-- After dark, the answer is `nothing_in_view` just when no target is in view.
+- Unless it's `daylight`, she's offered a target whenever a chain leads to one, and no target that
+  she could reach comes before it in NOTES.md's order. So she's never kept on something that can
+  wait while another has under an hour left, unless that one is likely too faint. These rest on one
+  fact that's only tested: along each axis, the ends of a hop that fits are less than one field
+  apart.
+- Unless it's `daylight`, the answer is `nothing_in_view` just when no target is in view.
 
 **Proved** of the awards:
 - Her progress is the number of the award's objects that her log has a find of, and it's `earned`
@@ -128,7 +132,8 @@ catalog while an award lists it, and the limits on what's stored hold.
   trigonometry. It's compared with a textbook's worked examples, and with separate formulas at any
   place from 2000 to 2060, to 0.02°.
 - That an object keeps close to the direct way between two positions, so that no mast is missed.
-  Objects are watched second by second, at any site, past rooftops of any width.
+  Objects are watched second by second, at any site, past rooftops of any width. So is the Sun,
+  around any dawn or dusk, and through polar dawns that last a minute.
 - That the chain has the fewest hops. Whole picks are also compared with a plain picker that has its
   own astronomy, at any site and under rooftops, masts and clouds.
 - That a valid request is accepted, that what's stored is what was sent, and that each handler passes

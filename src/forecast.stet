@@ -1,34 +1,44 @@
-// How long an object has before it goes behind the skyline.
+// How long an object has before it goes behind the skyline, or dawn comes.
+import ./dawn { minutes_of_dark }
 import ./site { Site }
 import ./sky { Direction, Sky }
 import ./track { Look, Track }
 
-const step_minutes = 5
+pub const step_minutes = 5
 const step_ms = step_minutes * 60_000
-const max_minutes = 180
+pub const max_minutes = 180
 
-// The sky over a site now, and after each step.
-pub type Forecast { pub readonly site: Site, pub readonly now: Moment, skies: List<Sky> }
+pub type Step = Int where 0 <= it < 36
+
+// The sky over a site now and after each step, and how long it stays dark.
+pub type Forecast {
+  pub readonly site: Site,
+  pub readonly now: Moment,
+  pub readonly dark_minutes: Int,
+  skies: List<Sky>,
+}
+  claim 0 <= @dark_minutes <= 180 and @dark_minutes % 5 == 0
   claim @skies.size == 37
   claim every step, sky in @skies { identical(sky, @site.sky(@now + 1ms * (300_000 * step))) }
 
 pub fn Forecast.new(site: Site, now: Moment) -> Forecast {
   claim identical(result.site, site) and result.now == now
+  claim result.dark_minutes == minutes_of_dark(site, now)
 
   steps = max_minutes / step_minutes
   skies = List.filled_by(steps + 1, step => site.sky(now + 1ms * (step_ms * step)))
-  Forecast { site, now, skies }
+  Forecast { site, now, dark_minutes: minutes_of_dark(site, now), skies }
 }
 
 // Rounded down to a whole step, and at most three hours.
 pub fn Forecast.minutes_left(self, object: Direction) -> Int {
-  claim 0 <= result <= 180 and result % 5 == 0
+  claim 0 <= result <= @dark_minutes and result % 5 == 0
   claim @is_up_for(object, result)
-  claim result == 180 or @is_lost_within(object, result + 5)
-  claim (result >= 5) == @has_time_left(object)
+  claim result == @dark_minutes or @is_lost_within(object, result + 5)
+  claim (result >= 5) == (@dark_minutes >= 5 and @has_time_left(object))
 
   var from = @look(object, 0)
-  for step in 0..@skies.size - 1 {
+  for step in 0..@dark_minutes / step_minutes {
     invariant from == @look(object, step) and @is_up_for(object, 5 * step)
     invariant step == 0 or @has_time_left(object)
 
@@ -38,10 +48,10 @@ pub fn Forecast.minutes_left(self, object: Direction) -> Int {
     from = to
   }
 
-  (@skies.size - 1) * step_minutes
+  @dark_minutes
 }
 
-// Whether `minutes_left` is more than 0, which only takes one step.
+// Whether the object stays above the skyline for the first step.
 pub fn Forecast.has_time_left(self, object: Direction) -> Bool {
   claim if result { @is_up_for(object, 5) } else { @track(object).is_ever_hidden(0, 300_000) }
 
@@ -66,9 +76,20 @@ pub spec fn Forecast.is_up_for(self, object: Direction, minutes: Int) -> Bool {
   minutes <= 180 and every step in 0..minutes / 5 { @is_up_during(object, step) }
 }
 
-type Step = Int where 0 <= it < 36
-
 spec fn Forecast.is_up_during(self, object: Direction, step: Step) -> Bool {
   opaque
   @track(object).is_up_throughout(300_000 * step, 300_000 * (step + 1))
+}
+
+// In a long proof, the prover doesn't carry the hidden moment over to a copy by itself.
+pub proof fn copies_lose_it_too(forecast: Forecast, object: Direction, minutes: Int) {
+  claim every other: Forecast {
+    every same: Direction {
+      if identical(other, forecast)
+          and identical(same, object)
+          and forecast.is_lost_within(object, minutes) {
+        other.is_lost_within(same, minutes)
+      }
+    }
+  }
 }

@@ -100,7 +100,9 @@ test "watched every second, an object stays up for its minutes, and not for 5 mo
   seed: u64,
 ) {
   var rng = random.new(seed), place = Site { ..equator, latitude, longitude }
-  now = any_moment(edit rng)
+  var now = any_moment(edit rng)
+  while minutes_of_dark(place, now) < 180 { now = any_moment(edit rng) }
+
   object = any_object(place, now, edit rng)
   seen = watch(object, place, now)
   for _ in 0..30 {

@@ -7,7 +7,7 @@
 // - She's sent to what can wait while another target vanishes, or is told that there's none when
 //   there is. They rule those out too. routes/next.stet ties a pick to the store and the reply.
 // - She's told that she has more minutes than she does, or 5 fewer. They rule that out as well,
-//   given one fact about an object's track, which track.stet states and forecast.tests checks.
+//   given two facts about the sky that are only tested. track.stet and dawn.stet state them.
 // - A report of cloud leaves no patch, or leaves it in the wrong place. `State.rules` refuses that.
 // - A report is refused because others have used up a limit. Each limit on reports is for one
 //   member, which state.tests checks of `State.rules`.

@@ -3,7 +3,8 @@ import json { Json }
 import ./award { found_objects, has_found }
 import ./catalog { Object }
 import ./clouds { Cover, is_cloudy, Patch }
-import ./forecast { Forecast }
+import ./dawn { is_dark_for, is_light_within, minutes_of_dark }
+import ./forecast { copies_lose_it_too, Forecast }
 import ./geometry { on_sphere }
 import ./misses { History, history_in, is_likely_too_faint, Misses, was_too_faint_tonight }
 import ./observer { Entry, Setup }
@@ -22,7 +23,7 @@ pub data Situation {
   for_awards: Set<Text>,
 }
 
-// `minutes_left` is how long the target stays above the skyline.
+// `minutes_left` is how long the target stays above the skyline in a dark sky.
 pub data Offer { chain: List<Visible>, minutes_left: Int }
 
 pub fn Offer.target(self) -> read Visible { @chain[@chain.size - 1] }
@@ -41,11 +42,16 @@ pub fn pick(situation: Situation) -> Offer {
 
   // The harm: she doesn't lose it sooner than she's told, and isn't told 5 minutes too few.
   claim if succeeds {
+    is_dark_for(situation.site, situation.now, result.minutes_left)
+  }
+
+  claim if succeeds {
     situation.forecast().is_up_for(result.target().direction, result.minutes_left)
   }
 
   claim if succeeds and result.minutes_left != 180 {
-    situation.forecast().is_lost_within(result.target().direction, result.minutes_left + 5)
+    is_light_within(situation.site, situation.now, result.minutes_left + 5)
+      or situation.forecast().is_lost_within(result.target().direction, result.minutes_left + 5)
   }
 
   // She has time to follow it.
@@ -57,7 +63,10 @@ pub fn pick(situation: Situation) -> Offer {
     every stop in result.chain { situation.forecast().is_up_for(stop.direction, 5) }
   }
 
-  spec is_dark = situation.site.sky(situation.now).sun().altitude <= -6
+  claim if situation.site.sky(situation.now).sun().altitude > -6 { fails :daylight }
+  claim if fails :daylight { is_light_within(situation.site, situation.now, 5) }
+
+  spec is_dark = minutes_of_dark(situation.site, situation.now) >= 5
   claim (fails :daylight) == not is_dark
   claim if is_dark {
     (fails :nothing_in_view) == every target: Visible {
@@ -86,11 +95,14 @@ pub fn pick(situation: Situation) -> Offer {
     }
   }
 
-  if situation.site.sky(situation.now).sun().altitude > dusk { fail NoTarget.daylight }
-  visible = visible_objects(situation)
-  candidates = ranked_candidates(visible, situation)
+  forecast = situation.forecast()
+  if forecast.dark_minutes == 0 { fail NoTarget.daylight }
+  visible = visible_objects(situation, forecast)
+  candidates = ranked_candidates(visible, situation, forecast)
   if candidates.is_empty() { fail NoTarget.nothing_in_view }
 
+  prove is_in_view(visible[candidates[0].at], situation)
+    and is_wanted(visible[candidates[0].at], situation)
   targets = candidates.map(candidate => candidate.at)
   prove every way: List<Visible> {
     if could_offer(way, situation) {
@@ -101,12 +113,11 @@ pub fn pick(situation: Situation) -> Offer {
 
   (chosen, chain) =
     star_hop.first_reachable(visible, targets, situation.eyes()) else fail NoTarget.no_star_chain
-  minutes_left = situation.forecast().minutes_left(visible[targets[chosen]].direction)
+  direction = visible[targets[chosen]].direction
+  minutes_left = forecast.minutes_left(direction)
+  proof copies_lose_it_too(forecast, direction, minutes_left + 5)
   Offer { chain, minutes_left }
 }
-
-// The Sun's altitude at the end of civil twilight, when the bright stars come out.
-const dusk: Degrees = -6
 
 fn Situation.eyes(self) -> Eyes {
   claim result.field_of_view == @setup.field_of_view
@@ -187,6 +198,7 @@ spec fn Situation.has_time_for(self, stop: Visible) -> Bool {
 
 fn Situation.forecast(self) -> Forecast {
   claim identical(result.site, @site) and result.now == @now
+  claim result.dark_minutes == minutes_of_dark(@site, @now)
 
   Forecast(@site, @now)
 }
@@ -199,7 +211,8 @@ spec fn is_bright_enough(stop: Visible, situation: Situation) -> Bool {
 }
 
 // What she can see now, and will stay long enough for her to hop there.
-fn visible_objects(situation: Situation) -> List<Visible> {
+fn visible_objects(situation: Situation, forecast: Forecast) -> List<Visible> {
+  proved require identical(forecast, situation.forecast())
   claim every seen in result { is_in_view(seen, situation) }
   claim every seen in result { situation.forecast().is_up_for(seen.direction, 5) }
   claim every stop: Visible {
@@ -209,7 +222,7 @@ fn visible_objects(situation: Situation) -> List<Visible> {
   }
 
   (overhead, cover) = (situation.site.sky(situation.now), Cover(situation.patches, situation.now))
-  (missed, forecast) = (situation.misses(), situation.forecast())
+  missed = situation.misses()
   var visible = List<Visible>()
   for at, (id, object) in situation.catalog {
     invariant every seen in visible { is_in_view(seen, situation) }
@@ -246,7 +259,12 @@ fn visible_objects(situation: Situation) -> List<Visible> {
 data Candidate { at: Size, minutes_left: Int }
 
 // The visible objects that she might be sent to, best first.
-fn ranked_candidates(visible: [Visible], situation: Situation) -> List<Candidate> {
+fn ranked_candidates(
+  visible: [Visible],
+  situation: Situation,
+  forecast: Forecast,
+) -> List<Candidate> {
+  proved require identical(forecast, situation.forecast())
   claim every candidate in result {
     candidate.at < visible.size
       and is_wanted(visible[candidate.at], situation)
@@ -266,7 +284,6 @@ fn ranked_candidates(visible: [Visible], situation: Situation) -> List<Candidate
   }
 
   found = found_objects(situation.log)
-  forecast = situation.forecast()
   var candidates = List<Candidate>()
   for at, seen in visible {
     // A plain star is only there to hop by, unless an award asks for it.
