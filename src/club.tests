@@ -61,3 +61,7 @@ pub fn observer(name: Str) -> TestClient {
 pub fn report(member: TestClient, object: Str, outcome: Str) -> Reply {
   member.post("/me/log", json.object().put("object", object).put("outcome", outcome).finish())
 }
+
+pub fn leave(member: TestClient, password: Str) -> Reply {
+  member.call("DELETE", "/me", json.object().put("password", password).finish())
+}

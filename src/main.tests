@@ -2,11 +2,13 @@
 import tasks
 import server/access_test { Customer }
 import server/request_search
-import server/scenarios { anonymous, day, kill, move_clock, power_loss, start, stored_rows, wait }
+import server/scenarios {
+  TestClient, anonymous, day, kill, move_clock, power_loss, start, stored_rows, wait,
+}
 import server/two_worlds
 import ./club {
-  binoculars, club_settings, gemini_catalog, honolulu, log_in, observer, open_club, organizer,
-  orion_award, report, sign_up, winter_catalog,
+  binoculars, club_settings, gemini_catalog, honolulu, leave, log_in, observer, open_club,
+  organizer, orion_award, report, sign_up, winter_catalog,
 }
 import ./plain_club { Action, PlainClub }
 
@@ -433,5 +435,33 @@ test "an old session needs the password to delete the account" {
     wait(day)
     expect ann.delete("/me").status() == 403
     expect ann.call("DELETE", "/me", `{"password":"ann password"}`).status() == 204
+  })
+}
+
+test "the only organizer can't leave, and trying changes nothing" {
+  with_server(() => {
+    (olga, _) = (open_club(), sign_up("ann"))
+    expect olga.put("/me/setup", binoculars).status() == 200
+    expect report(olga, "m42", "found").status() == 201
+    log = olga.get("/me/log").body
+
+    refusal = leave(olga, "olga password")
+    expect refusal.status() == 409 and refusal.contains("only organizer")
+    wait(1m)
+    expect olga.get("/me/log").body == log
+    expect olga.post("/catalog", gemini_catalog).status() == 200
+  })
+}
+
+fn add_organizer(name: Str) -> TestClient {
+  start(["ORGANIZER_NAME={name}", "ORGANIZER_PASSWORD={name} password"])
+  log_in(name)
+}
+
+test "an organizer may leave once there's another" {
+  with_server(() => {
+    (olga, pia) = (organizer(), add_organizer("pia"))
+    expect leave(olga, "olga password").status() == 204
+    expect leave(pia, "pia password").status() == 409
   })
 }
