@@ -41,6 +41,9 @@ import ./state { database, organizer_role }
 // A member's rows can only be read for her, once she has signed in.
 claim never uses private_rows.read_as except [access.viewer_for, access.writer_for]
 
+// It skips `State.rules`, so it would let the last organizer leave.
+claim never uses members.delete_account
+
 fn add_routes(edit router: http.Router<Text>) {
   accounts.add_routes(edit router)
   catalog.add_routes(edit router)

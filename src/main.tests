@@ -465,3 +465,25 @@ test "an organizer may leave once there's another" {
     expect leave(pia, "pia password").status() == 409
   })
 }
+
+test "when everyone leaves at once, just one organizer is left" {
+  with_server(() => {
+    organizers = ["olga", "pia", "quinn"][..each(1..=3)]
+    for name in organizers[1..] { _ = add_organizer(name) }
+
+    _ = sign_up("ann")
+    names = organizers + ["ann"]
+    people = names.map(log_in)
+    statuses = simulate(only: [], () => tasks.map_index(names.size, i => {
+      leave(people[i], "{names[i]} password").status()
+    }))
+
+    expect statuses.sorted() == List.filled(organizers.size, 204) + [409]
+    kill()
+    start([])
+    for i, person in people {
+      expect person.post("/catalog", winter_catalog).status()
+        == if statuses[i] == 409 { 200 } else { 401 }
+    }
+  })
+}
