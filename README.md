@@ -12,6 +12,11 @@ stars to it, and reports how it went. Her reports make a log that counts toward 
 It listens on `HOST` and `PORT` (127.0.0.1:8080), and keeps its data in `DATA` (data/). The two
 settings above create the organizer's account the first time.
 
+To add another organizer, restart it with a new `ORGANIZER_NAME` and her `ORGANIZER_PASSWORD`. Those
+who are organizers already stay so. The name can't be a member's, or one that `ORGANIZER_NAME` has had
+before, or else nobody is added. The club's only organizer can't leave, and gets 409 until there's
+another.
+
 Anyone who can reach the service may join, and is trusted: one member's reports of cloud can hide a
 site's whole sky from the others. So run it where only the club can reach it.
 
@@ -125,7 +130,8 @@ The proofs take the store and sign-in on trust, and say nothing of a request tha
 of time. Those about replies stop at the value that a handler turns into JSON.
 
 **Checked on every change:** a report's patch is centered on its object, an object stays in the
-catalog while an award lists it, and the limits on what's stored hold.
+catalog while an award lists it, an organizer's change leaves the club with one, and the limits on
+what's stored hold.
 
 **Only tested:**
 - The astronomy: the positions of the stars and the Sun, and that the formulas for angles are good

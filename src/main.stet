@@ -15,6 +15,7 @@
 //   award.stet.
 // - A member changes the catalog, a site or an award. `State.rules` refuses that, whichever route
 //   tries.
+// - The club is left without an organizer. `State.rules` refuses that too.
 // - Someone reads or changes another member's rows. access.stet and `State.rules` refuse that,
 //   and privacy.stet proves that her targets and awards don't depend on them.
 

@@ -1,5 +1,6 @@
 // The stored data, and the rules that it follows. Rows are kept in memory, and each change is
 // synced to a log on disk before its response is sent.
+import server/members { Member }
 import server/private_rows { Private }
 import server/saved_state { Tx }
 import server/store
@@ -65,6 +66,14 @@ pub fn State.remove_member(edit self, edit tx: Tx, _member_id: Str) {
   _ = @log.remove_range(:under(tx.user_id))
 }
 
+// The writer usually is one, which saves listing every member.
+fn has_organizer(tx: Tx) -> Bool {
+  (tx.members.get(tx.user_id) is some(writer) and can_organize(writer))
+    or tx.members.list().items.any(can_organize)
+}
+
+fn can_organize(member: Member) -> Bool { member.role >= organizer_role and not member.disabled }
+
 // Whether `rule` is true of each report of cloud that a change saves, given its id.
 inline fn all_cloud_reports(
   before: State,
@@ -95,6 +104,12 @@ pub State is saved_state.Stored {
       by_organizer,
     )
     proved require kept_by_organizer
+
+    tx.guard_rule(
+      "the club keeps an organizer",
+      not is_organizer or has_organizer(tx),
+      message: "You're the club's only organizer, so you can't leave until there's another.",
+    )
 
     only_known = awards.all_changes(before.awards, (_, _, award) => {
       (award else return true).objects.all(object => objects.has(object))

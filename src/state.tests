@@ -51,9 +51,28 @@ fn is_allowed(user_id: Str, make_edit: fn(edit State)) -> Bool {
 fn is_allowed_in(before: State, user_id: Str, make_edit: fn(edit State)) -> Bool {
   role = if user_id == "organizer" { organizer_role } else { 0 }
   var after = copy before, tx = saved_state.fake_tx(user_id, Moment.epoch(), role)
+  _ = add_member(edit tx, "olga", organizer_role)
   make_edit(edit after)
   saved_state.run_rules(before, after, edit tx)
   tx.broken_rule is none
+}
+
+fn add_member(edit tx: Tx, name: Str, role: Int) -> Text {
+  id = members.add_account(edit tx, name, members.no_password(), database).id
+  members.set_role(edit tx, id, role, members.allowed_by_app(), database)
+  id
+}
+
+test "an organizer's change has to leave an organizer who can sign in" {
+  (role, is_disabled) = (each(0, organizer_role), each(false, true))
+  var tx = saved_state.fake_tx("gone", Moment.epoch(), organizer_role)
+  id = add_member(edit tx, "pia", role)
+  if is_disabled {
+    members.disable(edit tx, id, members.allowed_by_app(), database)
+  }
+
+  saved_state.run_rules(sample_state(), sample_state(), edit tx)
+  expect (tx.broken_rule is none) == (role == organizer_role and not is_disabled)
 }
 
 test "only the organizer changes the catalog" {
