@@ -438,6 +438,19 @@ test "an old session needs the password to delete the account" {
   })
 }
 
+test "a member who has just joined needs her password to leave" {
+  with_server(() => {
+    (_, ann) = (open_club(), observer("ann"))
+    expect report(ann, "m42", "found").status() == 201
+    log = ann.get("/me/log").body
+
+    expect leave(ann, "wrong password").status() == 403
+    expect ann.delete("/me").status() == 403
+    expect ann.get("/me/log").body == log
+    expect leave(ann, "ann password").status() == 204
+  })
+}
+
 test "the only organizer can't leave, and trying changes nothing" {
   with_server(() => {
     (olga, _) = (open_club(), sign_up("ann"))
