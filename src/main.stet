@@ -45,6 +45,9 @@ claim never uses private_rows.read_as except [access.viewer_for, access.writer_f
 // It skips `State.rules`, so it would let the last organizer leave.
 claim never uses members.delete_account
 
+// That route claims that it's given her password first.
+claim never uses members.remove_account except [accounts.leave]
+
 fn add_routes(edit router: http.Router<Text>) {
   accounts.add_routes(edit router)
   catalog.add_routes(edit router)

@@ -451,6 +451,26 @@ test "a member who has just joined needs her password to leave" {
   })
 }
 
+test "nothing but her own password deletes her account, whenever she logged in" {
+  with_server(() => {
+    (_, ann) = (open_club(), observer("ann"))
+    expect report(ann, "m42", "found").status() == 201
+    move_clock(each(-1h, 0s, 5m, day))
+    (body, status) = each(
+      ("", 403),
+      (`{}`, 403),
+      (`{"password":""}`, 403),
+      (`{"password":"ann passwor"}`, 403),
+      (`{"password":"olga password"}`, 403),
+      (`{"password":true}`, 400),
+    )
+
+    expect ann.call("DELETE", "/me", body).status() == status
+    wait(1m)
+    expect ann.get("/me/log").int_at("items.size") == 1
+  })
+}
+
 test "the only organizer can't leave, and trying changes nothing" {
   with_server(() => {
     (olga, _) = (open_club(), sign_up("ann"))

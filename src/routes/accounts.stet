@@ -33,6 +33,10 @@ fn log_out(caller: SignedIn<Text>, request: Request) -> Response {
 
 // Ten minutes after logging in, a member has to send their password to do this.
 fn leave(caller: SignedIn<Text>, request: Request) -> Response {
+  claim before members.remove_account(_, id, _, _) {
+    id == caller.id and members.confirm_password(by: caller) returned _
+  }
+
   password = account.password_if_sent(request)
   members.confirm_caller(request, caller, password, database, grace: 600s)
   database.write(request, caller, (_, tx) => {
