@@ -14,7 +14,7 @@ None.
 8. Nobody else can use up a limit on my reports.
 9. My target stays above the skyline, and the sky stays dark, for every one of the minutes that I'm told I have.
 10. I'm never told 5 or more minutes fewer than I have, unless I'm told 180.
-11. No request leaves the club without an organizer.
+11. No request leaves the club without an organizer, or deletes my account without my password.
 
 ## Other rules
 - A target is anything in the catalog that she hasn't found, at any site. A plain `star` is one only while it's on an award that she hasn't earned.

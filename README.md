@@ -59,7 +59,7 @@ When there's no target, `target` is null, and `reason` is `daylight`, `nothing_i
 | Route | Who | What |
 |-|-|-|
 | `POST /join`, `POST /login` | anyone | `name`, `password`. The reply has a `token` |
-| `POST /logout`, `DELETE /me` | member | Leaving deletes her setup and log, and takes her `password` |
+| `POST /logout`, `DELETE /me` | member | Leaving deletes her setup and log, and always takes her `password`. A wrong or missing one gets 403 |
 | `PUT /me/setup`, `GET /me/setup` | member | `site`, `field_of_view` (its width), `limiting_magnitude` |
 | `GET /me/next` | member | Her next target, and the chain of stars that ends at it |
 | `POST /me/log` | member | `object`, and `outcome`: `found`, `too_faint` or `clouded_over` |
@@ -121,6 +121,7 @@ and her log. These take the altitudes and azimuths that the program works out as
 - Nobody changes another member's setup or log.
 - A report is logged for her site, at the time that it arrives. A report of cloud leaves a patch at
   that site for 30 minutes, and no patch is edited or removed before its time is up.
+- An account is only removed by its own member's request, after her password has been confirmed.
 
 **Proved** of privacy: a member's rows are only opened for the member who is signed in. Other
 members' setups and logs make no difference to her next target or her awards, or to a refusal of

@@ -16,6 +16,7 @@
 // - A member changes the catalog, a site or an award. `State.rules` refuses that, whichever route
 //   tries.
 // - The club is left without an organizer. `State.rules` refuses that too.
+// - An account is deleted without its password. The claim on `accounts.leave` rules that out.
 // - Someone reads or changes another member's rows. access.stet and `State.rules` refuse that,
 //   and privacy.stet proves that her targets and awards don't depend on them.
 
@@ -45,7 +46,7 @@ claim never uses private_rows.read_as except [access.viewer_for, access.writer_f
 // It skips `State.rules`, so it would let the last organizer leave.
 claim never uses members.delete_account
 
-// That route claims that it's given her password first.
+// Only this route may remove an account, since it's proved to confirm her password first.
 claim never uses members.remove_account except [accounts.leave]
 
 fn add_routes(edit router: http.Router<Text>) {

@@ -456,16 +456,16 @@ test "nothing but her own password deletes her account, whenever she logged in" 
     (_, ann) = (open_club(), observer("ann"))
     expect report(ann, "m42", "found").status() == 201
     move_clock(each(-1h, 0s, 5m, day))
-    (body, status) = each(
-      ("", 403),
-      (`{}`, 403),
-      (`{"password":""}`, 403),
-      (`{"password":"ann passwor"}`, 403),
-      (`{"password":"olga password"}`, 403),
-      (`{"password":true}`, 400),
+    body = each(
+      "",
+      `{}`,
+      `{"password":""}`,
+      `{"password":"ann passwor"}`,
+      `{"password":"olga password"}`,
+      `{"password":true}`,
     )
 
-    expect ann.call("DELETE", "/me", body).status() == status
+    expect ann.call("DELETE", "/me", body).status() == 403
     wait(1m)
     expect ann.get("/me/log").int_at("items.size") == 1
   })

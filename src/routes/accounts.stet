@@ -1,4 +1,5 @@
 // Signing up, logging in and leaving.
+import error
 import server/account
 import server/http { Anyone, NoLimit, Request, Response, SignedIn }
 import server/members
@@ -31,14 +32,15 @@ fn log_out(caller: SignedIn<Text>, request: Request) -> Response {
   members.log_out(request, caller, database)
 }
 
-// Ten minutes after logging in, a member has to send their password to do this.
+// `State.rules` refuses this if she's the only organizer.
 fn leave(caller: SignedIn<Text>, request: Request) -> Response {
   claim before members.remove_account(_, id, _, _) {
     id == caller.id and members.confirm_password(by: caller) returned _
   }
 
   password = account.password_if_sent(request)
-  members.confirm_caller(request, caller, password, database, grace: 600s)
+    else fail error.forbidden("the password is wrong", code: "bad_password")
+  members.confirm_password(request, caller, password, database)
   database.write(request, caller, (_, tx) => {
     tx.allow_when_full()
     members.remove_account(edit tx, caller.id, members.as_self(), database)
