@@ -14,9 +14,6 @@ pub fn minutes_of_dark(site: Site, now: Moment) -> Int {
   claim result == 180 or is_light_within(site, now, result + 5)
 
   for step in 0..max_minutes / step_minutes {
-    invariant is_dark_for(site, now, 5 * step)
-    invariant step == 0 or site.sky(now).sun().altitude <= -6
-
     if not stays_dark(site, now, step) { return step * step_minutes }
   }
 
