@@ -3,7 +3,7 @@ import tasks
 import server/access_test { Customer }
 import server/request_search
 import server/scenarios {
-  TestClient, anonymous, day, kill, move_clock, power_loss, start, stored_rows, wait,
+  TestClient, anonymous, as_user, day, kill, move_clock, power_loss, start, stored_rows, wait,
 }
 import server/two_worlds
 import ./club {
@@ -372,6 +372,10 @@ fn set_up_customer(name: Str) -> Customer {
   _ = report(member, "m42", "too_faint")
   _ = report(member, "alnilam", "clouded_over")
   _ = olga.put("/awards/orion", orion_award)
+
+  // Someone with the same password leaves, so that a copy of that request works for the member too.
+  joined = anonymous().post("/join", "name={name}2&password={name}+password", :form)
+  _ = leave(as_user("{name}2").with_login(joined), "{name} password")
   Customer {
     people: [member],
     staff: [olga],
