@@ -51,6 +51,8 @@ A member goes observing:
       {"id":"m31","name":"Andromeda Galaxy","kind":"galaxy","magnitude":3.4,"altitude":19.00,"azimuth":309.12,"hop":3.86}],
      "reason":null}
 
+`minutes_left` counts to the skyline or to dawn, whichever is first.
+
 When there's no target, `target` is null, and `reason` is `daylight`, `nothing_in_view` or
 `no_star_chain`.
 
@@ -78,7 +80,7 @@ When there's no target, `target` is null, and `reason` is `daylight`, `nothing_i
 - The catalog, the sites and the log come in pages. Pass a page's `next` as `?from=`, and `limit` for
   up to 1,000 items.
 
-NOTES.md has the order in which targets are picked, the limits and the open questions.
+NOTES.md has the order in which targets are picked, the limits and the other rules.
 
 ## What's proved, and what's tested
 
@@ -96,10 +98,11 @@ and her log. These take the altitudes and azimuths that the program works out as
   behind the skyline at some moment before 5 more have passed.
 - In each 5 of those minutes, it's dark at every second, or the Sun is more than 6° down at both
   ends. That it can't get light between two such ends is only tested.
-- The target is above the skyline at every fifth minute of those. At any millisecond in between, it's
-  either clear of each rooftop, or on its way between two positions, at most 5 minutes apart, that
-  the rooftop doesn't stand between or that are both higher. The same goes for each star of the
-  chain, for 5 minutes. That it can't be more than 0.02° behind such a rooftop is only tested.
+- The target is above the skyline at every fifth minute of those. At any millisecond in between, and
+  for each rooftop, it's either clear of that rooftop, or on its way between two positions that are
+  at most 5 minutes apart and have no part of it between them as high as the lower one. The same
+  goes for each star of the chain, for 5 minutes. That this keeps it from getting more than 0.02°
+  behind a rooftop or the horizon is only tested.
 - Nothing is passed over for lack of time unless it's behind the skyline within 5 minutes.
 - Unless it's `daylight`, she's offered a target whenever a chain leads to one, and no target that
   she could reach comes before it in NOTES.md's order. So she's never kept on something that can

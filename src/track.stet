@@ -93,4 +93,4 @@ pub spec fn Track.is_ever_hidden(self, first: Size, last: Size) -> Bool {
   any ms in first..=last { not @is_up_at(ms) }
 }
 
-pub spec fn Track.is_up_at(self, ms: Size) -> Bool { clears(@site.skyline, @look(ms).position) }
+spec fn Track.is_up_at(self, ms: Size) -> Bool { clears(@site.skyline, @look(ms).position) }
