@@ -1,7 +1,7 @@
 # Notes
 
 ## Open questions
-None.
+- Should a miss still put off other targets once the organizer has removed its object, or changed its kind? For now the kind is the one in the catalog when she asks, so a removed object puts off nothing.
 
 ## What must always hold
 1. I'm never sent to something that's below my site's skyline.
@@ -13,27 +13,32 @@ None.
 7. Only I can read or change my log, and only the organizer can change the catalog, the sites and the awards.
 8. Nobody else can use up a limit on my reports.
 9. My target stays above the skyline, and the sky stays dark, for every one of the minutes that I'm told I have.
-10. I'm never told 5 or more minutes fewer than I have, unless I'm told 180.
+10. I'm never told 5 or more minutes fewer than I have before my target is hidden or fades, or dawn comes, unless I'm told 180.
 11. No request leaves the club without an organizer, or deletes my account without my password.
+12. I'm never sent to, or by way of, something that looks fainter than my limit.
+13. My target is within my limit at every fifth minute of those that I'm told I have.
 
 ## Other rules
 - A target is anything in the catalog that she hasn't found, at any site. A plain `star` is one only while it's on an award that she hasn't earned.
-- A target has to have a chain, and it and each star on the way have to stay above the skyline for the whole of the next 5 minutes. Otherwise the next best is offered.
+- An object's dimmed magnitude is its catalog magnitude plus haze, twilight and moonlight, rounded to 0.01. At or below altitude 0 it has none. README.md has the formulas.
+- Those formulas take the altitudes of the object, the Sun and the Moon rounded to 0.01°, and `lit` before it's rounded. `lit` is as seen from the Earth's center, as in an almanac.
+- A target has to have a chain, and it and each star on the way have to stay above the skyline for the whole of the next 5 minutes. Their dimmed magnitudes have to be within her limit both now and in 5 minutes, and equal is within. Otherwise the next best is offered.
+- A chain starts at a star whose catalog magnitude is at most the site's `naked_eye_magnitude`, and whose dimmed magnitude now is at most 1 more than that.
 - Targets are put in order by these, each settling only a tie in those above it:
-  1. Last come those that are no brighter than an object of the same kind that was too faint for her at this site in the last 12 hours.
+  1. Last come those whose dimmed magnitude now is no brighter than the one kept in a `too_faint` report of hers, at this site, in the last 12 hours, for an object of the same kind. A report that kept null puts off no other object.
   2. Those with under an hour left come first, soonest first.
   3. Those that were ever clouded over for her come before those she hasn't tried, and then those that were ever too faint at this site, even if they were clouded over too.
   4. Those on an award that she hasn't earned come first.
-  5. The soonest to vanish, then the brightest, then the lowest id.
-- `minutes_left` counts to the first moment that the target is behind the skyline, however soon it comes out again, or to dawn if that's first. It's rounded down to a multiple of 5, is at most 180, and takes no account of cloud. The order uses this number, so all that outlast the night tie on time.
+  5. The soonest to vanish, then the brightest by dimmed magnitude now, then the lowest id.
+- `minutes_left` counts to the first moment that the target is behind the skyline, however soon it comes out again, or to dawn if that's first. It also stops at the last fifth minute before the first one at which the target is past her limit, and brightness isn't judged in between. It's rounded down to a multiple of 5, is at most 180, and takes no account of cloud. The order uses this number, so all that outlast the night tie on time.
 - Dawn is the moment when the Sun is first less than 6° below the horizon. With under 5 minutes of dark left, the answer is `daylight`.
 - Something that never gets more than 0.02° behind the skyline may count either way. That's an angle on the sky, and not a difference of azimuths.
 - A target isn't hurried because its guide stars will set.
 - An object that was too faint for her rests for 12 hours at that site, as a target and as a star to hop by.
 - A hop may be as long as the field is wide. For a margin, a member gives a smaller field.
-- A chain hops only by `star` and `double_star` objects. A target that's itself a naked-eye star is the whole chain.
-- The Moon and the planets aren't known, and moonlight isn't allowed for.
-- A report may be about any object in the catalog, offered or not. It's logged for the site in her setup, at the time that it arrives.
+- A chain hops only by `star` and `double_star` objects. A target that's itself a naked-eye star is the whole chain, if a chain may start at it.
+- The planets aren't known. The Moon only dims things: it's never a target, and doesn't hide what's behind it.
+- A report may be about any object in the catalog, offered or not. It's logged for the site in her setup, at the time that it arrives, and keeps the object's dimmed magnitude there and then, whatever its outcome and even by day.
 - A cloudy patch is the sky within 15° of the object that was reported, for 30 minutes, and for everyone at that site.
 - A patch is centered on where the object is when the report arrives, and doesn't drift. It doesn't say who reported it, and it stays if she deletes the entry or leaves.
 - Progress follows her log and the award's current list. Finds from before the award count, and deleting a find or changing the list can undo an earned award.
