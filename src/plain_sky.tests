@@ -34,13 +34,55 @@ pub fn position(star: Point, latitude: F64, longitude: F64, now: Moment) -> Poin
   seen_from(tipped(slid, -obliquity(now)), latitude, longitude, now)
 }
 
-// By chapter 25 of Meeus, whose series isn't the one in sky.stet.
 pub fn sun(latitude: F64, longitude: F64, now: Moment) -> Point {
+  seen_from(tipped(sun_on_ecliptic(now), -obliquity(now)), latitude, longitude, now)
+}
+
+// By chapter 25 of Meeus, whose series isn't the one in sky.stet.
+fn sun_on_ecliptic(now: Moment) -> Point {
   centuries = days(now) / 36_525.0
   anomaly = 357.52911 + 35_999.05029 * centuries
   center = (1.914602 - 0.004817 * centuries) * sin(anomaly) + 0.019993 * sin(2.0 * anomaly)
-  ecliptic = Point { around: 280.46077 + 36_000.76983 * centuries + center, up: 0.0 }
-  seen_from(tipped(ecliptic, -obliquity(now)), latitude, longitude, now)
+  Point { around: 280.46077 + 36_000.76983 * centuries + center, up: 0.0 }
+}
+
+// After Paul Schlyter: a Kepler ellipse and its largest disturbances, which is good to a few
+// arcminutes. The distance is in Earth radii.
+fn moon_on_ecliptic(now: Moment) -> (Point, F64) {
+  day = days(now) + 1.5
+  (node, perigee) = (125.1228 - 0.0529538083 * day, 318.0634 + 0.1643573223 * day)
+  (m, e) = (115.3654 + 13.0649929509 * day, 0.0549)
+  var eccentric = m
+  for _ in 0..8 { eccentric = m + (e * sin(eccentric)).to_degrees() }
+
+  along = perigee + atan2((1.0 - e * e).sqrt() * sin(eccentric), cos(eccentric) - e)
+  s = 356.0470 + 0.9856002585 * day
+  (d, f) = (m + perigee + node - (s + 282.9404 + 0.0000470935 * day), m + perigee)
+  around = [
+    node + atan2(sin(along) * cos(5.1454), cos(along)),
+    -1.274 * sin(m - 2.0 * d) + 0.658 * sin(2.0 * d) - 0.186 * sin(s),
+    -0.059 * sin(2.0 * m - 2.0 * d) - 0.057 * sin(m - 2.0 * d + s) + 0.053 * sin(m + 2.0 * d),
+    0.046 * sin(2.0 * d - s) + 0.041 * sin(m - s) - 0.035 * sin(d) - 0.031 * sin(m + s),
+    -0.015 * sin(2.0 * f - 2.0 * d) - 0.011 * sin(m - 4.0 * d) + 0.024 * sin(m - 2.0 * f),
+  ].sum()
+  up = [
+    asin(sin(along) * sin(5.1454)),
+    -0.173 * sin(f - 2.0 * d) - 0.055 * sin(m - f - 2.0 * d) - 0.046 * sin(m + f - 2.0 * d),
+    0.033 * sin(f + 2.0 * d) + 0.009 * sin(m - f + 2.0 * d) + 0.008 * sin(2.0 * d - s - f),
+  ].sum()
+  earth_radii = 60.2666 * (1.0 - e * cos(eccentric)) - 0.58 * cos(m - 2.0 * d) - 0.46 * cos(2.0 * d)
+  (Point { around, up }, earth_radii)
+}
+
+pub fn moon(latitude: F64, longitude: F64, now: Moment) -> Point {
+  (ecliptic, earth_radii) = moon_on_ecliptic(now)
+  central = seen_from(tipped(ecliptic, -obliquity(now)), latitude, longitude, now)
+  Point { ..central, up: atan2(sin(central.up) - 1.0 / earth_radii, cos(central.up)) }
+}
+
+// The lit fraction of the Moon's disk, if the Sun were infinitely far. That's good to 0.0015.
+pub fn lit(now: Moment) -> F64 {
+  (1.0 - cos(distance(moon_on_ecliptic(now).0, sun_on_ecliptic(now)))) / 2.0
 }
 
 // Some second from 2000 to 2060.

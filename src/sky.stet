@@ -5,6 +5,7 @@
 // refraction, which only lifts an object further above the rooftops.
 import vectors { Vec3, vec3 }
 import ./geometry { degrees_between }
+import ./moon_orbit
 
 pub type Latitude = F64 where -90.0 <= it <= 90.0, "must be -90 to 90 degrees"
 
@@ -76,14 +77,45 @@ pub fn Sky.position_of(self, fixed: Direction) -> Position {
   }
 }
 
-pub fn Sky.sun(self) -> Position {
+pub fn Sky.sun(self) -> Position { @position_of(@toward_sun()) }
+
+fn Sky.toward_sun(self) -> Direction {
   anomaly = (357.528 + 0.9856003 * @days).floor_mod(360.0).to_radians()
   mean_longitude = (280.460 + 0.9856474 * @days).floor_mod(360.0)
   longitude = mean_longitude + 1.915 * anomaly.sin() + 0.020 * (2.0 * anomaly).sin()
-  on_ecliptic = direction(longitude, 0.0)
-  tilt = (23.439 - 0.0000004 * @days).to_radians()
-  of_date = vec3(on_ecliptic.x, on_ecliptic.y * tilt.cos(), on_ecliptic.y * tilt.sin())
-  @position_of(to_j2000(of_date, @days))
+  from_ecliptic(direction(longitude, 0.0), @days)
+}
+
+// Its direction and position are as seen from the site. `lit` is the lit fraction of its disk.
+pub data Moon { direction: Direction, position: Position, lit: F64 }
+
+const earth_radius_km = 6_371.0
+const sun_distance_km = 149_600_000.0
+
+// How far terrestrial time is ahead of the clock. A minute's error moves the Moon by 0.01°.
+const clock_lag_days = 70.0 / 86_400.0
+
+pub fn Sky.moon(self) -> Moon {
+  place = moon_orbit.place(@days + clock_lag_days)
+  from_center = from_ecliptic(direction(place.longitude, place.latitude), @days).scale(place.km)
+  sunlight = from_center - @toward_sun().scale(sun_distance_km)
+
+  // It's so close that this is up to 1° lower.
+  from_site = unit(from_center - @zenith.scale(earth_radius_km))
+  Moon {
+    direction: from_site,
+    position: @position_of(from_site),
+    lit: (1.0 + unit(sunlight).dot(unit(from_center))) / 2.0,
+  }
+}
+
+fn unit(v: Vec3<F64>) -> Direction { v.scale(1.0 / v.length()) }
+
+// From the ecliptic of the date to J2000 coordinates.
+fn from_ecliptic(v: Direction, days: F64) -> Direction {
+  tilt = (23.439 - 0.0000004 * days).to_radians()
+  (sin, cos) = (tilt.sin(), tilt.cos())
+  to_j2000(vec3(v.x, v.y * cos - v.z * sin, v.y * sin + v.z * cos), days)
 }
 
 fn days_since_j2000(now: Moment) -> F64 {

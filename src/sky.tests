@@ -28,6 +28,27 @@ test "the Sun matches example 25.a" {
   expect separation(sky.sun().direction(), sky.position_of(sun).direction()) <= 0.02
 }
 
+test "the Moon matches examples 47.a and 48.a" {
+  now = at("1992-04-12T00:00:00Z")
+  place = moon_orbit.place(days_since_j2000(now))
+  expect (place.longitude - 133.162655).abs() < 0.01 and (place.latitude + 3.229126).abs() < 0.01
+  expect (place.km - 368_409.7).abs() < 200.0
+  expect (Sky(0.0, 0.0, now).moon().lit - 0.6786).abs() < 0.0005
+}
+
+test "the Moon is dark and in front of the Sun, where and when an eclipse is greatest" {
+  (when, latitude, longitude) = each(
+    ("2001-06-21T12:03:42Z", -11.3, 2.7),
+    ("2017-08-21T18:25:32Z", 37.0, -87.7),
+    ("2021-12-04T07:33:28Z", -76.8, -46.2),
+    ("2045-08-12T17:41:20Z", 25.9, -78.5),
+    ("2060-04-30T10:08:30Z", 28.0, 20.9),
+  )
+  sky = Sky(latitude, longitude, at(when))
+  expect distance(sky.moon().position.point(), sky.sun().point()) < 0.03
+  expect sky.moon().lit < 0.001
+}
+
 test "London's Sun is due south and 62° up at midsummer noon" {
   sun = Sky(51.5, 0.0, at("2027-06-21T12:01:48Z")).sun()
   expect (sun.altitude - 61.94).abs() <= 0.02 and (sun.azimuth - 180).abs() <= 0.05
@@ -53,7 +74,7 @@ test "any place and time has a position that's in range" (
   dec: Latitude,
 ) {
   sky = Sky(latitude, longitude, now)
-  for position in [sky.position_of(direction(ra, dec)), sky.sun()] {
+  for position in [sky.position_of(direction(ra, dec)), sky.sun(), sky.moon().position] {
     expect -90 <= position.altitude <= 90 and 0 <= position.azimuth < 360
   }
 }
@@ -72,6 +93,20 @@ test "from anywhere on Earth, stars and the Sun are where separate formulas put 
     position = sky.position_of(direction(star.around, star.up))
     expect distance(position.point(), plain_sky.position(star, latitude, longitude, now)) < 0.02
     expect distance(sky.sun().point(), plain_sky.sun(latitude, longitude, now)) < 0.02
+  }
+}
+
+test "from anywhere on Earth, the Moon's place and phase are what separate formulas make them" (
+  latitude: Latitude,
+  longitude: Longitude,
+  seed: u64,
+) {
+  var rng = random.new(seed)
+  for _ in 0..20 {
+    now = any_moment(edit rng)
+    moon = Sky(latitude, longitude, now).moon()
+    expect distance(moon.position.point(), plain_sky.moon(latitude, longitude, now)) < 0.07
+    expect (moon.lit - plain_sky.lit(now)).abs() < 0.003
   }
 }
 
