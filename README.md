@@ -49,12 +49,15 @@ A member goes observing:
       {"id":"mirach","name":"Mirach","kind":"star","magnitude":2.05,"altitude":19.57,"azimuth":300.95},
       {"id":"mu-and","name":"Mu Andromedae","kind":"star","magnitude":3.87,"altitude":19.34,"azimuth":305.05,"hop":3.88},
       {"id":"m31","name":"Andromeda Galaxy","kind":"galaxy","magnitude":3.4,"altitude":19.00,"azimuth":309.12,"hop":3.86}],
-     "reason":null}
+     "reason":null,"moon":{"altitude":-72.14,"azimuth":35.06,"lit":0.00}}
 
 `minutes_left` counts to the skyline or to dawn, whichever is first.
 
 When there's no target, `target` is null, and `reason` is `daylight`, `nothing_in_view` or
 `no_star_chain`.
+
+Every answer has `moon`, whether it's up or not: its `altitude` and `azimuth` from her site, without
+refraction, and the fraction of its disk that's `lit`.
 
 ## The API
 

@@ -1,6 +1,7 @@
 // Helpers for the scenes, which run the real server on a simulated network, disk and clock.
 import json
-import server/scenarios { Reply, TestClient, anonymous, as_user }
+import time
+import server/scenarios { Reply, TestClient, anonymous, as_user, move_clock }
 
 pub const club_settings: List<Text> = ["ORGANIZER_NAME=olga", "ORGANIZER_PASSWORD=olga password"]
 
@@ -64,4 +65,23 @@ pub fn report(member: TestClient, object: Str, outcome: Str) -> Reply {
 
 pub fn leave(member: TestClient, password: Str) -> Reply {
   member.call("DELETE", "/me", json.object().put("password", password).finish())
+}
+
+pub fn set_clock(to: Str) {
+  move_clock((time.parse(to) else panic("that's a time")) - Clock.now())
+}
+
+pub const open_sky = `{"name":"Roof","latitude":40,"longitude":0,"skyline":[]}`
+
+// These are midnights at that site.
+pub const moonless = "2027-01-07T00:00:00Z"
+pub const full_moon = "2027-01-22T00:00:00Z"
+
+// Returns the organizer, and a member who's at that site with a field of 5° and a limit of 9.
+pub fn meet_at(when: Str) -> (TestClient, TestClient) {
+  set_clock(when)
+  (olga, ann) = (organizer(), sign_up("ann"))
+  expect olga.put("/sites/roof", open_sky).status() == 200
+  expect ann.put("/me/setup", binoculars.replace("6", "5")).status() == 200
+  (olga, ann)
 }

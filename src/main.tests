@@ -14,7 +14,7 @@ import ./plain_club { Action, PlainClub }
 
 with scenarios
 
-fn with_server(scene: fn()) { scenarios.run(main, settings: club_settings, scene) }
+pub fn with_server(scene: fn()) { scenarios.run(main, settings: club_settings, scene) }
 
 test "only the organizer adds to the catalog, which survives a crash" {
   with_server(() => {
@@ -235,8 +235,10 @@ test "a member is led to each target in turn, until there's none left" {
     expect ann.get("/me/next").text_at("reason") == "no_star_chain"
 
     expect report(ann, "m35", "found").status() == 201
-    expect ann.get("/me/next").body
-      == `{"target":null,"minutes_left":null,"chain":[],"reason":"nothing_in_view"}`
+    last = ann.get("/me/next")
+    expect last.body
+      == `{"target":null,"minutes_left":null,"chain":[],"reason":"nothing_in_view","moon":`
+        + "{last.json_at("moon")}}"
   })
 }
 

@@ -11,7 +11,7 @@ import /src/clouds { is_within_15_degrees, Patch }
 import /src/observer { Entry }
 import /src/picker { NoTarget, Situation }
 import /src/site { clears }
-import /src/sky { Azimuth, Degrees, Position }
+import /src/sky { Azimuth, Degrees, Moon, Position }
 import /src/star_hop { Visible }
 import /src/state { database, State }
 import ./setups
@@ -32,11 +32,15 @@ pub data Stop is Json {
   hop: Degrees?,
 }
 
+type Fraction = Decimal(2)
+pub data MoonView is Json { altitude: Degrees, azimuth: Azimuth, lit: Fraction }
+
 pub data Advice {
   target: Text? = none,
   minutes_left: Int? = none,
   chain: List<Stop> = [],
   reason: NoTarget? = none,  // why there's no target
+  moon: MoonView,
 }
 
 pub Advice is Json { writes_null = true }
@@ -135,11 +139,21 @@ fn advise(situation: Situation) -> Advice {
       and result.chain.is_empty()
   }
 
-  offer = picker.pick(situation) catch reason { return Advice { reason } }
+  moon = moon_view(situation.site.sky(situation.now).moon())
+  offer = picker.pick(situation) catch reason { return Advice { reason, moon } }
   Advice {
     target: offer.target().id,
     minutes_left: offer.minutes_left,
     chain: List.filled_by(offer.chain.size, at => stop(offer.chain, at)),
+    moon,
+  }
+}
+
+fn moon_view(moon: Moon) -> MoonView {
+  MoonView {
+    altitude: moon.position.altitude,
+    azimuth: moon.position.azimuth,
+    lit: Fraction.from_float(moon.lit, :half_up) else panic("it's from 0 to 1"),
   }
 }
 
