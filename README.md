@@ -72,7 +72,7 @@ refraction, and the fraction of its disk that's `lit`.
 | `GET /awards`, `GET /awards/:id` | member | Her progress, and one award's checklist |
 | `GET /catalog`, `GET /sites`, `GET /sites/:id/clouds` | member | What the club shares |
 | `POST /catalog` | organizer | Adds or replaces `objects`. A `kind` is `star`, `double_star`, `cluster`, `nebula` or `galaxy` |
-| `PUT /sites/:id` | organizer | `name`, `latitude`, `longitude`, `skyline`, and `naked_eye_magnitude` (3 if left out) |
+| `PUT /sites/:id` | organizer | `name`, `latitude`, `longitude`, `skyline`, `naked_eye_magnitude` (3 if left out), and `haze` (0 to 1, and 0.3 if left out) |
 | `PUT /awards/:id` | organizer | `name`, `objects`, and how many are `needed` (all if left out) |
 | `DELETE /catalog/:id`, `/sites/:id`, `/awards/:id` | organizer | Removes one |
 

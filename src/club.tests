@@ -73,6 +73,10 @@ pub fn set_clock(to: Str) {
 
 pub const open_sky = `{"name":"Roof","latitude":40,"longitude":0,"skyline":[]}`
 
+pub fn set_haze(olga: TestClient, haze: Str) -> Reply {
+  olga.put("/sites/roof", open_sky.replace("[]", "[],\"haze\":{haze}"))
+}
+
 // These are midnights at that site.
 pub const moonless = "2027-01-07T00:00:00Z"
 pub const full_moon = "2027-01-22T00:00:00Z"

@@ -8,7 +8,7 @@ import server/scenarios {
 import server/two_worlds
 import ./club {
   binoculars, club_settings, gemini_catalog, honolulu, leave, log_in, observer, open_club,
-  organizer, orion_award, report, sign_up, winter_catalog,
+  organizer, orion_award, report, set_haze, sign_up, winter_catalog,
 }
 import ./plain_club { Action, PlainClub }
 
@@ -64,6 +64,19 @@ test "the organizer saves and removes a site, and members read it" {
   })
 }
 
+test "a site's haze is from 0 to 1, and is 0.3 if it's left out" {
+  with_server(() => {
+    olga = organizer()
+    for haze in ["0", "1"] { expect set_haze(olga, haze).json_at("haze") == haze }
+    for haze in ["1.5", "-0.1", "1.0001", "1e999", "null", "true", `"0.5"`] {
+      expect set_haze(olga, haze).status() == 400
+    }
+
+    expect olga.get("/sites").json_at("items.0.haze") == "1"
+    expect olga.put("/sites/roof", honolulu).json_at("haze") == "0.3"
+  })
+}
+
 test "a member saves her site and field of view" {
   with_server(() => {
     _ = open_club()
@@ -84,6 +97,7 @@ test "an object, a site and a setup are saved as they're sent, and replace the o
       + `"magnitude":-1.46}`
     expect olga.post("/catalog", "\{\"objects\":[{object}]}").status() == 200
     site = `"name":"Quay","latitude":-33.87,"longitude":151.21,"naked_eye_magnitude":1.5,`
+      + `"haze":0.125,`
       + `"skyline":[{"from":350.25,"to":10.50,"altitude":40.75},{"from":0.00,"to":360.00,"altitude":5.00}]`
     expect olga.put("/sites/roof", "\{{site}}").status() == 200
     setup = `{"site":"roof","field_of_view":1.25,"limiting_magnitude":11.5}`

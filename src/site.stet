@@ -15,6 +15,9 @@ pub Rooftop is Json
 // The rooftops may overlap, and be in any order. Between them the sky is open down to the horizon.
 pub type Skyline = List<Rooftop> where it.size <= 360, "can have at most 360 rooftops"
 
+// The magnitudes that are lost in as much air as there is overhead.
+pub type Haze = F64 where 0.0 <= it <= 1.0, "must be 0 to 1"
+
 // `naked_eye_magnitude` is the faintest star that can be picked out here without a finder.
 pub data Site {
   name: Name,
@@ -22,6 +25,7 @@ pub data Site {
   longitude: Longitude,
   naked_eye_magnitude: Magnitude,
   skyline: Skyline,
+  haze: Haze = 0.3,
 }
 
 pub fn Site.sky(self, now: Moment) -> Sky { Sky(@latitude, @longitude, now) }

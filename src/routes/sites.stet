@@ -6,7 +6,7 @@ import server/verbs { Verbs }
 import /src/catalog { Magnitude }
 import /src/clouds { Patch }
 import /src/names { Id, Name }
-import /src/site { Site, Skyline }
+import /src/site { Haze, Site, Skyline }
 import /src/sky { Latitude, Degrees, Longitude }
 import /src/state { database }
 import ./paging { Page, Wanted }
@@ -24,12 +24,13 @@ data SiteView is Json {
   latitude: F64,
   longitude: F64,
   naked_eye_magnitude: F64,
+  haze: F64,
   skyline: Skyline,
 }
 
 fn view(id: Str, site: Site) -> SiteView {
-  Site { name, latitude, longitude, naked_eye_magnitude, skyline } = site
-  SiteView { id, name, latitude, longitude, naked_eye_magnitude, skyline }
+  Site { name, latitude, longitude, naked_eye_magnitude, haze, skyline } = site
+  SiteView { id, name, latitude, longitude, naked_eye_magnitude, haze, skyline }
 }
 
 fn list(_: SignedIn<Text>, request: Request, wanted: Wanted) -> Page<SiteView> {
@@ -61,12 +62,13 @@ data SiteForm is Json {
   latitude: Latitude,
   longitude: Longitude,
   naked_eye_magnitude: Magnitude = 3.0,
+  haze: Haze = 0.3,
   skyline: Skyline,
 }
 
 fn save(caller: Staff<Text>, request: Request, id: Id, form: SiteForm) -> Response {
-  SiteForm { name, latitude, longitude, naked_eye_magnitude, skyline } = form
-  site = Site { name, latitude, longitude, naked_eye_magnitude, skyline }
+  SiteForm { name, latitude, longitude, naked_eye_magnitude, haze, skyline } = form
+  site = Site { name, latitude, longitude, naked_eye_magnitude, haze, skyline }
   database.write(request, caller, (state, _) => {
     state.sites.put(id, site)
     http.json_of(200, view(id, site))
