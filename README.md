@@ -59,6 +59,18 @@ When there's no target, `target` is null, and `reason` is `daylight`, `nothing_i
 Every answer has `moon`, whether it's up or not: its `altitude` and `azimuth` from her site, without
 refraction, and the fraction of its disk that's `lit`.
 
+## Haze, twilight and the Moon
+
+An object's **dimmed magnitude**, at a site and a moment, is its catalog magnitude plus these three,
+rounded to 0.01. At or below altitude 0 it has none.
+
+- **Haze:** `haze` × (1 / sin(altitude) − 1). The organizer sets each site's `haze`, from 0 to 1. At
+  the usual 0.3, an object loses nothing overhead, 0.3 at 30° up, and 1.43 at 10° up.
+- **Twilight:** 0.25 for each degree that the Sun is above −14°, in proportion.
+- **Moonlight:** lit² × (1 + near / 15), while the Moon's center is above altitude 0. Here lit is the
+  lit fraction of its disk, and near is the degrees by which the object is closer to it than 30°, or
+  0. Rooftops and cloud don't block moonlight.
+
 ## The API
 
 | Route | Who | What |

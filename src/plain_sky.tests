@@ -85,6 +85,22 @@ pub fn lit(now: Moment) -> F64 {
   (1.0 - cos(distance(moon_on_ecliptic(now).0, sun_on_ecliptic(now)))) / 2.0
 }
 
+// What lights the sky over a place at one moment.
+pub data Lights { sun: Point, moon: Point, lit: F64 }
+
+pub fn lights(latitude: F64, longitude: F64, now: Moment) -> Lights {
+  Lights { sun: sun(latitude, longitude, now), moon: moon(latitude, longitude, now), lit: lit(now) }
+}
+
+// The magnitudes that twilight and moonlight take at an azimuth and an altitude.
+pub fn Lights.glow_at(self, place: Point) -> F64 {
+  twilight = if @sun.up > -14.0 { (@sun.up + 14.0) / 4.0 } else { 0.0 }
+  near = max(30.0 - distance(place, @moon), 0.0)
+  twilight + if @moon.up > 0.0 { @lit.powi(2) * (1.0 + near / 15.0) } else { 0.0 }
+}
+
+pub fn haze_at(altitude: F64, haze: F64) -> F64 { haze / sin(altitude) - haze }
+
 // Some second from 2000 to 2060.
 pub fn any_moment(edit rng: random.Rng) -> Moment {
   Moment.from_seconds(946_728_000) + 1s * rng.below(60 * 31_557_600)
