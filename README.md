@@ -71,6 +71,10 @@ rounded to 0.01. At or below altitude 0 it has none.
   lit fraction of its disk, and near is the degrees by which the object is closer to it than 30°, or
   0. Rooftops and cloud don't block moonlight.
 
+Each report keeps its object's dimmed magnitude on arrival, and shows it as `dimmed_magnitude` in its
+reply and in her log. Later changes to the site or the catalog don't alter it. It's null if the
+object had none, and in reports that an older release saved.
+
 ## The API
 
 | Route | Who | What |

@@ -2,6 +2,7 @@
 import json
 import time
 import server/scenarios { Reply, TestClient, anonymous, as_user, move_clock }
+import ./plain_sky { Point }
 
 pub const club_settings: List<Text> = ["ORGANIZER_NAME=olga", "ORGANIZER_PASSWORD=olga password"]
 
@@ -88,4 +89,17 @@ pub fn meet_at(when: Str) -> (TestClient, TestClient) {
   expect olga.put("/sites/roof", open_sky).status() == 200
   expect ann.put("/me/setup", binoculars.replace("6", "5")).status() == 200
   (olga, ann)
+}
+
+// Adds or replaces an object, so that it's at this azimuth and altitude from that site now.
+pub fn place(olga: TestClient, id: Str, kind: Str, magnitude: F64, azimuth: F64, altitude: F64) {
+  point = plain_sky.coordinates(Point { around: azimuth, up: altitude }, 40.0, 0.0, Clock.now())
+  object = json.object()
+    .put("id", id)
+    .put("name", "Something")
+    .put("kind", kind)
+    .put("ra", point.around.floor_mod(360.0))
+    .put("dec", point.up)
+    .put("magnitude", magnitude)
+  expect olga.post("/catalog", "\{\"objects\":[{object.finish()}]}").status() == 200
 }

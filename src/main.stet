@@ -9,6 +9,7 @@
 // - She's told that she has more minutes than she does, or 5 fewer. They rule that out as well,
 //   given two facts about the sky that are only tested. track.stet and dawn.stet state them.
 // - A report of cloud leaves no patch, or leaves it in the wrong place. `State.rules` refuses that.
+// - A report keeps the wrong dimmed magnitude, or that's altered later. `State.rules` refuses that.
 // - A report is refused because others have used up a limit. Each limit on reports is for one
 //   member, which state.tests checks of `State.rules`.
 // - An object counts twice toward an award, or one is earned too soon. See the proofs in

@@ -16,6 +16,17 @@ with scenarios
 
 pub fn with_server(scene: fn()) { scenarios.run(main, settings: club_settings, scene) }
 
+// The build of commit 8040751 wrote these. The room at the end of state.1 has been cut off.
+const old_files = embed "../test/before_dimming/"
+
+// The scene has to start the server.
+pub fn with_old_data(scene: fn()) {
+  scenarios.run(main, autostart: false, () => {
+    for (name, bytes) in old_files { scenarios.write_file("data/{name}", bytes) }
+    scene()
+  })
+}
+
 test "only the organizer adds to the catalog, which survives a crash" {
   with_server(() => {
     expect anonymous().post("/catalog", winter_catalog).status() == 401

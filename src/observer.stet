@@ -1,6 +1,7 @@
 // What's kept about each member.
 import json { Json }
 import ./catalog { Magnitude }
+import ./dimming { Dimmed }
 import ./names { Id }
 import ./sky { Degrees }
 
@@ -15,4 +16,11 @@ pub type Outcome = found | too_faint | clouded_over
 pub Outcome is Json
 
 // One report in her log. It outlasts the object and the site that it names.
-pub data Entry { object: Id, outcome: Outcome, site: Id, at: Moment }
+pub data Entry {
+  object: Id,
+  outcome: Outcome,
+  site: Id,
+  at: Moment,
+  // The object's, there and then. It's none if that wasn't up, or in an older release's report.
+  dimmed_magnitude: Dimmed? = none,
+}

@@ -28,10 +28,16 @@ pub fn moved(from: Point, bearing: F64, by: F64) -> Point {
 // The azimuth and altitude of J2000 coordinates. Precession slides a star along the ecliptic, which
 // is good to 0.01° until 2060.
 pub fn position(star: Point, latitude: F64, longitude: F64, now: Moment) -> Point {
-  years = days(now) / 365.25
   ecliptic = tipped(star, 23.4393)
-  slid = Point { ..ecliptic, around: ecliptic.around + years * 50.29 / 3_600.0 }
+  slid = Point { ..ecliptic, around: ecliptic.around + precession(now) }
   seen_from(tipped(slid, -obliquity(now)), latitude, longitude, now)
+}
+
+// The J2000 coordinates of an azimuth and an altitude.
+pub fn coordinates(place: Point, latitude: F64, longitude: F64, now: Moment) -> Point {
+  zenith = Point { around: sidereal(now) + longitude, up: latitude }
+  ecliptic = tipped(moved(zenith, place.around, 90.0 - place.up), obliquity(now))
+  tipped(Point { ..ecliptic, around: ecliptic.around - precession(now) }, -23.4393)
 }
 
 pub fn sun(latitude: F64, longitude: F64, now: Moment) -> Point {
@@ -112,6 +118,10 @@ pub fn any_point(edit rng: random.Rng) -> Point {
 
 fn days(now: Moment) -> F64 { F64(now.ms()) / 86_400_000.0 - 10_957.5 }
 
+fn sidereal(now: Moment) -> F64 { 15.0 * (18.697374558 + 24.06570982441908 * days(now)) }
+
+fn precession(now: Moment) -> F64 { days(now) / 365.25 * 50.29 / 3_600.0 }
+
 fn obliquity(now: Moment) -> F64 { 23.4393 - 0.013 * days(now) / 36_525.0 }
 
 // From the equator's coordinates to the ecliptic's, or back if the angle is negative.
@@ -124,7 +134,7 @@ fn tipped(point: Point, angle: F64) -> Point {
 }
 
 fn seen_from(of_date: Point, latitude: F64, longitude: F64, now: Moment) -> Point {
-  hour = 15.0 * (18.697374558 + 24.06570982441908 * days(now)) + longitude - of_date.around
+  hour = sidereal(now) + longitude - of_date.around
   dec = of_date.up
   south = cos(dec) * cos(hour) * sin(latitude) - sin(dec) * cos(latitude)
   Point {

@@ -8,6 +8,7 @@ import ./access { Viewer }
 import ./award { Award }
 import ./catalog { Object }
 import ./clouds { Patch }
+import ./dimming { dimmed_at }
 import ./observer { Entry, Setup }
 import ./site { Site }
 
@@ -152,6 +153,16 @@ pub State is saved_state.Stored {
     kept_as_it_happens =
       tx.keeps_rule("a report is logged for her site, at the time that it arrives", as_it_happens)
     proved require kept_as_it_happens
+
+    is_dimmed = log.all_changes(before.log, (_, _, stored) => {
+      entry = writer.entry(stored else return true) else return true
+      sites.get(entry.site) is some(site)
+        and objects.get(entry.object) is some(object)
+        and entry.dimmed_magnitude
+          == dimmed_at(site, entry.at, object.direction(), object.magnitude)
+    })
+
+    tx.guard_rule("a report keeps its object's dimmed magnitude on arrival", is_dimmed)
 
     leaves_patch = all_cloud_reports(before, after, writer, (id, entry) => {
       patches.get((entry.site, id)) is some(patch) and patch.until == entry.at + 30m

@@ -136,6 +136,16 @@ test "a report is logged for her site, at the time that it arrives" {
   )
 }
 
+test "a report keeps its object's dimmed magnitude on arrival" {
+  var before = sample_state()
+  before.objects.put("overhead", Object { ..vega, ra: 100.0, dec: 0.0 })
+  kept: List<dimming.Dimmed?> = [none, 0.28, 0.03]  // A half Moon has just risen.
+  objects: List<Id> = ["vega", "overhead"]          // Vega is below the horizon.
+  (i, j) = (each(0..2), each(0..3))
+  entry = Private("ann", Entry { ..sighting, object: objects[i], dimmed_magnitude: kept[j] })
+  expect is_allowed_in(before, "ann", state => state.log.put(("ann", "1"), entry)) == (i == j)
+}
+
 test "a log has at most 20,000 entries" {
   expect is_allowed("ann", state => for i in 1..20_000 { add_entry(edit state, "ann", i) })
   expect not is_allowed("ann", state => for i in 1..20_001 { add_entry(edit state, "ann", i) })

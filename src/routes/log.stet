@@ -7,6 +7,7 @@ import server/rate
 import server/verbs { Verbs }
 import /src/access
 import /src/clouds
+import /src/dimming { Dimmed, dimmed_at }
 import /src/names { Id }
 import /src/observer { Entry, Outcome }
 import /src/state { database }
@@ -19,11 +20,20 @@ pub fn add_routes(edit router: http.Router<Text>) {
   router.write("DELETE /me/log/:id", delete)
 }
 
-data EntryView is Json { id: Text, object: Text, outcome: Outcome, site: Text, at: Moment }
+data EntryView {
+  id: Text,
+  object: Text,
+  outcome: Outcome,
+  site: Text,
+  at: Moment,
+  dimmed_magnitude: Dimmed?,
+}
+
+EntryView is Json { writes_null = true }
 
 fn view(id: Str, entry: Entry) -> EntryView {
-  Entry { object, outcome, site, at } = entry
-  EntryView { id, object, outcome, site, at }
+  Entry { object, outcome, site, at, dimmed_magnitude } = entry
+  EntryView { id, object, outcome, site, at, dimmed_magnitude }
 }
 
 fn list(caller: SignedIn<Text>, request: Request, wanted: Wanted) -> Page<EntryView> {
@@ -53,7 +63,14 @@ fn report(caller: SignedIn<Text>, request: Request, sent: Report) -> Response {
       else fail error.bad_request("there's no such object", code: "unknown_object")
 
     id = tx.new_id()
-    entry = Entry { object: sent.object, outcome: sent.outcome, site: setup.site, at: tx.now }
+    entry = Entry {
+      object: sent.object,
+      outcome: sent.outcome,
+      site: setup.site,
+      at: tx.now,
+      dimmed_magnitude: dimmed_at(site, tx.now, object.direction(), object.magnitude),
+    }
+
     state.log.insert((tx.user_id, id), Private(tx.user_id, entry))
     if sent.outcome is :clouded_over {
       center = site.sky(tx.now).position_of(object.direction())

@@ -1,0 +1,2 @@
+
+771521551 7103 16 2 4265
