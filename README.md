@@ -46,9 +46,12 @@ A member goes observing:
 `/me/next` goes by the real clock. Around midnight in Chicago in early January, it answers like this:
 
     {"target":"m31","minutes_left":25,"chain":[
-      {"id":"mirach","name":"Mirach","kind":"star","magnitude":2.05,"altitude":19.57,"azimuth":300.95},
-      {"id":"mu-and","name":"Mu Andromedae","kind":"star","magnitude":3.87,"altitude":19.34,"azimuth":305.05,"hop":3.88},
-      {"id":"m31","name":"Andromeda Galaxy","kind":"galaxy","magnitude":3.4,"altitude":19.00,"azimuth":309.12,"hop":3.86}],
+      {"id":"mirach","name":"Mirach","kind":"star","magnitude":2.05,"dimmed_magnitude":2.65,
+       "altitude":19.57,"azimuth":300.95},
+      {"id":"mu-and","name":"Mu Andromedae","kind":"star","magnitude":3.87,"dimmed_magnitude":4.48,
+       "altitude":19.34,"azimuth":305.05,"hop":3.88},
+      {"id":"m31","name":"Andromeda Galaxy","kind":"galaxy","magnitude":3.4,"dimmed_magnitude":4.02,
+       "altitude":19.00,"azimuth":309.12,"hop":3.86}],
      "reason":null,"moon":{"altitude":-72.14,"azimuth":35.06,"lit":0.00}}
 
 `minutes_left` counts to the skyline or to dawn, whichever is first.
@@ -70,6 +73,13 @@ rounded to 0.01. At or below altitude 0 it has none.
 - **Moonlight:** lit² × (1 + near / 15), while the Moon's center is above altitude 0. Here lit is the
   lit fraction of its disk, and near is the degrees by which the object is closer to it than 30°, or
   0. Rooftops and cloud don't block moonlight.
+
+**Give your `limiting_magnitude` for a moonless sky overhead,** since the service allows for the rest.
+It applies to dimmed magnitudes, and each stop of a chain shows its own as `dimmed_magnitude`.
+
+- The target and each star on the way are within your limit, both now and in 5 minutes. Equal is
+  within. What's past it isn't in view.
+- Of targets that otherwise tie, the one that looks brightest now comes first.
 
 Each report keeps its object's dimmed magnitude on arrival, and shows it as `dimmed_magnitude` in its
 reply and in her log. Later changes to the site or the catalog don't alter it. It's null if the

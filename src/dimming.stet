@@ -12,6 +12,11 @@ pub fn dimmed_at(site: Site, now: Moment, object: Direction, magnitude: Magnitud
   Dimming(site, now).dim(object, magnitude, site.sky(now).position_of(object).altitude)
 }
 
+// Equal is within.
+pub fn is_within(dimmed: Dimmed?, limit: Magnitude) -> Bool {
+  dimmed is some(magnitude) and F64(magnitude) <= limit
+}
+
 // What dims the objects over one site at one moment.
 pub type Dimming { haze: Haze, sun_altitude: Degrees, moon: Moon }
 

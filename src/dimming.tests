@@ -35,6 +35,14 @@ test "the full Moon takes nearly 3 magnitudes from an object at its very center"
   }
 }
 
+test "a dimmed magnitude is within a limit that's written the same, and a fainter one isn't" {
+  for hundredths in -3_000..=3_000 {
+    dimmed = Dimmed.units(hundredths)
+    limit = "{dimmed}".to_float() else panic("that's a number")
+    expect is_within(dimmed, limit) and not is_within(dimmed + 0.01, limit)
+  }
+}
+
 test "nothing looks brighter than the catalog says, at any place or time" (
   latitude: Latitude,
   longitude: Longitude,

@@ -1,5 +1,7 @@
 // How long an object has before it goes behind the skyline, or dawn comes.
+import ./catalog { Magnitude }
 import ./dawn { minutes_of_dark }
+import ./dimming { Dimmed, dimmed_at, Dimming }
 import ./site { Site }
 import ./sky { Direction, Sky }
 import ./track { Look, Track }
@@ -16,10 +18,14 @@ pub type Forecast {
   pub readonly now: Moment,
   pub readonly dark_minutes: Int,
   skies: List<Sky>,
+  dimmings: List<Dimming>,
 }
   claim 0 <= @dark_minutes <= 180 and @dark_minutes % 5 == 0
-  claim @skies.size == 37
+  claim @skies.size == 37 and @dimmings.size == 37
   claim every step, sky in @skies { identical(sky, @site.sky(@now + 1ms * (300_000 * step))) }
+  claim every step, kept in @dimmings {
+    identical(kept, Dimming(@site, @now + 1ms * (300_000 * step)))
+  }
 
 pub fn Forecast.new(site: Site, now: Moment) -> Forecast {
   claim identical(result.site, site) and result.now == now
@@ -27,7 +33,8 @@ pub fn Forecast.new(site: Site, now: Moment) -> Forecast {
 
   steps = max_minutes / step_minutes
   skies = List.filled_by(steps + 1, step => site.sky(now + 1ms * (step_ms * step)))
-  Forecast { site, now, dark_minutes: minutes_of_dark(site, now), skies }
+  dimmings = List.filled_by(steps + 1, step => Dimming(site, now + 1ms * (step_ms * step)))
+  Forecast { site, now, dark_minutes: minutes_of_dark(site, now), skies, dimmings }
 }
 
 // Rounded down to a whole step, and at most three hours.
@@ -56,6 +63,13 @@ pub fn Forecast.has_time_left(self, object: Direction) -> Bool {
   claim if result { @is_up_for(object, 5) } else { @track(object).is_ever_hidden(0, 300_000) }
 
   @track(object).stays_up(@look(object, 0), @look(object, 1))
+}
+
+// The object's dimmed magnitude after that many steps.
+pub fn Forecast.dimmed(self, object: Direction, magnitude: Magnitude, step: Size) -> Dimmed? {
+  claim result == dimmed_at(@site, @now + 1ms * (300_000 * step), object, magnitude)
+
+  @dimmings[step].dim(object, magnitude, @look(object, step).position.altitude)
 }
 
 fn Forecast.track(self, object: Direction) -> Track { Track { site: @site, object, start: @now } }

@@ -4,6 +4,7 @@ import ./award { found_objects, has_found }
 import ./catalog { Object }
 import ./clouds { Cover, is_cloudy, Patch }
 import ./dawn { is_dark_for, is_light_within, minutes_of_dark }
+import ./dimming { Dimmed, dimmed_at, is_within }
 import ./forecast { copies_lose_it_too, Forecast }
 import ./geometry { on_sphere }
 import ./misses { History, history_in, is_likely_too_faint, Misses, was_too_faint_tonight }
@@ -52,6 +53,13 @@ pub fn pick(situation: Situation) -> Offer {
   claim if succeeds and result.minutes_left != 180 {
     is_light_within(situation.site, situation.now, result.minutes_left + 5)
       or situation.forecast().is_lost_within(result.target().direction, result.minutes_left + 5)
+  }
+
+  // The harm: she's never sent to, or by way of, something that looks fainter than her limit.
+  claim if succeeds {
+    every stop in result.chain {
+      situation.can_see_after(stop, 0) and situation.can_see_after(stop, 1)
+    }
   }
 
   // She has time to follow it.
@@ -154,7 +162,7 @@ spec fn comes_before(a: Visible, b: Visible, situation: Situation) -> Bool {
   for_awards = situation.for_awards
   if for_awards.has(a.id) != for_awards.has(b.id) { return for_awards.has(a.id) }
   if a_minutes != b_minutes { return a_minutes < b_minutes }
-  if a.object.magnitude != b.object.magnitude { return a.object.magnitude < b.object.magnitude }
+  if a.dimmed_magnitude != b.dimmed_magnitude { return a.dimmed_magnitude < b.dimmed_magnitude }
   a.id < b.id
 }
 
@@ -206,8 +214,19 @@ fn Situation.forecast(self) -> Forecast {
 fn Situation.misses(self) -> Misses { Misses(@log, @setup.site, @catalog, @now) }
 
 spec fn is_bright_enough(stop: Visible, situation: Situation) -> Bool {
-  stop.object.magnitude <= situation.setup.limiting_magnitude
+  dimmed_at(situation.site, situation.now, stop.direction, stop.object.magnitude)
+      == stop.dimmed_magnitude
+    and situation.can_see_after(stop, 0)
+    and situation.can_see_after(stop, 1)
     and not was_too_faint_tonight(situation.log, situation.setup.site, stop.id, situation.now)
+}
+
+// It's within her limit after that many steps of 5 minutes.
+spec fn Situation.can_see_after(self, stop: Visible, steps: Int) -> Bool {
+  0 <= steps <= 36
+    and dimmed_at(@site, @now + 1ms * (300_000 * steps), stop.direction, stop.object.magnitude)
+      is some(dimmed)
+    and F64(dimmed) <= @setup.limiting_magnitude
 }
 
 // What she can see now, and will stay long enough for her to hop there.
@@ -222,7 +241,7 @@ fn visible_objects(situation: Situation, forecast: Forecast) -> List<Visible> {
   }
 
   (overhead, cover) = (situation.site.sky(situation.now), Cover(situation.patches, situation.now))
-  missed = situation.misses()
+  (missed, limit) = (situation.misses(), situation.setup.limiting_magnitude)
   var visible = List<Visible>()
   for at, (id, object) in situation.catalog {
     invariant every seen in visible { is_in_view(seen, situation) }
@@ -236,8 +255,12 @@ fn visible_objects(situation: Situation, forecast: Forecast) -> List<Visible> {
       }
     }
 
-    if object.magnitude > situation.setup.limiting_magnitude or missed.is_resting(id) { continue }
+    if missed.is_resting(id) { continue }
     direction = object.direction()
+    dimmed_magnitude = forecast.dimmed(direction, object.magnitude, 0) else continue
+    if not is_within(dimmed_magnitude, limit) { continue }
+    if not is_within(forecast.dimmed(direction, object.magnitude, 1), limit) { continue }
+
     position = overhead.position_of(direction)
     prove every stop: Visible {
       if identical(stop.object, object) and is_in_clear_sky(stop, situation) {
@@ -248,7 +271,7 @@ fn visible_objects(situation: Situation, forecast: Forecast) -> List<Visible> {
     if site.is_above(situation.site.skyline, position)
         and forecast.has_time_left(direction)
         and not cover.hides(position) {
-      visible.push(Visible { id, object, direction, position })
+      visible.push(Visible { id, object, direction, position, dimmed_magnitude })
     }
   }
 
@@ -312,14 +335,14 @@ fn rank(
   minutes_left: Int,
   missed: Misses,
   for_awards: Set<Text>,
-) -> (Bool, Int, Int, Bool, Int, F64, Str) {
+) -> (Bool, Int, Int, Bool, Int, Dimmed, Str) {
   (
     missed.is_doubtful(target.object),
     min(minutes_left, urgent_minutes),
     Int(missed.history(target.id)),
     not for_awards.has(target.id),
     minutes_left,
-    target.object.magnitude,
+    target.dimmed_magnitude,
     target.id[..],
   )
 }

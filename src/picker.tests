@@ -4,13 +4,14 @@ import ./catalog { Kind }
 import ./names { Id }
 import ./observer { Outcome }
 import ./plain_picker { any_night, Goal, goals, minutes_to_dawn }
-import ./plain_sky { any_moment, any_point, moved, Point }
+import ./plain_sky { any_moment, any_point, Point }
 import ./site { Rooftop, Skyline }
 import ./sky { Latitude, Longitude, Position, Sky }
 
 // At this midnight on the equator, right ascension 180° is overhead. So an object on the celestial
-// equator at 90° + n is n degrees up in the west, and sets in 4n minutes.
-const midnight = time.parse("2000-03-21T00:04:57Z") else panic("that's a time")
+// equator at 90° + n is n degrees up in the west, and sets in 4n minutes. The Moon is down all
+// night.
+const midnight = time.parse("1999-03-21T00:07:53Z") else panic("that's a time")
 
 fn object(id: Str, kind: Kind, ra: F64, magnitude: F64 = 8.0) -> (Text, Object) {
   (id, Object { name: "Something", kind, ra, dec: 0.0, magnitude })
@@ -27,6 +28,7 @@ fn evening(targets: [(Text, Object)]) -> Situation {
       longitude: 0.0,
       naked_eye_magnitude: 3.0,
       skyline: [],
+      haze: 0.0,
     },
     patches: [],
     setup: Setup { site: "roof", field_of_view: 5, limiting_magnitude: 10.0 },
@@ -129,10 +131,15 @@ fn city(now: Moment, skyline: Skyline) -> Situation {
 
 // Adds an object that's at this azimuth and altitude when she asks.
 fn Situation.place(edit self, id: Str, kind: Kind, magnitude: F64, azimuth: F64, altitude: F64) {
-  turned = (@now - midnight).float_seconds() * 360.0 / 86_164.09
-  zenith = Point { around: 180.0577 + turned, up: @site.latitude }
-  Point { around: ra, up: dec } = moved(zenith, azimuth, 90.0 - altitude)
-  object = Object { name: "Something", kind, ra, dec, magnitude }
+  point = plain_sky.coordinates(Point { around: azimuth, up: altitude }, @site.latitude, 0.0, @now)
+  object = Object {
+    name: "Something",
+    kind,
+    ra: point.around.floor_mod(360.0),
+    dec: point.up,
+    magnitude,
+  }
+
   position = @site.sky(@now).position_of(object.direction())
   expect (F64(position.azimuth), F64(position.altitude)) == (azimuth, altitude)
   @catalog.push((id, object))
@@ -185,6 +192,35 @@ test "she isn't sent to what she has found, or to what's too faint for her" {
   var situation = evening([object("seen", :galaxy, 120.0), object("dim", :galaxy, 120.0, 10.1)])
   situation.log = [Entry { object: "seen", outcome: :found, site: "yard", at: Moment.epoch() }]
   expect pick(situation) fails :nothing_in_view
+}
+
+test "her limit applies to the rounded magnitude, and equal is within" {
+  situation =
+    evening([object("within", :galaxy, 200.0, 10.004), object("past", :galaxy, 200.0, 10.006)])
+  expect tour(situation) == ["within"]
+}
+
+test "a target and its stars have to be within her limit both now and in 5 minutes" {
+  // At 10° up, haze takes 1.43. In 5 minutes that's 1.61 in the west, and 1.28 in the east.
+  (azimuth, enough, too_little) = each((270.0, 3.7, 3.5), (90.0, 3.43, 3.42))
+  var situation = city(midnight, [])
+  situation.site.haze = 0.3
+  situation.place("s", :star, 2.0, azimuth, 10.0)
+  situation.place("c", :cluster, 1.0, azimuth, 13.0)
+  situation.for_awards.add("s")
+  situation.setup.limiting_magnitude = enough
+  expect tour(situation) == ["s", "c"]
+
+  situation.setup.limiting_magnitude = too_little
+  expect pick(situation) fails :no_star_chain
+}
+
+test "the brightest is the one that looks it" {
+  var situation = evening([object("low", :galaxy, 250.0, 5.0), object("high", :galaxy, 200.0, 5.3)])
+  expect tour(situation) == ["low", "high"]
+
+  situation.site.haze = 0.3
+  expect tour(situation) == ["high", "low"]
 }
 
 test "a plain star is a target only if an award asks for it" {
@@ -338,10 +374,11 @@ fn check_dawn(latitude: Latitude, longitude: Longitude, middle: Moment, edit rng
   }
 }
 
+// It's bright enough to start a chain in twilight, even beside a full Moon.
 fn any_high_star(situation: Situation, edit rng: random.Rng) -> Object {
   loop {
     Point { around: ra, up: dec } = any_point(edit rng)
-    star = Object { name: "Something", kind: :double_star, ra, dec, magnitude: 2.0 }
+    star = Object { name: "Something", kind: :double_star, ra, dec, magnitude: -1.0 }
     if situation.site.sky(situation.now).position_of(star.direction()).altitude > 50 { return star }
   }
 }

@@ -10,12 +10,13 @@ import ./sky { Degrees, Latitude, Longitude, Position }
 
 // A night with rooftops, masts, clouds and a log. Its objects are gathered around the skyline,
 // where the rules matter. The two skies differ by 0.02°, so those for which 0.05° matters are left
-// out.
+// out, and so are those for which the two skies' difference in brightness would.
 pub fn any_night(latitude: Latitude, longitude: Longitude, edit rng: random.Rng) -> Situation {
   var now = any_moment(edit rng)
   while plain_sky.sun(latitude, longitude, now).up > -7.0
       or minutes_below(-6.05, latitude, longitude, now)
-        != minutes_below(-5.95, latitude, longitude, now) {
+        != minutes_below(-5.95, latitude, longitude, now)
+      or is_moon_ever_on_horizon(latitude, longitude, now) {
     now = any_moment(edit rng)
   }
 
@@ -51,16 +52,15 @@ pub fn any_night(latitude: Latitude, longitude: Longitude, edit rng: random.Rng)
   catalog = List.filled_by(60, i => {
     Point { around, up } = moved(middle, rng.float() * 360.0, rng.float().sqrt() * 25.0)
     kind: Kind = if i % 2 == 0 { :star } else { Kind.all[rng.below(5)] }
-    (
-      "{i}",
-      Object { name: "Something", kind, ra: around, dec: up, magnitude: F64(2 + rng.below(8)) },
-    )
+    magnitude = F64(2 + rng.below(8)) - if rng.below(2) == 0 { 0.0 } else { 2.0 * rng.float() }
+    ("{i}", Object { name: "Something", kind, ra: around, dec: up, magnitude })
   })
 
+  haze = [0.0, 0.3, rng.float()][rng.below(3)]
   var night = Situation {
     now,
-    catalog,
-    site: Site { name: "Roof", latitude, longitude, naked_eye_magnitude: 3.0, skyline },
+    catalog: [],
+    site: Site { name: "Roof", latitude, longitude, naked_eye_magnitude: 3.0, skyline, haze },
     patches,
     setup: Setup { site: "roof", field_of_view: whole(5 + rng.below(10)), limiting_magnitude: 8.0 },
     log: List.filled_by(rng.below(30), _ => Entry {
@@ -72,8 +72,61 @@ pub fn any_night(latitude: Latitude, longitude: Longitude, edit rng: random.Rng)
     for_awards: Set.of(List.filled_by(15, _ => "{rng.below(60)}")),
   }
 
-  night.catalog = catalog.filter(((_, object)) => not is_near_an_edge(object, night))
+  for (id, object) in catalog {
+    nearly_ties = is_target(id, object, night) and night.catalog.any(((other_id, other)) => {
+      is_target(other_id, other, night) and either_may_be_brighter(object, other, night)
+    })
+
+    if nearly_ties or is_near_an_edge(object, night) or is_near_a_limit(object, night) { continue }
+    night.catalog.push((id, object))
+  }
+
   night
+}
+
+// At some fifth minute, it may be up in only one of the two skies.
+fn is_moon_ever_on_horizon(latitude: F64, longitude: F64, now: Moment) -> Bool {
+  any step in 0..=36 {
+    plain_sky.moon(latitude, longitude, now + 5m * step).up.abs() <= 0.07
+  }
+}
+
+// It's infinite if the object isn't up. An `error` of -1 gives the brightest that the other sky
+// could make it, and 1 gives the faintest.
+fn dimmed(object: Object, night: Situation, minutes: Int = 0, error: F64 = 0.0) -> F64 {
+  Site { latitude, longitude, haze, .. } = night.site
+  when = night.now + 1m * minutes
+  place = plain_sky.position(coordinates(object), latitude, longitude, when)
+  lights = plain_sky.lights(latitude, longitude, when)
+  altitude = place.up - 0.02 * error
+  if altitude <= 0.0 { return F64.infinity() }
+
+  is_black = lights.sun.up < -14.02 and lights.moon.up < 0.0
+  glow = lights.glow_at(place) + if is_black { 0.0 } else { 0.02 * error }
+  ((object.magnitude + plain_sky.haze_at(altitude, haze) + glow) * 100.0).round() / 100.0
+}
+
+fn either_may_be_brighter(a: Object, b: Object, night: Situation) -> Bool {
+  least = dimmed(a, night, error: -1.0) - dimmed(b, night, error: 1.0)
+  most = dimmed(a, night, error: 1.0) - dimmed(b, night, error: -1.0)
+  least != most and least <= 0.0 <= most
+}
+
+fn is_near_a_limit(object: Object, night: Situation) -> Bool {
+  minutes_bright(object, night, -1.0) != minutes_bright(object, night, 1.0)
+}
+
+// The last fifth minute before the first at which it's past her limit.
+fn minutes_bright(object: Object, night: Situation, error: F64 = 0.0) -> Int {
+  for minutes in 0..=180 by 5 {
+    if dimmed(object, night, minutes, error) > night.setup.limiting_magnitude { return minutes - 5 }
+  }
+
+  180
+}
+
+fn is_target(id: Str, object: Object, night: Situation) -> Bool {
+  not was(id, :found, night) and (object.kind is not :star or night.for_awards.has(id))
 }
 
 fn whole(degrees: Int) -> Degrees { Degrees.units(degrees * 100) }
@@ -142,16 +195,16 @@ pub fn goals(night: Situation) -> List<Goal> {
     places = watch(object, night)
     minutes_up(places, night) >= 5
       and is_clear(places[0], night)
-      and object.magnitude <= night.setup.limiting_magnitude
+      and minutes_bright(object, night) >= 5
       and not was_too_faint(id, night, 12h)
   })
 
   hops = hop_counts(in_view, night)
   var ranked = List<((Bool, Int, Int, Bool, Int, F64, Text), Goal)>()
   for (id, object) in in_view {
-    is_for_award = night.for_awards.has(id)
-    if was(id, :found, night) or (object.kind is :star and not is_for_award) { continue }
+    if not is_target(id, object, night) { continue }
 
+    is_for_award = night.for_awards.has(id)
     minutes = min(minutes_up(watch(object, night), night), minutes_to_dawn(night))
     is_doubtful = night.catalog.any(((other_id, other)) => {
       was_too_faint(other_id, night, 12h)
@@ -170,7 +223,7 @@ pub fn goals(night: Situation) -> List<Goal> {
 
     goal = Goal { id, minutes_left: minutes, hops: hops.get(id) else continue }
     ranked.push(
-      ((is_doubtful, urgency, chance, not is_for_award, minutes, object.magnitude, id), goal)
+      ((is_doubtful, urgency, chance, not is_for_award, minutes, dimmed(object, night), id), goal)
     )
   }
 

@@ -2,12 +2,19 @@
 part proofs/dead_ends
 
 import ./catalog { Object }
+import ./dimming { Dimmed }
 import ./geometry { degrees_between }
 import ./observer { FieldOfView }
 import ./sky { Degrees, Direction, Position }
 
 // An object that the member can see now. `direction` is the object's, kept to save working it out.
-pub data Visible { id: Text, object: Object, direction: Direction, position: Position }
+pub data Visible {
+  id: Text,
+  object: Object,
+  direction: Direction,
+  position: Position,
+  dimmed_magnitude: Dimmed,
+}
 
 pub data Eyes { field_of_view: FieldOfView, naked_eye_magnitude: F64 }
 

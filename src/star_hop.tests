@@ -11,6 +11,7 @@ fn seen(id: Str, kind: Kind, ra: F64, dec: F64, magnitude: F64) -> Visible {
     object,
     direction: object.direction(),
     position: Position { altitude: 45, azimuth: 0 },
+    dimmed_magnitude: Dimmed.from_float(magnitude, :half_up) else panic("it's a magnitude"),
   }
 }
 

@@ -8,6 +8,7 @@ import /src/access { Viewer }
 import /src/award { Award, found_objects }
 import /src/catalog { Kind }
 import /src/clouds { is_within_15_degrees, Patch }
+import /src/dimming { Dimmed }
 import /src/observer { Entry }
 import /src/picker { NoTarget, Situation }
 import /src/site { clears }
@@ -27,6 +28,7 @@ pub data Stop is Json {
   name: Text,
   kind: Kind,
   magnitude: F64,
+  dimmed_magnitude: Dimmed,
   altitude: Degrees,
   azimuth: Azimuth,
   hop: Degrees?,
@@ -63,6 +65,12 @@ pub fn advice_for(viewer: Viewer, state: State, now: Moment) -> Advice {
           }
         }
       }
+  }
+
+  // Nor does any stop look fainter than her limit.
+  claim if succeeds {
+    viewer.setup(state) is some(setup)
+      and every stop in result.chain { F64(stop.dimmed_magnitude) <= setup.limiting_magnitude }
   }
 
   claim succeeds == (viewer.setup(state) is some(setup) and state.sites.has(setup.site))
@@ -158,12 +166,13 @@ fn moon_view(moon: Moon) -> MoonView {
 }
 
 fn stop(chain: [Visible], at: Size) -> Stop {
-  Visible { id, object, position, .. } = chain[at]
+  Visible { id, object, position, dimmed_magnitude, .. } = chain[at]
   Stop {
     id,
     name: object.name,
     kind: object.kind,
     magnitude: object.magnitude,
+    dimmed_magnitude,
     altitude: position.altitude,
     azimuth: position.azimuth,
     hop: if at > 0 { star_hop.hop_length(chain[at - 1], chain[at]) } else { none },
@@ -176,6 +185,7 @@ spec fn Stop.shows(self, chain: [Visible], at: Size) -> Bool {
     and @name == chain[at].object.name
     and @kind == chain[at].object.kind
     and @magnitude == chain[at].object.magnitude
+    and @dimmed_magnitude == chain[at].dimmed_magnitude
     and @position() == chain[at].position
     and if at == 0 { @hop is none } else { @hop == star_hop.hop_length(chain[at - 1], chain[at]) }
 }

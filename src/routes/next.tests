@@ -1,9 +1,20 @@
 // Scenes of what a member can really see, through haze, twilight and moonlight.
-import server/scenarios
-import /src/club { full_moon, meet_at, set_clock }
+import server/scenarios { TestClient }
+import /src/club { full_moon, meet_at, moonless, open_sky, place, set_clock, set_haze }
 import /src/main { with_server }
 
 with scenarios
+
+// Each stop with its dimmed magnitude, and then the minutes left. With no target, it's the reason.
+fn answer(member: TestClient) -> Text {
+  advice = member.get("/me/next")
+  if advice.json_at("target") == "null" { return advice.text_at("reason") }
+  stops = List.filled_by(advice.int_at("chain.size"), at => {
+    "{advice.text_at("chain.{at}.id")} {advice.json_at("chain.{at}.dimmed_magnitude")}"
+  })
+
+  "{stops.join(", ")} for {advice.int_at("minutes_left")}"
+}
 
 test "she's told where the Moon is even with no target, and whether it's up or not" {
   with_server(() => {
@@ -16,5 +27,49 @@ test "she's told where the Moon is even with no target, and whether it's up or n
     noon = ann.get("/me/next")
     expect noon.text_at("reason") == "daylight"
     expect noon.json_at("moon.altitude").starts_with("-") and noon.json_at("moon.lit") == "0.94"
+  })
+}
+
+test "a galaxy that's low in the haze isn't in view" {
+  with_server(() => {
+    (olga, ann) = meet_at(moonless)
+    place(olga, "s", "star", 1.0, 90.0, 8.0)
+    place(olga, "g", "galaxy", 8.0, 90.0, 5.0)
+    expect answer(ann) == "nothing_in_view"
+    expect set_haze(olga, "0").status() == 200
+    expect answer(ann) == "s 1.00, g 8.00 for 180"
+  })
+}
+
+test "a faint galaxy has to wait for twilight to deepen" {
+  with_server(() => {
+    // The sum for g is within 0.002 of 8.615, so an almanac's Sun may make it 8.62.
+    (when, expected) = each(("17:32", "nothing_in_view"), ("17:54", "s 1.60, g 8.61 for 180"))
+    (olga, ann) = meet_at("2027-01-07T{when}:00Z")
+    place(olga, "s", "star", 1.0, 180.0, 53.0)
+    place(olga, "g", "galaxy", 8.0, 180.0, 50.0)
+    expect answer(ann) == expected
+  })
+}
+
+test "the Moon dims everything, even from behind a rooftop, and most of all what's near it" {
+  with_server(() => {
+    (olga, ann) = meet_at(full_moon)
+    skyline = each("[]", `[{"from":170,"to":250,"altitude":85}]`)
+    expect olga.put("/sites/roof", open_sky.replace("[]", skyline)).status() == 200
+    place(olga, "s", "star", 1.0, 90.0, 33.0)
+    place(olga, "g", "galaxy", 7.0, 90.0, 30.0)
+    expect answer(ann) == "s 2.24, g 8.29 for 180"
+    advice = ann.get("/me/next")
+    expect advice.json_at("chain.1.magnitude") == "7"
+
+    place(olga, "g", "galaxy", 8.0, 90.0, 30.0)
+    expect answer(ann) == "nothing_in_view"
+    expect ann.get("/me/next").json_at("moon") == advice.json_at("moon")
+
+    expect olga.put("/sites/roof", open_sky).status() == 200
+    place(olga, "s", "star", 1.0, 206.0, 54.0)
+    place(olga, "g", "galaxy", 5.0, 206.0, 57.0)
+    expect answer(ann) == "s 2.76, g 6.94 for 180"
   })
 }
