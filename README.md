@@ -79,6 +79,8 @@ It applies to dimmed magnitudes, and each stop of a chain shows its own as `dimm
 
 - The target and each star on the way are within your limit, both now and in 5 minutes. Equal is
   within. What's past it isn't in view.
+- A chain starts at a naked-eye star whose dimmed magnitude now is at most the site's
+  `naked_eye_magnitude` + 1.
 - Of targets that otherwise tie, the one that looks brightest now comes first.
 
 Each report keeps its object's dimmed magnitude on arrival, and shows it as `dimmed_magnitude` in its

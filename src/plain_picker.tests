@@ -114,6 +114,12 @@ fn either_may_be_brighter(a: Object, b: Object, night: Situation) -> Bool {
 
 fn is_near_a_limit(object: Object, night: Situation) -> Bool {
   minutes_bright(object, night, -1.0) != minutes_bright(object, night, 1.0)
+    or can_start(object, night, -1.0) != can_start(object, night, 1.0)
+}
+
+fn can_start(star: Object, night: Situation, error: F64 = 0.0) -> Bool {
+  naked_eye = night.site.naked_eye_magnitude
+  star.magnitude <= naked_eye and dimmed(star, night, 0, error) <= naked_eye + 1.0
 }
 
 // The last fifth minute before the first at which it's past her limit.
@@ -235,7 +241,7 @@ fn hop_counts(in_view: [(Text, Object)], night: Situation) -> Map<Text, Int> {
   stars = in_view.filter(((_, object)) => object.kind is :star | :double_star)
   var counts = Map<Text, Int>()
   for (id, star) in stars {
-    if star.magnitude <= night.site.naked_eye_magnitude { counts[id] = 0 }
+    if can_start(star, night) { counts[id] = 0 }
   }
 
   for hops in 0..stars.size {

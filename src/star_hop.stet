@@ -36,8 +36,11 @@ pub spec fn fits(from: Visible, to: Visible, field_of_view: FieldOfView) -> Bool
     <= F64(field_of_view.units)
 }
 
-fn Eyes.can_start_at(self, object: Object) -> Bool {
-  object.kind.is_star and object.magnitude <= @naked_eye_magnitude
+// The 1 comes off the exact side, since a float's error in the sum could shut out an equal star.
+fn Eyes.can_start_at(self, stop: Visible) -> Bool {
+  stop.object.kind.is_star
+    and stop.object.magnitude <= @naked_eye_magnitude
+    and F64(stop.dimmed_magnitude - 1) <= @naked_eye_magnitude
 }
 
 spec fn can_hop(from: Visible, to: Visible, field_of_view: FieldOfView) -> Bool {
@@ -47,7 +50,9 @@ spec fn can_hop(from: Visible, to: Visible, field_of_view: FieldOfView) -> Bool 
 spec fn is_star(stop: Visible) -> Bool { stop.object.kind is :star | :double_star }
 
 spec fn is_naked_eye_star(stop: Visible, eyes: Eyes) -> Bool {
-  is_star(stop) and stop.object.magnitude <= eyes.naked_eye_magnitude
+  is_star(stop)
+    and stop.object.magnitude <= eyes.naked_eye_magnitude
+    and F64(stop.dimmed_magnitude - 1) <= eyes.naked_eye_magnitude
 }
 
 // A chain begins at a naked-eye star, and each hop is from a star and fits the field of view.
@@ -170,7 +175,7 @@ fn search_from(
     }
 
     here = visible[steps[at].stop]
-    if eyes.can_start_at(here.object) { return chain_from(at, steps, visible, eyes.field_of_view) }
+    if eyes.can_start_at(here) { return chain_from(at, steps, visible, eyes.field_of_view) }
     for star in unvisited.take_near(here, visible) { steps.push(Step { stop: star, next: at }) }
 
     at += 1

@@ -46,6 +46,16 @@ test "a target that's a naked-eye star needs no hops" {
   expect route([seen("pleiades", :cluster, 56.75, 24.12, 1.6)]) == ""
 }
 
+test "a chain may start at a star that's dimmed by just 1 past the naked eye's limit" {
+  for hundredths in -200..=700 {
+    limit = Dimmed.units(hundredths)
+    eyes = Eyes { ..binoculars, naked_eye_magnitude: F64(limit) }
+    star = seen("star", :star, 0.0, 0.0, F64(limit))
+    expect route([Visible { ..star, dimmed_magnitude: limit + 1 }], eyes) == "star"
+    expect route([Visible { ..star, dimmed_magnitude: limit + 1.01 }], eyes) == ""
+  }
+}
+
 test "a hop of exactly 3° fits a field of 3°" {
   pair = [seen("star", :star, 10.0, 0.0, 1.0), seen("galaxy", :galaxy, 10.0, -3.0, 5.0)]
   expect route(pair, Eyes { ..binoculars, field_of_view: 3 }) == "star galaxy"

@@ -73,3 +73,14 @@ test "the Moon dims everything, even from behind a rooftop, and most of all what
     expect answer(ann) == "s 2.76, g 6.94 for 180"
   })
 }
+
+test "a chain doesn't start at a star that the haze hides from the naked eye" {
+  with_server(() => {
+    (olga, ann) = meet_at(moonless)
+    place(olga, "s", "star", 3.0, 90.0, 10.0)
+    place(olga, "g", "galaxy", 5.0, 90.0, 13.0)
+    expect answer(ann) == "no_star_chain"
+    place(olga, "s", "star", 2.0, 90.0, 10.0)
+    expect answer(ann) == "s 3.43, g 6.03 for 180"
+  })
+}
