@@ -54,7 +54,8 @@ A member goes observing:
        "altitude":19.00,"azimuth":309.12,"hop":3.86}],
      "reason":null,"moon":{"altitude":-72.14,"azimuth":35.06,"lit":0.00}}
 
-`minutes_left` counts to the skyline or to dawn, whichever is first.
+`minutes_left` counts until the target meets the skyline or fades past her limit, or until dawn,
+whichever is first.
 
 When there's no target, `target` is null, and `reason` is `daylight`, `nothing_in_view` or
 `no_star_chain`.
@@ -81,6 +82,9 @@ It applies to dimmed magnitudes, and each stop of a chain shows its own as `dimm
   within. What's past it isn't in view.
 - A chain starts at a naked-eye star whose dimmed magnitude now is at most the site's
   `naked_eye_magnitude` + 1.
+- Fading is vanishing. `minutes_left` stops at the last fifth minute before the first one at which
+  the target is past your limit, and brightness isn't judged in between. So a galaxy that's sinking
+  into haze, or that the rising Moon will wash out, is hurried.
 - Of targets that otherwise tie, the one that looks brightest now comes first.
 
 Each report keeps its object's dimmed magnitude on arrival, and shows it as `dimmed_magnitude` in its

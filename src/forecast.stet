@@ -1,7 +1,7 @@
-// How long an object has before it goes behind the skyline, or dawn comes.
+// How long an object has before it goes behind the skyline or fades, or dawn comes.
 import ./catalog { Magnitude }
 import ./dawn { minutes_of_dark }
-import ./dimming { Dimmed, dimmed_at, Dimming }
+import ./dimming { Dimmed, dimmed_at, Dimming, is_within }
 import ./site { Site }
 import ./sky { Direction, Sky }
 import ./track { Look, Track }
@@ -37,19 +37,32 @@ pub fn Forecast.new(site: Site, now: Moment) -> Forecast {
   Forecast { site, now, dark_minutes: minutes_of_dark(site, now), skies, dimmings }
 }
 
-// Rounded down to a whole step, and at most three hours.
-pub fn Forecast.minutes_left(self, object: Direction) -> Int {
+// Rounded down to a whole step, and at most three hours. Its brightness is only compared with
+// `limit` at the end of each step.
+pub fn Forecast.minutes_left(
+  self,
+  object: Direction,
+  magnitude: Magnitude,
+  limit: Magnitude,
+) -> Int {
   claim 0 <= result <= @dark_minutes and result % 5 == 0
   claim @is_up_for(object, result)
-  claim result == @dark_minutes or @is_lost_within(object, result + 5)
-  claim (result >= 5) == (@dark_minutes >= 5 and @has_time_left(object))
+  claim every step in 1..=result / 5 { @shows_after(object, magnitude, limit, step) }
+  claim result == @dark_minutes
+    or @is_lost_within(object, result + 5)
+    or not @shows_after(object, magnitude, limit, result / 5 + 1)
+  claim (result >= 5)
+    == (@dark_minutes >= 5 and @has_time_left(object) and @shows_after(object, magnitude, limit, 1))
 
   var from = @look(object, 0)
   for step in 0..@dark_minutes / step_minutes {
     invariant from == @look(object, step) and @is_up_for(object, 5 * step)
     invariant step == 0 or @has_time_left(object)
+    invariant every done in 1..=step { @shows_after(object, magnitude, limit, done) }
 
     to = @look(object, step + 1)
+    dimmed = @dimmings[step + 1].dim(object, magnitude, to.position.altitude)
+    if not is_within(dimmed, limit) { return step * step_minutes }
     if not @track(object).stays_up(from, to) { return step * step_minutes }
     prove @is_up_during(object, step)
     from = to
@@ -78,6 +91,20 @@ fn Forecast.look(self, object: Direction, step: Size) -> Look {
   claim result == @track(object).look(300_000 * step)
 
   Look { ms: step_ms * step, position: @skies[step].position_of(object) }
+}
+
+// It's within the limit after that many steps.
+pub spec fn Forecast.shows_after(
+  self,
+  object: Direction,
+  magnitude: Magnitude,
+  limit: Magnitude,
+  steps: Int,
+) -> Bool {
+  opaque
+  0 <= steps <= 36
+    and dimmed_at(@site, @now + 1ms * (300_000 * steps), object, magnitude) is some(dimmed)
+    and F64(dimmed) <= limit
 }
 
 pub spec fn Forecast.is_lost_within(self, object: Direction, minutes: Int) -> Bool {

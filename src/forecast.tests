@@ -14,13 +14,17 @@ const equator = Site {
   longitude: 0.0,
   naked_eye_magnitude: 3.0,
   skyline: [],
+  haze: 0.0,
 }
+
+// The time left for an object that's too bright to fade.
+fn Forecast.minutes_up(self, object: Direction) -> Int { @minutes_left(object, 0.0, 30.0) }
 
 test "the time left is rounded down to 5 minutes, and is at most three hours" {
   cases = [(1.2, 0), (1.3, 5), (14.9, 55), (15.1, 60), (45.0, 175), (45.2, 180), (80.0, 180)]
   for (degrees_up, minutes) in cases {
     object = sky.direction(90.0 + degrees_up, 0.0)
-    expect Forecast(equator, midnight).minutes_left(object) == minutes
+    expect Forecast(equator, midnight).minutes_up(object) == minutes
   }
 }
 
@@ -29,8 +33,8 @@ test "an object's time is up when it goes behind a tower, though it comes out ag
   skyline: List<Rooftop> = [Rooftop { from: 179, to: 190, altitude: 75 }]
   north = Site { ..equator, latitude: 20.0, skyline }
   object = sky.direction(190.0, 0.0)
-  expect Forecast(north, midnight).minutes_left(object) == 35
-  expect Forecast(north, midnight + 1h).minutes_left(object) == 180
+  expect Forecast(north, midnight).minutes_up(object) == 35
+  expect Forecast(north, midnight + 1h).minutes_up(object) == 180
 }
 
 test "a mast with no width is seen, even due north or a hair from the zenith" {
@@ -38,7 +42,7 @@ test "a mast with no width is seen, even due north or a hair from the zenith" {
   (dec, bearing) = each((30.0, 0), (30.0, 36_000), (-30.0, 18_000), (0.03, 0), (-0.03, 18_000))
   mast = Rooftop { from: Degrees.units(bearing), to: Degrees.units(bearing), altitude: 90 }
   forecast = Forecast(Site { ..equator, skyline: [mast] }, midnight)
-  expect forecast.minutes_left(sky.direction(190.5, dec)) == 40
+  expect forecast.minutes_up(sky.direction(190.5, dec)) == 40
 }
 
 test "an object that only tops a mast in the middle of a step isn't hidden by it" {
@@ -47,7 +51,7 @@ test "an object that only tops a mast in the middle of a step isn't hidden by it
   cases: List<(Degrees, Int)> = [(89.45, 180), (89.55, 40)]
   for (altitude, minutes) in cases {
     place = Site { ..equator, skyline: [Rooftop { from: 175, to: 185, altitude }] }
-    expect Forecast(place, midnight).minutes_left(object) == minutes
+    expect Forecast(place, midnight).minutes_up(object) == minutes
   }
 }
 
@@ -112,7 +116,7 @@ test "watched every second, an object stays up for its minutes, and not for 5 mo
 
     place.skyline = skyline
     forecast = Forecast(place, now)
-    minutes = forecast.minutes_left(object)
+    minutes = forecast.minutes_up(object)
     expect not seen[..60 * minutes].any(position => is_well_hidden(skyline, position))
     expect minutes == 180 or meets(skyline, seen[..=60 * (minutes + 5)])
     expect forecast.has_time_left(object) == (minutes > 0)

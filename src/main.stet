@@ -8,6 +8,8 @@
 //   there is. They rule those out too. routes/next.stet ties a pick to the store and the reply.
 // - She's told that she has more minutes than she does, or 5 fewer. They rule that out as well,
 //   given two facts about the sky that are only tested. track.stet and dawn.stet state them.
+// - She's sent to or by way of something that looks fainter than her limit, or her target fades at
+//   a fifth minute of those that she's told. They rule those out, given dimming.stet's formulas.
 // - A report of cloud leaves no patch, or leaves it in the wrong place. `State.rules` refuses that.
 // - A report keeps the wrong dimmed magnitude, or that's altered later. `State.rules` refuses that.
 // - A report is refused because others have used up a limit. Each limit on reports is for one

@@ -24,7 +24,8 @@ pub data Situation {
   for_awards: Set<Text>,
 }
 
-// `minutes_left` is how long the target stays above the skyline in a dark sky.
+// `minutes_left` is how long the target stays above the skyline and within her limit, in a dark
+// sky.
 pub data Offer { chain: List<Visible>, minutes_left: Int }
 
 pub fn Offer.target(self) -> read Visible { @chain[@chain.size - 1] }
@@ -50,9 +51,14 @@ pub fn pick(situation: Situation) -> Offer {
     situation.forecast().is_up_for(result.target().direction, result.minutes_left)
   }
 
+  claim if succeeds {
+    every step in 0..=result.minutes_left / 5 { situation.can_see_after(result.target(), step) }
+  }
+
   claim if succeeds and result.minutes_left != 180 {
     is_light_within(situation.site, situation.now, result.minutes_left + 5)
       or situation.forecast().is_lost_within(result.target().direction, result.minutes_left + 5)
+      or not situation.can_see_after(result.target(), result.minutes_left / 5 + 1)
   }
 
   // The harm: she's never sent to, or by way of, something that looks fainter than her limit.
@@ -121,8 +127,9 @@ pub fn pick(situation: Situation) -> Offer {
 
   (chosen, chain) =
     star_hop.first_reachable(visible, targets, situation.eyes()) else fail NoTarget.no_star_chain
-  direction = visible[targets[chosen]].direction
-  minutes_left = forecast.minutes_left(direction)
+  Visible { direction, object, .. } = visible[targets[chosen]]
+  minutes_left =
+    forecast.minutes_left(direction, object.magnitude, situation.setup.limiting_magnitude)
   proof copies_lose_it_too(forecast, direction, minutes_left + 5)
   Offer { chain, minutes_left }
 }
@@ -197,7 +204,7 @@ spec fn is_in_clear_sky(stop: Visible, situation: Situation) -> Bool {
 // Something that grazes the skyline may count either way, so these two go by the forecast. Its own
 // claims say which answers it may give.
 spec fn Situation.time_left(self, target: Visible) -> Int {
-  @forecast().minutes_left(target.direction)
+  @forecast().minutes_left(target.direction, target.object.magnitude, @setup.limiting_magnitude)
 }
 
 spec fn Situation.has_time_for(self, stop: Visible) -> Bool {
@@ -223,10 +230,7 @@ spec fn is_bright_enough(stop: Visible, situation: Situation) -> Bool {
 
 // It's within her limit after that many steps of 5 minutes.
 spec fn Situation.can_see_after(self, stop: Visible, steps: Int) -> Bool {
-  0 <= steps <= 36
-    and dimmed_at(@site, @now + 1ms * (300_000 * steps), stop.direction, stop.object.magnitude)
-      is some(dimmed)
-    and F64(dimmed) <= @setup.limiting_magnitude
+  @forecast().shows_after(stop.direction, stop.object.magnitude, @setup.limiting_magnitude, steps)
 }
 
 // What she can see now, and will stay long enough for her to hop there.
@@ -313,7 +317,9 @@ fn ranked_candidates(
     is_target = seen.object.kind is not :star or situation.for_awards.has(seen.id)
     if not is_target or found.has(seen.id) { continue }
 
-    minutes_left = forecast.minutes_left(seen.direction)
+    minutes_left = forecast.minutes_left(
+      seen.direction, seen.object.magnitude, situation.setup.limiting_magnitude,
+    )
     candidates.push(Candidate { at, minutes_left })
   }
 

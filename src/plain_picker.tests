@@ -211,7 +211,8 @@ pub fn goals(night: Situation) -> List<Goal> {
     if not is_target(id, object, night) { continue }
 
     is_for_award = night.for_awards.has(id)
-    minutes = min(minutes_up(watch(object, night), night), minutes_to_dawn(night))
+    minutes_in_view = min(minutes_up(watch(object, night), night), minutes_bright(object, night))
+    minutes = min(minutes_in_view, minutes_to_dawn(night))
     is_doubtful = night.catalog.any(((other_id, other)) => {
       was_too_faint(other_id, night, 12h)
         and other.kind == object.kind

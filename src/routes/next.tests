@@ -84,3 +84,31 @@ test "a chain doesn't start at a star that the haze hides from the naked eye" {
     expect answer(ann) == "s 3.43, g 6.03 for 180"
   })
 }
+
+// Galaxy g is sinking in the west, and h is high in the south.
+fn place_two_galaxies(olga: TestClient, magnitude_of_g: F64) {
+  place(olga, "s", "star", 1.0, 270.0, 23.0)
+  place(olga, "g", "galaxy", magnitude_of_g, 270.0, 20.5)
+  place(olga, "t", "star", 1.0, 180.0, 53.0)
+  place(olga, "h", "galaxy", 5.0, 180.0, 50.0)
+}
+
+test "a galaxy that's sinking into the haze is hurried" {
+  with_server(() => {
+    (olga, ann) = meet_at(moonless)
+    place_two_galaxies(olga, 8.0)
+    expect answer(ann) == "s 1.47, g 8.56 for 35"
+    expect set_haze(olga, "0").status() == 200
+    expect answer(ann) == "s 1.00, g 8.00 for 105"
+  })
+}
+
+test "a galaxy's time is up when the rising Moon will wash it out" {
+  with_server(() => {
+    (olga, ann) = meet_at("2027-01-24T19:28:00Z")
+    place(olga, "s", "star", 1.0, 180.0, 53.0)
+    place(olga, "g", "galaxy", 8.5, 180.0, 50.0)
+    expect answer(ann) == "s 1.08, g 8.59 for 25"
+    expect ann.get("/me/next").json_at("moon.lit") == "0.92"
+  })
+}
