@@ -88,8 +88,13 @@ It applies to dimmed magnitudes, and each stop of a chain shows its own as `dimm
 - Of targets that otherwise tie, the one that looks brightest now comes first.
 
 Each report keeps its object's dimmed magnitude on arrival, and shows it as `dimmed_magnitude` in its
-reply and in her log. Later changes to the site or the catalog don't alter it. It's null if the
+reply and in your log. Later changes to the site or the catalog don't alter it. It's null if the
 object had none, and in reports that an older release saved.
+
+A miss low in the haze says little about what's overhead. A target is likely too faint, and goes
+last, just when its dimmed magnitude now is no brighter than the one kept in a `too_faint` report of
+yours, at this site, in the last 12 hours, for an object of the same kind. A report with null puts
+off no other object. Either way, the missed object itself rests for 12 hours.
 
 ## The API
 

@@ -1,5 +1,6 @@
 // What a member's misses mean for her next target.
 import ./catalog { Kind, Object }
+import ./dimming { Dimmed }
 import ./observer { Entry }
 
 // How an object has gone for her, in the order that objects are tried. Being clouded over says
@@ -10,9 +11,9 @@ pub type Misses {
   clouded_over: Set<Text>,
   too_faint: Set<Text>,
   too_faint_tonight: Set<Text>,
-  // The magnitude of the brightest object of each kind that was too faint tonight. Kinds are kept
+  // For each kind, the brightest dimmed magnitude that was too faint tonight. Kinds are kept
   // apart since a galaxy is much harder to see than a cluster of the same magnitude.
-  doubts: Map<Kind, F64>,
+  doubts: Map<Kind, Dimmed>,
 }
 
 // Only her misses at `site` count as too faint, since another site may be darker.
@@ -22,8 +23,10 @@ pub fn Misses.new(log: [Entry], site: Str, catalog: [(Text, Object)], now: Momen
   }
 
   claim every object: Text { result.history(object) == history_in(log, site, object) }
-  claim every object: Object {
-    result.is_doubtful(object) == is_likely_too_faint(log, site, catalog, object, now)
+  claim every kind: Kind {
+    every dimmed: Dimmed {
+      result.is_doubtful(kind, dimmed) == is_likely_too_faint(log, site, catalog, kind, dimmed, now)
+    }
   }
 
   var clouded_over = Set<Text>(), too_faint = Set<Text>(), too_faint_tonight = Set<Text>()
@@ -39,49 +42,79 @@ pub fn Misses.new(log: [Entry], site: Str, catalog: [(Text, Object)], now: Momen
     clouded_over,
     too_faint,
     too_faint_tonight,
-    doubts: brightest_of_each_kind(too_faint_tonight, catalog),
+    doubts: brightest_of_each_kind(brightest_misses(log, site, now), catalog),
   }
 }
 
 const one_night = 12h
 
-fn brightest_of_each_kind(ids: Set<Text>, catalog: [(Text, Object)]) -> Map<Kind, F64> {
-  claim are_brightest(result, ids, catalog)
+// For each object that was too faint tonight, the brightest dimmed magnitude that a report kept.
+fn brightest_misses(log: [Entry], site: Str, now: Moment) -> Map<Text, Dimmed> {
+  claim every entry in log {
+    if is_miss_tonight(entry, site, now) and entry.dimmed_magnitude is some(kept) {
+      result.get(entry.object) is some(magnitude) and magnitude <= kept
+    }
+  }
 
-  var brightest = Map<Kind, F64>()
+  claim every id, magnitude in result {
+    any entry in log {
+      is_miss_tonight(entry, site, now)
+        and entry.object == id
+        and entry.dimmed_magnitude == magnitude
+    }
+  }
+
+  var brightest = Map<Text, Dimmed>()
+  for entry in log {
+    if entry.outcome is not :too_faint or entry.site != site or now - entry.at >= one_night {
+      continue
+    }
+
+    kept = entry.dimmed_magnitude else continue
+    brightest[entry.object] = min(kept, brightest.get(entry.object) else kept)
+  }
+
+  brightest
+}
+
+fn brightest_of_each_kind(
+  missed: Map<Text, Dimmed>,
+  catalog: [(Text, Object)],
+) -> Map<Kind, Dimmed> {
+  claim are_brightest(result, missed, catalog)
+
+  var brightest = Map<Kind, Dimmed>()
   for at, (id, object) in catalog {
-    invariant are_brightest(brightest, ids, catalog[..at])
+    invariant are_brightest(brightest, missed, catalog[..at])
 
-    if not ids.has(id) { continue }
-    brightest[object.kind] = min(object.magnitude, brightest.get(object.kind) else object.magnitude)
+    kept = missed.get(id) else continue
+    brightest[object.kind] = min(kept, brightest.get(object.kind) else kept)
   }
 
   brightest
 }
 
 spec fn are_brightest(
-  brightest: Map<Kind, F64>,
-  ids: Set<Text>,
+  brightest: Map<Kind, Dimmed>,
+  missed: Map<Text, Dimmed>,
   catalog: [(Text, Object)],
 ) -> Bool {
   (every listed in catalog {
-    if ids.has(listed.0) {
-      brightest.get(listed.1.kind) is some(magnitude) and magnitude <= listed.1.magnitude
+    if missed.get(listed.0) is some(kept) {
+      brightest.get(listed.1.kind) is some(magnitude) and magnitude <= kept
     }
   })
     and every kind, magnitude in brightest {
-      any listed in catalog {
-        ids.has(listed.0) and listed.1.kind == kind and listed.1.magnitude == magnitude
-      }
+      any listed in catalog { listed.1.kind == kind and missed.get(listed.0) == magnitude }
     }
 }
 
 // She isn't sent to it again tonight, as a target or as a star to hop by.
 pub fn Misses.is_resting(self, id: Str) -> Bool { @too_faint_tonight.has(id) }
 
-// It's no brighter than something like it that was too faint tonight.
-pub fn Misses.is_doubtful(self, object: Object) -> Bool {
-  @doubts.get(object.kind) is some(magnitude) and object.magnitude >= magnitude
+// It looks no brighter than something of its kind did when that was too faint tonight.
+pub fn Misses.is_doubtful(self, kind: Kind, dimmed: Dimmed) -> Bool {
+  @doubts.get(kind) is some(magnitude) and dimmed >= magnitude
 }
 
 pub fn Misses.history(self, id: Str) -> History {
@@ -95,12 +128,11 @@ pub fn Misses.history(self, id: Str) -> History {
 }
 
 pub spec fn was_too_faint_tonight(log: [Entry], site: Str, object: Str, now: Moment) -> Bool {
-  any entry in log {
-    entry.object == object
-      and entry.outcome is :too_faint
-      and entry.site == site
-      and now - entry.at < 12h
-  }
+  any entry in log { entry.object == object and is_miss_tonight(entry, site, now) }
+}
+
+spec fn is_miss_tonight(entry: Entry, site: Str, now: Moment) -> Bool {
+  entry.outcome is :too_faint and entry.site == site and now - entry.at < 12h
 }
 
 pub spec fn history_in(log: [Entry], site: Str, object: Str) -> History {
@@ -121,14 +153,16 @@ pub spec fn is_likely_too_faint(
   log: [Entry],
   site: Str,
   catalog: [(Text, Object)],
-  object: Object,
+  kind: Kind,
+  dimmed: Dimmed,
   now: Moment,
 ) -> Bool {
   any listed in catalog {
-    was_too_faint_tonight(log, site, listed.0, now) and is_as_hard(object, listed.1)
+    listed.1.kind == kind and any entry in log {
+      entry.object == listed.0
+        and is_miss_tonight(entry, site, now)
+        and entry.dimmed_magnitude is some(kept)
+        and dimmed >= kept
+    }
   }
-}
-
-spec fn is_as_hard(object: Object, missed: Object) -> Bool {
-  object.kind == missed.kind and object.magnitude >= missed.magnitude
 }

@@ -174,7 +174,9 @@ spec fn comes_before(a: Visible, b: Visible, situation: Situation) -> Bool {
 }
 
 spec fn Situation.doubts(self, target: Visible) -> Bool {
-  is_likely_too_faint(@log, @setup.site, @catalog, target.object, @now)
+  is_likely_too_faint(
+    @log, @setup.site, @catalog, target.object.kind, target.dimmed_magnitude, @now,
+  )
 }
 
 spec fn Situation.history(self, target: Visible) -> History {
@@ -343,7 +345,7 @@ fn rank(
   for_awards: Set<Text>,
 ) -> (Bool, Int, Int, Bool, Int, Dimmed, Str) {
   (
-    missed.is_doubtful(target.object),
+    missed.is_doubtful(target.object.kind, target.dimmed_magnitude),
     min(minutes_left, urgent_minutes),
     Int(missed.history(target.id)),
     not for_awards.has(target.id),

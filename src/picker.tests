@@ -40,7 +40,7 @@ fn evening(targets: [(Text, Object)]) -> Situation {
 fn target(situation: Situation) -> Text { pick(situation).target().id }
 
 fn logged(id: Id, outcome: Outcome, ago: Duration, site: Id = "roof") -> Entry {
-  Entry { object: id, outcome, site, at: midnight - ago }
+  Entry { object: id, outcome, site, at: midnight - ago, dimmed_magnitude: 8 }
 }
 
 // The targets that she gets if she finds each one at once.
@@ -274,6 +274,24 @@ test "what was too faint rests for the night at that site, and others like it go
     situation.log = [entry]
     expect tour(situation) == ["missed", "as-faint", "cluster", "brighter"]
   }
+}
+
+test "the brightest that a miss kept is what counts, and one that kept nothing only rests" {
+  var situation = evening([
+    object("missed", :galaxy, 95.0, 5.0),
+    object("setting", :galaxy, 98.0, 8.0),
+    object("staying", :galaxy, 200.0, 7.9),
+  ])
+  miss = logged("missed", :too_faint, 1h)
+  situation.log = [Entry { ..miss, dimmed_magnitude: none }]
+  expect tour(situation) == ["setting", "staying"]
+
+  low = Entry { ..miss, dimmed_magnitude: 8.01 }
+  situation.log = [low, logged("missed", :too_faint, 12h), logged("missed", :clouded_over, 1h)]
+  expect tour(situation) == ["setting", "staying"]
+
+  situation.log = [low, miss, low]
+  expect tour(situation) == ["staying", "setting"]
 }
 
 test "a star that was too faint isn't hopped by" {

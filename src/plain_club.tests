@@ -5,6 +5,7 @@ import server/scenarios { kill, move_clock, start, TestClient }
 import ./catalog { Kind, Object }
 import ./clouds { Patch }
 import ./club { binoculars, gemini_catalog, honolulu, open_club, report, winter_catalog }
+import ./dimming { dimmed_at }
 import ./observer { Entry, Outcome, Setup }
 import ./picker { Situation }
 import ./site { Rooftop, Site }
@@ -41,9 +42,20 @@ pub fn PlainClub.act(edit self, action: Action) {
       edit member = @members[Int(person)]
       id = report(member.client, sight.name, outcome.name).text_at("id")
       now = Clock.now()
-      member.log.push((id, Entry { object: sight.name, outcome, site: member.place.name, at: now }))
       for (listed, object) in all_objects() {
-        if outcome is not :clouded_over or listed != sight.name { continue }
+        if listed != sight.name { continue }
+        dimmed_magnitude =
+          dimmed_at(site_at(member.place), now, object.direction(), object.magnitude)
+        entry = Entry {
+          object: sight.name,
+          outcome,
+          site: member.place.name,
+          at: now,
+          dimmed_magnitude,
+        }
+
+        member.log.push((id, entry))
+        if outcome is not :clouded_over { continue }
         center = site_at(member.place).sky(now).position_of(object.direction())
         @patches.push((member.place, Patch { center, until: now + 30m }))
       }

@@ -2,6 +2,7 @@
 import random
 import ./catalog { Kind, Object }
 import ./clouds { Patch }
+import ./dimming { Dimmed }
 import ./observer { Entry, Outcome, Setup }
 import ./picker { Situation }
 import ./plain_sky { any_moment, distance, moved, Point }
@@ -68,6 +69,11 @@ pub fn any_night(latitude: Latitude, longitude: Longitude, edit rng: random.Rng)
       outcome: Outcome.all[rng.below(3)],
       site: if rng.below(4) == 0 { "yard" } else { "roof" },
       at: now - 6h * rng.below(5),
+      dimmed_magnitude: if rng.below(4) == 0 {
+        none
+      } else {
+        Dimmed.units(200 + 50 * rng.below(16))
+      },
     }),
     for_awards: Set.of(List.filled_by(15, _ => "{rng.below(60)}")),
   }
@@ -113,8 +119,23 @@ fn either_may_be_brighter(a: Object, b: Object, night: Situation) -> Bool {
 }
 
 fn is_near_a_limit(object: Object, night: Situation) -> Bool {
+  (brightest, faintest) = (dimmed(object, night, error: -1.0), dimmed(object, night, error: 1.0))
   minutes_bright(object, night, -1.0) != minutes_bright(object, night, 1.0)
     or can_start(object, night, -1.0) != can_start(object, night, 1.0)
+    or night.log.any(
+      entry => entry.dimmed_magnitude is some(kept) and brightest < F64(kept) <= faintest
+    )
+}
+
+fn looks_like_a_miss(object: Object, night: Situation) -> Bool {
+  night.log.any(entry => {
+    entry.outcome is :too_faint
+      and entry.site == night.setup.site
+      and entry.at > night.now - 12h
+      and entry.dimmed_magnitude is some(kept)
+      and F64(kept) <= dimmed(object, night)
+      and night.catalog.any(((id, other)) => id == entry.object and other.kind == object.kind)
+  })
 }
 
 fn can_start(star: Object, night: Situation, error: F64 = 0.0) -> Bool {
@@ -213,12 +234,7 @@ pub fn goals(night: Situation) -> List<Goal> {
     is_for_award = night.for_awards.has(id)
     minutes_in_view = min(minutes_up(watch(object, night), night), minutes_bright(object, night))
     minutes = min(minutes_in_view, minutes_to_dawn(night))
-    is_doubtful = night.catalog.any(((other_id, other)) => {
-      was_too_faint(other_id, night, 12h)
-        and other.kind == object.kind
-        and other.magnitude <= object.magnitude
-    })
-
+    is_doubtful = looks_like_a_miss(object, night)
     urgency = if minutes < 60 { minutes } else { 999 }
     chance = if was_too_faint(id, night, 999h) {
       2

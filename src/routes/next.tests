@@ -1,6 +1,6 @@
 // Scenes of what a member can really see, through haze, twilight and moonlight.
 import server/scenarios { TestClient }
-import /src/club { full_moon, meet_at, moonless, open_sky, place, set_clock, set_haze }
+import /src/club { full_moon, meet_at, moonless, open_sky, place, report, set_clock, set_haze }
 import /src/main { with_server }
 
 with scenarios
@@ -110,5 +110,22 @@ test "a galaxy's time is up when the rising Moon will wash it out" {
     place(olga, "g", "galaxy", 8.5, 180.0, 50.0)
     expect answer(ann) == "s 1.08, g 8.59 for 25"
     expect ann.get("/me/next").json_at("moon.lit") == "0.92"
+  })
+}
+
+test "a miss only puts off what looks as faint as the missed object did" {
+  with_server(() => {
+    (olga, ann) = meet_at(moonless)
+    skyline = `[{"from":260,"to":290,"altitude":15}]`
+    expect olga.put("/sites/roof", open_sky.replace("[]", skyline)).status() == 200
+    place_two_galaxies(olga, 6.5)
+    (altitude, kept, expected) = each(
+      (10.0, "7.43", "s 1.47, g 7.06 for 25"),
+      (60.0, "6.05", "t 1.08, h 5.09 for 180"),
+      (-10.0, "null", "s 1.47, g 7.06 for 25"),
+    )
+    place(olga, "m", "galaxy", 6.0, 90.0, altitude)
+    expect report(ann, "m", "too_faint").json_at("dimmed_magnitude") == kept
+    expect answer(ann) == expected
   })
 }
