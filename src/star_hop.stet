@@ -38,6 +38,8 @@ pub spec fn fits(from: Visible, to: Visible, field_of_view: FieldOfView) -> Bool
 
 // The 1 comes off the exact side, since a float's error in the sum could shut out an equal star.
 fn Eyes.can_start_at(self, stop: Visible) -> Bool {
+  claim result == is_naked_eye_star(stop, self)
+
   stop.object.kind.is_star
     and stop.object.magnitude <= @naked_eye_magnitude
     and F64(stop.dimmed_magnitude - 1) <= @naked_eye_magnitude
@@ -49,10 +51,13 @@ spec fn can_hop(from: Visible, to: Visible, field_of_view: FieldOfView) -> Bool 
 
 spec fn is_star(stop: Visible) -> Bool { stop.object.kind is :star | :double_star }
 
+// A claim is about every Visible, even one so bright that taking 1 off would overflow.
 spec fn is_naked_eye_star(stop: Visible, eyes: Eyes) -> Bool {
+  opaque
   is_star(stop)
     and stop.object.magnitude <= eyes.naked_eye_magnitude
-    and F64(stop.dimmed_magnitude - 1) <= eyes.naked_eye_magnitude
+    and stop.dimmed_magnitude.checked_sub(1) is some(one_less)
+    and F64(one_less) <= eyes.naked_eye_magnitude
 }
 
 // A chain begins at a naked-eye star, and each hop is from a star and fits the field of view.
