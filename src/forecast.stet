@@ -62,6 +62,8 @@ pub fn Forecast.minutes_left(
 
     to = @look(object, step + 1)
     dimmed = @dimmings[step + 1].dim(object, magnitude, to.position.altitude)
+    prove dimmed == @dimmed(object, magnitude, step + 1)
+    prove is_within(dimmed, limit) == @shows_after(object, magnitude, limit, step + 1)
     if not is_within(dimmed, limit) { return step * step_minutes }
     if not @track(object).stays_up(from, to) { return step * step_minutes }
     prove @is_up_during(object, step)
@@ -78,9 +80,31 @@ pub fn Forecast.has_time_left(self, object: Direction) -> Bool {
   @track(object).stays_up(@look(object, 0), @look(object, 1))
 }
 
+// The object's dimmed magnitude now, if it's within the limit both now and after the first step.
+pub fn Forecast.dimmed_if_within(
+  self,
+  object: Direction,
+  magnitude: Magnitude,
+  limit: Magnitude,
+) -> Dimmed? {
+  claim (result is not none)
+    == (@shows_after(object, magnitude, limit, 0) and @shows_after(object, magnitude, limit, 1))
+  claim if result is some(dimmed) {
+    dimmed == @dimmed(object, magnitude, 0) and F64(dimmed) <= limit
+  }
+
+  dimmed = @dimmed(object, magnitude, 0)
+  if not is_within(dimmed, limit) { return none }
+  if not is_within(@dimmed(object, magnitude, 1), limit) { return none }
+  dimmed
+}
+
 // The object's dimmed magnitude after that many steps.
-pub fn Forecast.dimmed(self, object: Direction, magnitude: Magnitude, step: Size) -> Dimmed? {
-  claim result == dimmed_at(@site, @now + 1ms * (300_000 * step), object, magnitude)
+fn Forecast.dimmed(self, object: Direction, magnitude: Magnitude, step: Size) -> Dimmed? {
+  require step <= 36
+  claim if dimmed_at(@site, @now + 1ms * (300_000 * step), object, magnitude) returns dimmed {
+    result == dimmed
+  }
 
   @dimmings[step].dim(object, magnitude, @look(object, step).position.altitude)
 }
@@ -102,9 +126,7 @@ pub spec fn Forecast.shows_after(
   steps: Int,
 ) -> Bool {
   opaque
-  0 <= steps <= 36
-    and dimmed_at(@site, @now + 1ms * (300_000 * steps), object, magnitude) is some(dimmed)
-    and F64(dimmed) <= limit
+  0 <= steps <= 36 and @dimmed(object, magnitude, steps) is some(dimmed) and F64(dimmed) <= limit
 }
 
 pub spec fn Forecast.is_lost_within(self, object: Direction, minutes: Int) -> Bool {

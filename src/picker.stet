@@ -4,7 +4,7 @@ import ./award { found_objects, has_found }
 import ./catalog { Object }
 import ./clouds { Cover, is_cloudy, Patch }
 import ./dawn { is_dark_for, is_light_within, minutes_of_dark }
-import ./dimming { Dimmed, dimmed_at, is_within }
+import ./dimming { Dimmed }
 import ./forecast { copies_lose_it_too, Forecast }
 import ./geometry { on_sphere }
 import ./misses { History, history_in, is_likely_too_faint, Misses, was_too_faint_tonight }
@@ -65,6 +65,12 @@ pub fn pick(situation: Situation) -> Offer {
   claim if succeeds {
     every stop in result.chain {
       situation.can_see_after(stop, 0) and situation.can_see_after(stop, 1)
+    }
+  }
+
+  claim if succeeds {
+    every stop in result.chain {
+      F64(stop.dimmed_magnitude) <= situation.setup.limiting_magnitude
     }
   }
 
@@ -131,6 +137,15 @@ pub fn pick(situation: Situation) -> Offer {
   minutes_left =
     forecast.minutes_left(direction, object.magnitude, situation.setup.limiting_magnitude)
   proof copies_lose_it_too(forecast, direction, minutes_left + 5)
+  spec target = chain[chain.size - 1]
+  prove identical(target.direction, direction)
+    and identical(target.object.magnitude, object.magnitude)
+  prove situation.can_see_after(target, minutes_left / 5 + 1) == forecast.shows_after(
+    direction,
+    object.magnitude,
+    situation.setup.limiting_magnitude,
+    minutes_left / 5 + 1,
+  )
   Offer { chain, minutes_left }
 }
 
@@ -223,10 +238,9 @@ fn Situation.forecast(self) -> Forecast {
 fn Situation.misses(self) -> Misses { Misses(@log, @setup.site, @catalog, @now) }
 
 spec fn is_bright_enough(stop: Visible, situation: Situation) -> Bool {
-  dimmed_at(situation.site, situation.now, stop.direction, stop.object.magnitude)
+  limit = situation.setup.limiting_magnitude
+  situation.forecast().dimmed_if_within(stop.direction, stop.object.magnitude, limit)
       == stop.dimmed_magnitude
-    and situation.can_see_after(stop, 0)
-    and situation.can_see_after(stop, 1)
     and not was_too_faint_tonight(situation.log, situation.setup.site, stop.id, situation.now)
 }
 
@@ -263,10 +277,7 @@ fn visible_objects(situation: Situation, forecast: Forecast) -> List<Visible> {
 
     if missed.is_resting(id) { continue }
     direction = object.direction()
-    dimmed_magnitude = forecast.dimmed(direction, object.magnitude, 0) else continue
-    if not is_within(dimmed_magnitude, limit) { continue }
-    if not is_within(forecast.dimmed(direction, object.magnitude, 1), limit) { continue }
-
+    dimmed_magnitude = forecast.dimmed_if_within(direction, object.magnitude, limit) else continue
     position = overhead.position_of(direction)
     prove every stop: Visible {
       if identical(stop.object, object) and is_in_clear_sky(stop, situation) {
