@@ -77,12 +77,22 @@ def random_object(number):
     }
 
 
+def check_dimming(stop, moon):
+    """There's no twilight at midnight. The reply's lit is rounded, which can make 0.03."""
+    expected = stop["magnitude"] + 0.3 * (1 / sin(radians(stop["altitude"])) - 1)
+    if moon["altitude"] > 0:
+        apart = distance((stop["azimuth"], stop["altitude"]), (moon["azimuth"], moon["altitude"]))
+        expected += moon["lit"] ** 2 * (1 + max(30 - apart, 0) / 15)
+    assert abs(stop["dimmed_magnitude"] - expected) < 0.04, (stop, moon, expected)
+
+
 def check_offer(member, field, catalog, site):
     setup = {"site": "roof", "field_of_view": field, "limiting_magnitude": 12}
     call(member, "PUT", "/me/setup", setup)
     patches = call(member, "GET", "/sites/roof/clouds")["patches"]
     asked = time.time()
-    chain = timed(f"next, in a field of {field}°", member, "GET", "/me/next")["chain"]
+    advice = timed(f"next, in a field of {field}°", member, "GET", "/me/next")
+    chain = advice["chain"]
     drift = (time.time() - asked) / 240
     for stop in chain:
         place = stop["azimuth"], stop["altitude"]
@@ -90,6 +100,8 @@ def check_offer(member, field, catalog, site):
         assert distance(place, expected) < 0.02 + drift, (stop, expected)
         assert stop["altitude"] > site["skyline"][int(stop["azimuth"])]["altitude"], stop
         assert all(distance(place, (p["azimuth"], p["altitude"])) > 15 for p in patches), stop
+        check_dimming(stop, advice["moon"])
+        assert stop["dimmed_magnitude"] <= setup["limiting_magnitude"], stop
     places = [(catalog[stop["id"]]["ra"], catalog[stop["id"]]["dec"]) for stop in chain]
     assert all(distance(a, b) <= field for a, b in zip(places, places[1:])), chain
     return chain
@@ -139,7 +151,8 @@ def main():
             call(member, "PUT", "/me/setup", setup)
             report_many(member, [ids[1]] * 200, "clouded_over")
             call(member, "POST", "/me/log", {"object": ids[1], "outcome": "clouded_over"}, 429)
-        report_many(ann, ids[:9_900] * 2, "found")
+        report_many(ann, ids[:9_900] + ids[:4_900], "found")
+        report_many(ann, ids[40_001::2], "too_faint")
         call(ann, "POST", "/me/log", {"object": ids[1], "outcome": "found"}, 409)
 
         server.kill()
