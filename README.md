@@ -125,17 +125,22 @@ NOTES.md has the order in which targets are picked, the limits and the other rul
 ## What's proved, and what's tested
 
 **Proved** of every answer to `/me/next`, from the stored catalog, her site, its clouds, her setup
-and her log. These take the altitudes and azimuths that the program works out as given:
+and her log. These take the altitudes, azimuths and dimmed magnitudes that the program works out as
+given:
 - Each stop is the catalog's object of that id. It's above the horizon and every rooftop, and more
   than 15° from the center of every current cloudy patch at her site.
-- The chain starts at a naked-eye star, each stop before the target is a star, and no hop is longer
-  than her field of view is wide, to a trillionth of a degree.
+- The chain starts at a naked-eye star whose dimmed magnitude is at most `naked_eye_magnitude` + 1.
+  Each stop before the target is a star, and no hop is longer than her field of view is wide, to a
+  trillionth of a degree.
 - It's light when the Sun is less than 6° below the horizon. The answer is always `daylight` then,
   and otherwise only if it gets light within 5 minutes.
-- The target isn't one that she has found. Nothing in the chain is fainter than her limit, or was too
-  faint for her at that site in the last 12 hours.
+- The target isn't one that she has found. Nothing in the chain was too faint for her at that site in
+  the last 12 hours.
+- Nothing in the chain looks fainter than her limit, now or in 5 minutes, and each stop shows its
+  dimmed magnitude now.
 - `minutes_left` is a multiple of 5, from 5 to 180. Unless it's 180, it gets light or the target is
-  behind the skyline at some moment before 5 more have passed.
+  behind the skyline at some moment before 5 more have passed, or it's past her limit when they have.
+- The target is within her limit at every fifth minute of those.
 - In each 5 of those minutes, it's dark at every second, or the Sun is more than 6° down at both
   ends. That it can't get light between two such ends is only tested.
 - The target is above the skyline at every fifth minute of those. At any millisecond in between, and
@@ -143,7 +148,8 @@ and her log. These take the altitudes and azimuths that the program works out as
   at most 5 minutes apart and have no part of it between them as high as the lower one. The same
   goes for each star of the chain, for 5 minutes. That this keeps it from getting more than 0.02°
   behind a rooftop or the horizon is only tested.
-- Nothing is passed over for lack of time unless it's behind the skyline within 5 minutes.
+- Nothing is passed over for lack of time unless it's behind the skyline within 5 minutes, or for
+  being faint unless it's past her limit now or in 5 minutes, or is resting after a miss.
 - Unless it's `daylight`, she's offered a target whenever a chain leads to one, and no target that
   she could reach comes before it in NOTES.md's order. So she's never kept on something that can
   wait while another has under an hour left, unless that one is likely too faint. These rest on one
@@ -173,24 +179,29 @@ those. The cloudy patches do, since they're shared.
 The proofs take the store and sign-in on trust, and say nothing of a request that panics or runs out
 of time. Those about replies stop at the value that a handler turns into JSON.
 
-**Checked on every change:** a report's patch is centered on its object, an object stays in the
-catalog while an award lists it, an organizer's change leaves the club with one, and the limits on
-what's stored hold.
+**Checked on every change:** a report keeps its object's dimmed magnitude on arrival, a report's
+patch is centered on its object, an object stays in the catalog while an award lists it, an
+organizer's change leaves the club with one, and the limits on what's stored hold.
 
 **Only tested:**
 - The astronomy: the positions of the stars and the Sun, and that the formulas for angles are good
   trigonometry. It's compared with a textbook's worked examples, and with separate formulas at any
   place from 2000 to 2060, to 0.02°.
+- The Moon, and the `moon` in a reply. It's compared with a textbook's worked examples, with five
+  eclipses, and with separate formulas at any place from 2000 to 2060, to 0.07° and 0.003 of `lit`.
+- That a dimmed magnitude follows the formulas for haze, twilight and moonlight. It's compared with
+  worked cases, and with separate formulas at any place, time and haze.
 - That an object keeps close to the direct way between two positions, so that no mast is missed.
   Objects are watched second by second, at any site, past rooftops of any width. So is the Sun,
   around any dawn or dusk, and through polar dawns that last a minute.
 - That the chain has the fewest hops. Whole picks are also compared with a plain picker that has its
-  own astronomy, at any site and under rooftops, masts and clouds.
+  own astronomy, at any site and under rooftops, masts, clouds, haze and the Moon.
 - That a valid request is accepted, that what's stored is what was sent, and that each handler passes
   on the real caller and the time.
 - The limit on a member's reports of cloud, and that nobody else's reports get hers refused.
 - That no other reply, such as a page of her log, gives away what someone else has reported, and
   that a patch doesn't say who reported it. How long a reply takes isn't tested for leaks.
+- That data which was saved before there was haze still opens, with nothing lost.
 - That reports survive crashes, that members can act at the same time, and that leaving deletes her
   setup and log.
 - Speed. With a full catalog that's spread over the sky, a full log and 2,200 patches, a pick takes
