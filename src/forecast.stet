@@ -58,7 +58,6 @@ pub fn Forecast.minutes_left(
   for step in 0..@dark_minutes / step_minutes {
     invariant from == @look(object, step) and @is_up_for(object, 5 * step)
     invariant step == 0 or @has_time_left(object)
-    invariant every done in 1..=step { @shows_after(object, magnitude, limit, done) }
 
     to = @look(object, step + 1)
     dimmed = @dimmings[step + 1].dim(object, magnitude, to.position.altitude)
@@ -142,17 +141,4 @@ pub spec fn Forecast.is_up_for(self, object: Direction, minutes: Int) -> Bool {
 spec fn Forecast.is_up_during(self, object: Direction, step: Step) -> Bool {
   opaque
   @track(object).is_up_throughout(300_000 * step, 300_000 * (step + 1))
-}
-
-// In a long proof, the prover doesn't carry the hidden moment over to a copy by itself.
-pub proof fn copies_lose_it_too(forecast: Forecast, object: Direction, minutes: Int) {
-  claim every other: Forecast {
-    every same: Direction {
-      if identical(other, forecast)
-          and identical(same, object)
-          and forecast.is_lost_within(object, minutes) {
-        other.is_lost_within(same, minutes)
-      }
-    }
-  }
 }

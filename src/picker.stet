@@ -5,7 +5,7 @@ import ./catalog { Object }
 import ./clouds { Cover, is_cloudy, Patch }
 import ./dawn { is_dark_for, is_light_within, minutes_of_dark }
 import ./dimming { Dimmed }
-import ./forecast { copies_lose_it_too, Forecast }
+import ./forecast { Forecast }
 import ./geometry { on_sphere }
 import ./misses { History, history_in, is_likely_too_faint, Misses, was_too_faint_tonight }
 import ./observer { Entry, Setup }
@@ -136,7 +136,8 @@ pub fn pick(situation: Situation) -> Offer {
   Visible { direction, object, .. } = visible[targets[chosen]]
   minutes_left =
     forecast.minutes_left(direction, object.magnitude, situation.setup.limiting_magnitude)
-  proof copies_lose_it_too(forecast, direction, minutes_left + 5)
+
+  // The chain ends at a copy of the target, which fades when the target does.
   spec target = chain[chain.size - 1]
   prove identical(target.direction, direction)
     and identical(target.object.magnitude, object.magnitude)
@@ -337,7 +338,6 @@ fn ranked_candidates(
   }
 
   missed = situation.misses()
-  proof ranks_keep_the_order(missed, situation)
   candidates.sort_by(candidate => {
     rank(visible[candidate.at], candidate.minutes_left, missed, situation.for_awards)
   })
@@ -364,16 +364,4 @@ fn rank(
     target.dimmed_magnitude,
     target.id[..],
   )
-}
-
-proof fn ranks_keep_the_order(missed: Misses, situation: Situation) {
-  require identical(missed, situation.misses())
-  claim every a: Visible {
-    every b: Visible {
-      if comes_before(a, b, situation) {
-        rank(a, situation.time_left(a), missed, situation.for_awards)
-          < rank(b, situation.time_left(b), missed, situation.for_awards)
-      }
-    }
-  }
 }

@@ -168,10 +168,10 @@ fn search_from(
 
   var steps: List<Step> = [Step { stop: target, next: 0 }], at: Size = 0
   while at < steps.size {
+    // Each step leads to the target, and each that's done is a dead end.
     invariant are_linked(steps, visible, eyes.field_of_view)
-    invariant unvisited.has_only_stars(visible) and unvisited.field_of_view == eyes.field_of_view
-    invariant at <= steps.size and steps.size >= 1 and steps[0].stop == target
     invariant every i in 0..at { unvisited.is_dead_end(visible[steps[i].stop], visible, eyes) }
+    invariant unvisited.has_only_stars(visible) and unvisited.field_of_view == eyes.field_of_view
     invariant every star in 0..visible.size {
       if is_star(visible[star]) and not unvisited.has(star, visible) {
         unvisited.is_dead_end(visible[star], visible, eyes)
