@@ -1,14 +1,14 @@
 # Notes
 
 ## Open questions
-- Should a miss still put off other targets once the organizer has removed its object, or changed its kind? For now the kind is the one in the catalog when she asks, so a removed object puts off nothing.
+None.
 
 ## What must always hold
 1. I'm never sent to something that's below my site's skyline.
 2. I'm never sent into a patch that someone at my site has reported cloudy.
 3. Each hop between stars fits my field of view.
 4. An object counts once toward an award, however often I see it.
-5. What's about to vanish comes before what can wait, unless tonight has shown that it's likely too faint for me.
+5. What's about to vanish comes before what can wait, unless tonight has shown that it's likely too faint for me, or I name an object.
 6. I'm never told to aim a telescope while the Sun is up.
 7. Only I can read or change my log, and only the organizer can change the catalog, the sites and the awards.
 8. Nobody else can use up a limit on my reports.
@@ -17,12 +17,16 @@
 11. No request leaves the club without an organizer, or deletes my account without my password.
 12. I'm never sent to, or by way of, something that looks fainter than my limit.
 13. My target is within my limit at every fifth minute of those that I'm told I have.
+14. When I name an object, I'm never offered a different one.
+15. Naming an object changes nothing in my log, my progress or my later answers.
 
 ## Other rules
-- A target is anything in the catalog that she hasn't found, at any site. A plain `star` is one only while it's on an award that she hasn't earned.
+- Unless she names one, a target is anything in the catalog that she hasn't found, at any site. A plain `star` is one only while it's on an award that she hasn't earned.
+- An object that she names is the only target, even if she has found it, it's a plain star on no award, or it's likely too faint. It has to be in view and have a chain, like any other. If it can't be offered, the reason is the first that fits it of `daylight`, `nothing_in_view` and `no_star_chain`.
+- When she names an object, an empty or malformed id gets 400 first. Then no setup or a removed site gets 409, and then an id that isn't in the catalog gets 400 with `unknown_object`, even by day.
 - An object's dimmed magnitude is its catalog magnitude plus haze, twilight and moonlight, rounded to 0.01. At or below altitude 0 it has none. README.md has the formulas.
 - Those formulas take the altitudes of the object, the Sun and the Moon rounded to 0.01°, and `lit` before it's rounded. `lit` is as seen from the Earth's center, as in an almanac.
-- A target has to have a chain, and it and each star on the way have to stay above the skyline for the whole of the next 5 minutes. Their dimmed magnitudes have to be within her limit both now and in 5 minutes, and equal is within. Otherwise the next best is offered.
+- A target has to have a chain, and it and each star on the way have to stay above the skyline for the whole of the next 5 minutes. Their dimmed magnitudes have to be within her limit both now and in 5 minutes, and equal is within. Otherwise the next best is offered, or nothing if she named it.
 - A chain starts at a star whose catalog magnitude is at most the site's `naked_eye_magnitude`, and whose dimmed magnitude now is at most 1 more than that.
 - Targets are put in order by these, each settling only a tie in those above it:
   1. Last come those whose dimmed magnitude now is no brighter than the one kept in a `too_faint` report of hers, at this site, in the last 12 hours, for an object of the same kind. A report that kept null puts off no other object.
@@ -30,11 +34,12 @@
   3. Those that were ever clouded over for her come before those she hasn't tried, and then those that were ever too faint at this site, even if they were clouded over too.
   4. Those on an award that she hasn't earned come first.
   5. The soonest to vanish, then the brightest by dimmed magnitude now, then the lowest id.
+- A miss takes its object's kind from the catalog when she asks, so a removed object puts off nothing.
 - `minutes_left` counts to the first moment that the target is behind the skyline, however soon it comes out again, or to dawn if that's first. It also stops at the last fifth minute before the first one at which the target is past her limit, and brightness isn't judged in between. It's rounded down to a multiple of 5, is at most 180, and takes no account of cloud. The order uses this number, so all that outlast the night tie on time.
 - Dawn is the moment when the Sun is first less than 6° below the horizon. With under 5 minutes of dark left, the answer is `daylight`.
 - Something that never gets more than 0.02° behind the skyline may count either way. That's an angle on the sky, and not a difference of azimuths.
 - A target isn't hurried because its guide stars will set.
-- An object that was too faint for her rests for 12 hours at that site, as a target and as a star to hop by.
+- An object that was too faint for her rests for 12 hours at that site, as a target and as a star to hop by. Naming it lifts its own rest, for that answer alone.
 - A hop may be as long as the field is wide. For a margin, a member gives a smaller field.
 - A chain hops only by `star` and `double_star` objects. A target that's itself a naked-eye star is the whole chain, if a chain may start at it.
 - The planets aren't known. The Moon only dims things: it's never a target, and doesn't hide what's behind it.
