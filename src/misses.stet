@@ -109,7 +109,7 @@ spec fn are_brightest(
     }
 }
 
-// She isn't sent to it again tonight, as a target or as a star to hop by.
+// Unless she names it, she isn't sent to it again tonight, as a target or as a star to hop by.
 pub fn Misses.is_resting(self, id: Str) -> Bool { @too_faint_tonight.has(id) }
 
 // It looks no brighter than something of its kind did when that was too faint tonight.

@@ -22,6 +22,7 @@ pub data Situation {
   setup: Setup,
   log: List<Entry>,
   for_awards: Set<Text>,
+  named: Text? = none,  // the one object that she has asked for
 }
 
 // `minutes_left` is how long the target stays above the skyline and within her limit, in a dark
@@ -41,6 +42,9 @@ pub fn pick(situation: Situation) -> Offer {
   claim if succeeds { can_follow(result.chain, situation.eyes()) }
   claim if succeeds { is_wanted(result.target(), situation) }
   claim if succeeds { result.minutes_left == situation.time_left(result.target()) }
+
+  // The harm: when she names an object, she's never offered a different one.
+  claim if succeeds and situation.named is some(id) { result.target().id == id }
 
   // The harm: she doesn't lose it sooner than she's told, and isn't told 5 minutes too few.
   claim if succeeds {
@@ -164,6 +168,8 @@ spec fn could_offer(chain: [Visible], situation: Situation) -> Bool {
 }
 
 spec fn is_wanted(target: Visible, situation: Situation) -> Bool {
+  if situation.named is some(id) { return target.id == id }
+
   (target.object.kind is not :star or situation.for_awards.has(target.id))
     and not has_found(situation.log, target.id)
 }
@@ -242,7 +248,8 @@ spec fn is_bright_enough(stop: Visible, situation: Situation) -> Bool {
   limit = situation.setup.limiting_magnitude
   situation.forecast().dimmed_if_within(stop.direction, stop.object.magnitude, limit)
       == stop.dimmed_magnitude
-    and not was_too_faint_tonight(situation.log, situation.setup.site, stop.id, situation.now)
+    and (situation.named == stop.id
+      or not was_too_faint_tonight(situation.log, situation.setup.site, stop.id, situation.now))
 }
 
 // It's within her limit after that many steps of 5 minutes.
@@ -276,7 +283,7 @@ fn visible_objects(situation: Situation, forecast: Forecast) -> List<Visible> {
       }
     }
 
-    if missed.is_resting(id) { continue }
+    if missed.is_resting(id) and situation.named != id { continue }
     direction = object.direction()
     dimmed_magnitude = forecast.dimmed_if_within(direction, object.magnitude, limit) else continue
     position = overhead.position_of(direction)
@@ -327,9 +334,7 @@ fn ranked_candidates(
   found = found_objects(situation.log)
   var candidates = List<Candidate>()
   for at, seen in visible {
-    // A plain star is only there to hop by, unless an award asks for it.
-    is_target = seen.object.kind is not :star or situation.for_awards.has(seen.id)
-    if not is_target or found.has(seen.id) { continue }
+    if not situation.wants(seen, found) { continue }
 
     minutes_left = forecast.minutes_left(
       seen.direction, seen.object.magnitude, situation.setup.limiting_magnitude,
@@ -343,6 +348,13 @@ fn ranked_candidates(
   })
 
   candidates
+}
+
+fn Situation.wants(self, seen: Visible, found: Set<Text>) -> Bool {
+  if @named is some(id) { return seen.id == id }
+
+  // A plain star is only there to hop by, unless an award asks for it.
+  (seen.object.kind is not :star or @for_awards.has(seen.id)) and not found.has(seen.id)
 }
 
 // An object with less time than this is about to vanish. The others can wait.

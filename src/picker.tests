@@ -300,6 +300,60 @@ test "a star that was too faint isn't hopped by" {
   expect pick(situation).chain[0].id == "star-31"
 }
 
+fn way_to(id: Str, situation: Situation) -> List<Text> {
+  pick(Situation { ..situation, named: id }).chain.map(stop => stop.id)
+}
+
+test "what she names comes before what's about to vanish, however it has gone for her" {
+  var situation = evening([
+    object("vanishing", :galaxy, 95.0, 7.0),
+    object("named", :galaxy, 200.0),
+    object("missed", :galaxy, 220.0),
+  ])
+  situation.log = [logged(each("named", "missed"), each(Outcome.all), 1h)]
+  expect target(situation) == "vanishing"
+
+  situation.named = "named"
+  expect advice(situation) == ("named", 180)
+}
+
+test "a named star needs no award, and is the whole chain if one may start at it" {
+  situation = evening([object("dim", :star, 122.0, 6.0)])
+  expect way_to("star-30", situation) == ["star-30"]
+  expect way_to("dim", situation).size == 2
+}
+
+test "naming an object lifts its own rest, and no other's" {
+  var situation = evening([])
+  situation.catalog = [object("star", :star, 180.0, 1.0), object("galaxy", :galaxy, 183.0)]
+  situation.log = [logged("star", :too_faint, 0s), logged("galaxy", :too_faint, 0s)]
+  expect way_to("star", situation) == ["star"]
+  expect way_to("galaxy", situation) fails :no_star_chain
+}
+
+test "if what she names can't be offered, she's told why, and gets nothing in its place" {
+  var situation = evening([
+    object("easy", :galaxy, 200.0),
+    object("set", :galaxy, 80.0),
+    object("nearly-set", :galaxy, 91.0),
+    object("behind-roof", :galaxy, 260.0),
+    object("in-cloud", :galaxy, 130.0),
+    object("past-limit", :galaxy, 200.0, 10.1),
+    ("alone", Object { name: "Something", kind: :galaxy, ra: 200.0, dec: 20.0, magnitude: 8.0 }),
+  ])
+  situation.site.skyline = [Rooftop { from: 80, to: 100, altitude: 15 }]
+  situation.patches = [clouds.patch_around(Position { altitude: 40, azimuth: 270 }, midnight)]
+  expect target(situation) == "easy"
+  for id in ["set", "nearly-set", "behind-roof", "in-cloud", "past-limit"] {
+    expect way_to(id, situation) fails :nothing_in_view
+  }
+
+  expect way_to("alone", situation) fails :no_star_chain
+
+  situation.now += 12h
+  expect way_to("set", situation) fails :daylight
+}
+
 // Here a target's time to set follows from its right ascension alone, so this needs no forecast.
 test "she gets each target once, and none is left to set while one that can wait is offered" (
   seed: u64,
