@@ -424,6 +424,67 @@ test "from pole to pole, those nights have targets that are about to vanish, and
   expect offered.count(goal => goal.hops >= 2) >= 10
 }
 
+// Names a few of the night's objects in turn, and checks each answer against the plain picker's.
+// Returns those that she was offered.
+fn name_some(night: Situation, edit rng: random.Rng) -> List<Goal> {
+  var offered = List<Goal>()
+  for _ in 0..4 {
+    (id, object) = rng.choice(night.catalog) else break
+    situation = Situation { ..night, named: id }
+    if minutes_to_dawn(situation) == 0 {
+      expect pick(situation) fails :daylight
+    } else if not plain_picker.is_in_view(id, object, situation) {
+      expect pick(situation) fails :nothing_in_view
+    } else if goals(situation) is [goal] {
+      offer = pick(situation)
+      expect offer.target().id == id
+      expect (offer.minutes_left, offer.chain.size - 1) == (goal.minutes_left, goal.hops)
+      offered.push(goal)
+    } else {
+      expect pick(situation) fails :no_star_chain
+    }
+  }
+
+  offered
+}
+
+test "whatever she names, she gets a plain picker's offer or its reason" (
+  latitude: Latitude,
+  longitude: Longitude,
+  seed: u64,
+) {
+  var rng = random.new(seed)
+  _ = name_some(any_night(latitude, longitude, edit rng), edit rng)
+}
+
+test "from pole to pole, some that she names are found, resting, whole chains or far to hop to" {
+  set_time_limit(120s)
+  var rng = random.new(1), offered = List<Goal>(), outcomes = Set<Outcome>()
+  for latitude in -90..=90 by 3 {
+    night = any_night(F64(latitude), F64(latitude * 2), edit rng)
+    for goal in name_some(night, edit rng) {
+      offered.push(goal)
+      tonight = night.log.filter(entry => entry.site == "roof" and night.now - entry.at < 12h)
+      outcomes.extend(tonight.filter(entry => entry.object == goal.id).map(entry => entry.outcome))
+    }
+  }
+
+  expect outcomes.has(:found) and outcomes.has(:too_faint)
+  expect offered.count(goal => goal.hops == 0) >= 10
+  expect offered.count(goal => goal.hops >= 2) >= 10
+}
+
+test "naming the target that she'd be offered anyway changes nothing about the offer" (
+  latitude: Latitude,
+  longitude: Longitude,
+  seed: u64,
+) {
+  var rng = random.new(seed)
+  night = any_night(latitude, longitude, edit rng)
+  offer = pick(night) catch _ { return }
+  expect pick(Situation { ..night, named: offer.target().id }) == offer
+}
+
 // Asks at many moments of the hours around `middle`, about a target that's too high to set, and
 // compares each answer with a watch on the Sun at every second.
 fn check_dawn(latitude: Latitude, longitude: Longitude, middle: Moment, edit rng: random.Rng) {

@@ -153,6 +153,7 @@ fn minutes_bright(object: Object, night: Situation, error: F64 = 0.0) -> Int {
 }
 
 fn is_target(id: Str, object: Object, night: Situation) -> Bool {
+  if night.named is some(named) { return id == named }
   not was(id, :found, night) and (object.kind is not :star or night.for_awards.has(id))
 }
 
@@ -216,16 +217,17 @@ fn minutes_below(altitude: F64, latitude: F64, longitude: F64, now: Moment) -> I
 
 pub data Goal { id: Text, minutes_left: Int, hops: Int }
 
+pub fn is_in_view(id: Str, object: Object, night: Situation) -> Bool {
+  places = watch(object, night)
+  minutes_up(places, night) >= 5
+    and is_clear(places[0], night)
+    and minutes_bright(object, night) >= 5
+    and (night.named == id or not was_too_faint(id, night, 12h))
+}
+
 // Each target that she can reach, in the order that they're offered.
 pub fn goals(night: Situation) -> List<Goal> {
-  in_view = night.catalog.filter(((id, object)) => {
-    places = watch(object, night)
-    minutes_up(places, night) >= 5
-      and is_clear(places[0], night)
-      and minutes_bright(object, night) >= 5
-      and not was_too_faint(id, night, 12h)
-  })
-
+  in_view = night.catalog.filter(((id, object)) => is_in_view(id, object, night))
   hops = hop_counts(in_view, night)
   var ranked = List<((Bool, Int, Int, Bool, Int, F64, Text), Goal)>()
   for (id, object) in in_view {
