@@ -2,6 +2,7 @@
 // awards, or to a refusal of them. Nothing calls this code.
 import error
 import ./access { she_reads_only_her_rows, Viewer }
+import ./names { Id }
 import ./routes/awards
 import ./routes/next
 import ./state { State }
@@ -13,17 +14,25 @@ spec fn differ_only_for_others(viewer: Viewer, a: State, b: State) -> Bool {
 
 type Outcome<T> = replied(T) | refused(error.Error)
 
-fn advice(viewer: Viewer, state: State, now: Moment) -> Outcome<next.Advice> fails nothing {
-  :replied(next.advice_for(viewer, state, now) catch refusal { return :refused(refusal) })
+fn advice(viewer: Viewer, state: State, now: Moment, named: Id?) -> Outcome<next.Advice>
+    fails nothing {
+  :replied(next.advice_for(viewer, state, now, named) catch refusal { return :refused(refusal) })
 }
 
 fn checklist(viewer: Viewer, state: State, id: Str) -> Outcome<awards.Checklist> fails nothing {
   :replied(awards.checklist(viewer, state, id) catch refusal { return :refused(refusal) })
 }
 
-pub proof fn her_next_target_tells_nothing(viewer: Viewer, a: State, b: State, now: Moment) {
+pub proof fn her_next_target_tells_nothing(
+  viewer: Viewer,
+  a: State,
+  b: State,
+  now: Moment,
+  named: Id?,
+) {
   require differ_only_for_others(viewer, a, b)
-  claim if advice(viewer, a, now) returns first and advice(viewer, b, now) returns second {
+  claim if advice(viewer, a, now, named) returns first
+      and advice(viewer, b, now, named) returns second {
     identical(first, second)
   }
 

@@ -1,5 +1,6 @@
 // The route that gives a member her next target. Nothing is saved, so an offer is never stale when
 // it's sent.
+import error
 import json { Json }
 import server/http { Request, SignedIn }
 import server/store
@@ -9,6 +10,7 @@ import /src/award { Award, found_objects }
 import /src/catalog { Kind }
 import /src/clouds { is_within_15_degrees, Patch }
 import /src/dimming { Dimmed }
+import /src/names { Id }
 import /src/observer { Entry }
 import /src/picker { NoTarget, Situation }
 import /src/site { clears }
@@ -47,12 +49,16 @@ pub data Advice {
 
 pub Advice is Json { writes_null = true }
 
-fn next(caller: SignedIn<Text>, request: Request) -> Advice {
+// She may name the object that she wants. An empty id is refused, and isn't taken as naming none.
+data Choice { object: Id? }
+Choice is http.Query { null_is_none = false }
+
+fn next(caller: SignedIn<Text>, request: Request, choice: Choice) -> Advice {
   now = Clock.now()
-  database.read(request, state => advice_for(access.viewer_for(caller), state, now))
+  database.read(request, state => advice_for(access.viewer_for(caller), state, now, choice.object))
 }
 
-pub fn advice_for(viewer: Viewer, state: State, now: Moment) -> Advice {
+pub fn advice_for(viewer: Viewer, state: State, now: Moment, named: Id?) -> Advice {
   // The harm, in terms of just the reply and what's stored: no stop is behind her site's skyline,
   // or in a current patch there.
   claim if succeeds {
@@ -73,16 +79,25 @@ pub fn advice_for(viewer: Viewer, state: State, now: Moment) -> Advice {
       and every stop in result.chain { F64(stop.dimmed_magnitude) <= setup.limiting_magnitude }
   }
 
-  claim succeeds == (viewer.setup(state) is some(setup) and state.sites.has(setup.site))
+  // If she names an object, neither the target nor the end of the chain is a different one.
+  claim if succeeds and named is some(id) {
+    (result.target is none or result.target == id)
+      and (result.chain.is_empty() or result.chain[result.chain.size - 1].id == id)
+  }
 
-  advise(situation_of(viewer, state, now))
+  spec has_site = viewer.setup(state) is some(setup) and state.sites.has(setup.site)
+  spec is_unknown = named is some(id) and not state.objects.has(id)
+  claim succeeds == (has_site and not is_unknown)
+
+  advise(situation_of(viewer, state, now, named))
 }
 
 spec fn Stop.position(self) -> Position { Position { altitude: @altitude, azimuth: @azimuth } }
 
-fn situation_of(viewer: Viewer, state: State, now: Moment) -> Situation {
+fn situation_of(viewer: Viewer, state: State, now: Moment, named: Id?) -> Situation {
   claim if succeeds {
     result.now == now
+      and result.named == named
       and identical(result.catalog, state.objects.entries())
       and identical(viewer.setup(state), some(result.setup))
       and identical(state.sites.row(result.setup.site), some(result.site))
@@ -92,10 +107,15 @@ fn situation_of(viewer: Viewer, state: State, now: Moment) -> Situation {
   }
 
   (setup, site) = setups.current(state, viewer)
+  if named is some(id) and not state.objects.has(id) {
+    fail error.bad_request("there's no such object", code: "unknown_object")
+  }
+
   log = viewer.log(state)
   for_awards = objects_for_awards(state.awards, log)
   patches = state.patches_over(setup.site)
-  Situation { now, catalog: state.objects.all().to_list(), site, patches, setup, log, for_awards }
+  catalog = state.objects.all().to_list()
+  Situation { now, catalog, site, patches, setup, log, for_awards, named }
 }
 
 // The objects of the awards that she hasn't earned.

@@ -1,13 +1,25 @@
-// Scenes of what a member can really see, through haze, twilight and moonlight.
-import server/scenarios { TestClient }
-import /src/club { full_moon, meet_at, moonless, open_sky, place, report, set_clock, set_haze }
+// Scenes of what a member can really see, through haze, twilight and moonlight, and of naming an
+// object.
+import server/scenarios { anonymous, Reply, TestClient }
+import /src/club {
+  binoculars, full_moon, meet_at, moonless, open_sky, place, report, set_clock, set_haze, sign_up,
+}
 import /src/main { with_server }
 
 with scenarios
 
+fn ask_for(member: TestClient, id: Str) -> Reply { member.get("/me/next?object={id}") }
+
+fn answer(member: TestClient) -> Text { summary(member.get("/me/next")) }
+
+fn answer_for(member: TestClient, id: Str) -> Text {
+  advice = ask_for(member, id)
+  expect advice.json_at("target") == "null" or advice.text_at("target") == id
+  summary(advice)
+}
+
 // Each stop with its dimmed magnitude, and then the minutes left. With no target, it's the reason.
-fn answer(member: TestClient) -> Text {
-  advice = member.get("/me/next")
+fn summary(advice: Reply) -> Text {
   if advice.json_at("target") == "null" { return advice.text_at("reason") }
   stops = List.filled_by(advice.int_at("chain.size"), at => {
     "{advice.text_at("chain.{at}.id")} {advice.json_at("chain.{at}.dimmed_magnitude")}"
@@ -127,5 +139,132 @@ test "a miss only puts off what looks as faint as the missed object did" {
     place(olga, "m", "galaxy", 6.0, 90.0, altitude)
     expect report(ann, "m", "too_faint").json_at("dimmed_magnitude") == kept
     expect answer(ann) == expected
+  })
+}
+
+// Returns the organizer and a member, on a moonless night with those two galaxies.
+fn meet_under_two_galaxies() -> (TestClient, TestClient) {
+  (olga, ann) = meet_at(moonless)
+  place_two_galaxies(olga, 8.0)
+  (olga, ann)
+}
+
+// A hop is rounded up, so the least error in placing its ends can add 0.01.
+fn is_hop(advice: Reply, at: Int, degrees: F64) -> Bool {
+  [degrees, degrees + 0.01].any(hop => advice.json_at("chain.{at}.hop") == hop.to_fixed(2))
+}
+
+const way_to_g = "s 1.47, g 8.56 for 35"
+const way_to_h = "t 1.08, h 5.09 for 180"
+
+test "she gets the object that she names, however soon another vanishes" {
+  with_server(() => {
+    (_, ann) = meet_under_two_galaxies()
+    expect answer(ann) == way_to_g and answer_for(ann, "h") == way_to_h
+    usual = ann.get("/me/next")
+    expect ask_for(ann, "h").json_at("moon") == usual.json_at("moon")
+    expect ask_for(ann, "g").body == usual.body
+  })
+}
+
+test "she may name what she has found" {
+  with_server(() => {
+    (olga, ann) = meet_under_two_galaxies()
+    expect olga.put("/awards/both", `{"name":"Both","objects":["g","h"]}`).status() == 204
+    expect report(ann, "h", "found").status() == 201
+    expect answer_for(ann, "h") == way_to_h
+    expect ann.get("/me/log").int_at("items.size") == 1
+    expect ann.get("/awards").int_at("items.0.found") == 1
+  })
+}
+
+test "she may name a plain star that's on no award" {
+  with_server(() => {
+    (olga, ann) = meet_under_two_galaxies()
+    place(olga, "u", "star", 6.0, 180.0, 57.0)
+    expect answer_for(ann, "u") == "t 1.08, u 6.06 for 180"
+    expect is_hop(ask_for(ann, "u"), 1, 4.0)
+    expect answer_for(ann, "t") == "t 1.08 for 180"
+  })
+}
+
+test "naming a miss lifts its rest for that answer alone" {
+  with_server(() => {
+    (_, ann) = meet_under_two_galaxies()
+    expect report(ann, "g", "found").status() == 201
+    expect report(ann, "h", "too_faint").status() == 201
+    expect answer_for(ann, "h") == way_to_h
+    expect answer(ann) == "nothing_in_view"
+  })
+}
+
+test "she may name a resting star, but isn't sent by way of one" {
+  with_server(() => {
+    (_, ann) = meet_under_two_galaxies()
+    expect report(ann, "t", "too_faint").status() == 201
+    expect answer_for(ann, "t") == "t 1.08 for 180"
+    expect answer_for(ann, "h") == "no_star_chain"
+  })
+}
+
+test "what she names needs a chain, and gets the one with the fewest hops" {
+  with_server(() => {
+    (olga, ann) = meet_under_two_galaxies()
+    place(olga, "k", "galaxy", 5.0, 180.0, 44.0)
+    expect answer_for(ann, "k") == "no_star_chain"
+
+    place(olga, "v", "star", 6.0, 180.0, 48.5)
+    expect answer_for(ann, "k") == "t 1.08, v 6.10, k 5.13 for 180"
+    for at in 1..=2 { expect is_hop(ask_for(ann, "k"), at, 4.5) }
+
+    expect ann.put("/me/setup", binoculars.replace("6", "10")).status() == 200
+    expect answer_for(ann, "k") == "t 1.08, k 5.13 for 180"
+  })
+}
+
+test "what she names is refused by day, behind a rooftop or in someone else's cloud" {
+  with_server(() => {
+    (olga, ann) = meet_under_two_galaxies()
+    skyline = `[{"from":260,"to":290,"altitude":21}]`
+    expect olga.put("/sites/roof", open_sky.replace("[]", skyline)).status() == 200
+    expect answer_for(ann, "g") == "nothing_in_view" and answer_for(ann, "h") == way_to_h
+
+    expect olga.put("/me/setup", binoculars).status() == 200
+    expect report(olga, "t", "clouded_over").status() == 201
+    expect answer_for(ann, "h") == "nothing_in_view"
+
+    set_clock("2027-01-07T12:00:00Z")
+    expect answer_for(ann, "h") == "daylight"
+  })
+}
+
+fn refusal(reply: Reply) -> (Int, Text) { (reply.status(), reply.text_at("error")) }
+
+test "at any hour, naming takes a token, a well-formed id, a setup, a site and a known object" {
+  with_server(() => {
+    (olga, ann) = meet_under_two_galaxies()
+    set_clock(each("2027-01-07T00:01:00Z", "2027-01-07T12:00:00Z"))
+    bo = sign_up("bo")
+    expect ask_for(anonymous(), "h").status() == 401
+    for id in ["", "M%2031", "H", "%FF", "h".repeat(41)] {
+      expect ask_for(ann, id).status() == 400
+      expect refusal(ask_for(bo, id)) == refusal(report(bo, id, "found"))
+    }
+
+    for id in ["zz", "null"] { expect refusal(ask_for(ann, id)) == (400, "unknown_object") }
+    for id in ["h", "zz"] { expect refusal(ask_for(bo, id)) == (409, "no_setup") }
+    expect olga.delete("/sites/roof").status() == 204
+    for id in ["h", "zz"] { expect refusal(ask_for(ann, id)) == (409, "site_removed") }
+  })
+}
+
+test "she may name what's likely too faint, and a removed object's miss puts off nothing" {
+  with_server(() => {
+    (olga, ann) = meet_under_two_galaxies()
+    place(olga, "m", "galaxy", 6.0, 90.0, 60.0)
+    expect report(ann, "m", "too_faint").status() == 201
+    expect answer(ann) == way_to_h and answer_for(ann, "g") == way_to_g
+    expect olga.delete("/catalog/m").status() == 204
+    expect answer(ann) == way_to_g
   })
 }
