@@ -396,6 +396,7 @@ fn set_up_customer(name: Str) -> Customer {
   olga = open_club()
   (member, spare) = (observer(name), log_in(name))
   _ = member.get("/me/next")
+  _ = member.get("/me/next?object=m42")
   _ = report(member, "m42", "too_faint")
   _ = report(member, "alnilam", "clouded_over")
   _ = olga.put("/awards/orion", orion_award)

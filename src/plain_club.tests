@@ -18,6 +18,7 @@ pub type Action =
   | report(Person, Sight, Outcome)
   | take_back_oldest(Person)
   | go_to(Person, Place)
+  | ask_for(Person, Sight)
   | wait
   | crash
 
@@ -71,6 +72,8 @@ pub fn PlainClub.act(edit self, action: Action) {
       expect member.client.put("/me/setup", binoculars.replace("roof", place.name)).status() == 200
       member.place = place
     }
+    // The plain club keeps no trace of this, so the server's later replies mustn't show one.
+    :ask_for(person, sight) => @check_advice(@members[Int(person)], sight.name)
     :wait => move_clock(17m)
     :crash => {
       kill()
@@ -81,36 +84,44 @@ pub fn PlainClub.act(edit self, action: Action) {
 
 pub fn PlainClub.check_replies(self) {
   for member in @members {
-    log = member.log.map(((_, entry)) => entry)
     listed = member.client.get("/me/log")
-    expect listed.int_at("items.size") == log.size
+    expect listed.int_at("items.size") == member.log.size
     for at, (id, _) in member.log.reversed() { expect listed.text_at("items.{at}.id") == id }
 
-    finds =
-      award_objects.count(id => log.any(entry => entry.object == id and entry.outcome is :found))
     standings = member.client.get("/awards")
-    expect standings.int_at("items.0.found") == finds
-    expect standings.json_at("items.0.earned") == "{finds >= 2}"
-
-    advice = member.client.get("/me/next")
-    situation = Situation {
-      now: Clock.now(),
-      catalog: all_objects(),
-      site: site_at(member.place),
-      patches: @patches.filter(((place, _)) => place == member.place).map(((_, patch)) => patch),
-      setup: Setup { site: member.place.name, field_of_view: 6, limiting_magnitude: 9.0 },
-      log,
-      for_awards: if finds < 2 { Set.of(award_objects) } else { Set() },
-    }
-
-    offer = picker.pick(situation) catch reason {
-      expect advice.text_at("reason") == reason.name
-      continue
-    }
-
-    expect advice.text_at("target") == offer.target().id
-    expect advice.int_at("chain.size") == offer.chain.size
+    expect standings.int_at("items.0.found") == member.finds()
+    expect standings.json_at("items.0.earned") == "{member.finds() >= 2}"
+    @check_advice(member, none)
   }
+}
+
+fn PlainClub.check_advice(self, member: Member, named: Text?) {
+  advice = member.client.get(named.map(id => "/me/next?object={id}") else "/me/next")
+  situation = Situation {
+    now: Clock.now(),
+    catalog: all_objects(),
+    site: site_at(member.place),
+    patches: @patches.filter(((place, _)) => place == member.place).map(((_, patch)) => patch),
+    setup: Setup { site: member.place.name, field_of_view: 6, limiting_magnitude: 9.0 },
+    log: member.log.map(((_, entry)) => entry),
+    for_awards: if member.finds() < 2 { Set.of(award_objects) } else { Set() },
+    named,
+  }
+
+  offer = picker.pick(situation) catch reason {
+    expect advice.text_at("reason") == reason.name
+    return
+  }
+
+  expect advice.text_at("target") == offer.target().id
+  expect advice.int_at("chain.size") == offer.chain.size
+}
+
+// Her progress toward the award.
+fn Member.finds(self) -> Int {
+  award_objects.count(
+    id => @log.any(((_, entry)) => entry.object == id and entry.outcome is :found)
+  )
 }
 
 fn site_at(place: Place) -> Site {

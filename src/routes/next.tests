@@ -1,6 +1,7 @@
 // Scenes of what a member can really see, through haze, twilight and moonlight, and of naming an
 // object.
-import server/scenarios { anonymous, Reply, TestClient }
+import tasks
+import server/scenarios { anonymous, Reply, stored_rows, TestClient }
 import /src/club {
   binoculars, full_moon, meet_at, moonless, open_sky, place, report, set_clock, set_haze, sign_up,
 }
@@ -251,6 +252,7 @@ test "at any hour, naming takes a token, a well-formed id, a setup, a site and a
       expect refusal(ask_for(bo, id)) == refusal(report(bo, id, "found"))
     }
 
+    expect ann.get("/me/next?object=g&object=h").status() == 400
     for id in ["zz", "null"] { expect refusal(ask_for(ann, id)) == (400, "unknown_object") }
     for id in ["h", "zz"] { expect refusal(ask_for(bo, id)) == (409, "no_setup") }
     expect olga.delete("/sites/roof").status() == 204
@@ -266,5 +268,27 @@ test "she may name what's likely too faint, and a removed object's miss puts off
     expect answer(ann) == way_to_h and answer_for(ann, "g") == way_to_g
     expect olga.delete("/catalog/m").status() == 204
     expect answer(ann) == way_to_g
+  })
+}
+
+test "however many objects she names at once, each gets its own answer and nothing changes" {
+  with_server(() => {
+    (olga, ann) = meet_under_two_galaxies()
+    expect olga.put("/awards/both", `{"name":"Both","objects":["g","h"]}`).status() == 204
+    expect report(ann, "g", "found").status() == 201
+    expect report(ann, "h", "too_faint").status() == 201
+    (paths, tables) = (["/me/log", "/awards/both", "/me/next"], ["log", "setups", "patches"])
+    set_clock("2027-01-07T00:00:01Z")
+    (replies, rows) = (paths.map(path => ann.get(path).body), tables.map(it => stored_rows(it)))
+
+    ids = ["g", "h", "t", "h"]
+    answers = simulate(only: [], () => tasks.map_index(ids.size + 1, i => {
+      if ids.get(i) is some(id) { answer_for(ann, id) } else { answer(ann) }
+    }))
+
+    expect answers == [way_to_g, way_to_h, "t 1.08 for 180", way_to_h, "nothing_in_view"]
+    set_clock("2027-01-07T00:00:01Z")  // The Moon has moved on meanwhile.
+    expect paths.map(path => ann.get(path).body) == replies
+    expect tables.map(it => stored_rows(it)) == rows
   })
 }
