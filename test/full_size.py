@@ -86,12 +86,14 @@ def check_dimming(stop, moon):
     assert abs(stop["dimmed_magnitude"] - expected) < 0.04, (stop, moon, expected)
 
 
-def check_offer(member, field, catalog, site):
+def check_offer(member, field, catalog, site, named=None):
     setup = {"site": "roof", "field_of_view": field, "limiting_magnitude": 12}
     call(member, "PUT", "/me/setup", setup)
     patches = call(member, "GET", "/sites/roof/clouds")["patches"]
     asked = time.time()
-    advice = timed(f"next, in a field of {field}°", member, "GET", "/me/next")
+    label, query = ("named", f"?object={named}") if named else ("next", "")
+    advice = timed(f"{label}, in a field of {field}°", member, "GET", f"/me/next{query}")
+    assert not named or advice["target"] == named or advice["reason"] == "no_star_chain", advice
     chain = advice["chain"]
     drift = (time.time() - asked) / 240
     for stop in chain:
@@ -105,6 +107,15 @@ def check_offer(member, field, catalog, site):
     places = [(catalog[stop["id"]]["ra"], catalog[stop["id"]]["dec"]) for stop in chain]
     assert all(distance(a, b) <= field for a, b in zip(places, places[1:])), chain
     return chain
+
+
+def highest_clear(ids, member, catalog, site):
+    """Of those that no Moon could wash out, the highest that's well away from the one cloud."""
+    ids = [id for id in ids if catalog[id]["magnitude"] < 8]
+    patch = call(member, "GET", "/sites/roof/clouds")["patches"][0]
+    cloud = patch["azimuth"], patch["altitude"]
+    places = {id: position(catalog[id], site["longitude"], time.time()) for id in ids}
+    return max((id for id in ids if distance(places[id], cloud) > 30), key=lambda id: places[id][1])
 
 
 def report_many(member, objects, outcome):
@@ -161,6 +172,15 @@ def main():
         for field in [1, 2, 5, 180]:
             assert check_offer(ann, field, catalog, site)
         check_offer(ann, 0.01, catalog, site)
+
+        # She names a galaxy that she has found, one that's resting, and a plain star.
+        for among in [ids[1:1_000:2], ids[40_001:41_000:2], ids[20_002:20_400:2]]:
+            named = highest_clear(among, ann, catalog, site)
+            for field in [5, 180]:
+                assert check_offer(ann, field, catalog, site, named)[-1]["id"] == named
+            check_offer(ann, 1, catalog, site, named)
+            assert not check_offer(ann, 0.01, catalog, site, named)
+
         with ThreadPoolExecutor(16) as pool:
             list(pool.map(lambda _: call(ann, "GET", "/me/next"), range(16)))
 
