@@ -23,7 +23,7 @@ None.
 ## Other rules
 - Unless she names one, a target is anything in the catalog that she hasn't found, at any site. A plain `star` is one only while it's on an award that she hasn't earned.
 - An object that she names is the only target, even if she has found it, it's a plain star on no award, or it's likely too faint. It has to be in view and have a chain, like any other. If it can't be offered, the reason is the first that fits it of `daylight`, `nothing_in_view` and `no_star_chain`.
-- When she names an object, an empty or malformed id gets 400 first. Then no setup or a removed site gets 409, and then an id that isn't in the catalog gets 400 with `unknown_object`, even by day.
+- When she names an object, an empty or malformed id, or more than one, gets 400 first. Then no setup or a removed site gets 409, and then an id that isn't in the catalog gets 400 with `unknown_object`, even by day.
 - An object's dimmed magnitude is its catalog magnitude plus haze, twilight and moonlight, rounded to 0.01. At or below altitude 0 it has none. README.md has the formulas.
 - Those formulas take the altitudes of the object, the Sun and the Moon rounded to 0.01°, and `lit` before it's rounded. `lit` is as seen from the Earth's center, as in an almanac.
 - A target has to have a chain, and it and each star on the way have to stay above the skyline for the whole of the next 5 minutes. Their dimmed magnitudes have to be within her limit both now and in 5 minutes, and equal is within. Otherwise the next best is offered, or nothing if she named it.
@@ -50,7 +50,7 @@ None.
 - Two ids are two objects, even at the same coordinates.
 - Anyone who can reach the service may join, and is trusted. Her reports aren't checked against the sky, and the organizer can't clear a patch or remove her.
 - The organizer can't read members' logs or progress. A member shows her own progress to claim an award.
-- A pick may be slow on the crowded catalog that README.md describes.
+- A pick may be slow, or time out, on the crowded catalogs that README.md describes.
 - Removing an object or a site keeps the log entries that name it. A member whose site is removed gets 409 until she chooses another.
 - The limits are 50,000 objects (5,000 in a request), 360 rooftops at a site, 100 awards of 5,000 objects each, and 20,000 entries in a log. A write that would pass one is refused whole.
 - A member may send 200 reports of cloud in any 30 minutes, counting retries, and then gets 429. A restart clears the count.

@@ -63,6 +63,28 @@ When there's no target, `target` is null, and `reason` is `daylight`, `nothing_i
 Every answer has `moon`, whether it's up or not: its `altitude` and `azimuth` from her site, without
 refraction, and the fraction of its disk that's `lit`.
 
+## Naming an object
+
+For an old favorite, or a second try at a miss, give its id:
+
+    curl '127.0.0.1:8080/me/next?object=m31' -H "$ann"
+
+It's the usual answer, with that object as its `target` and a chain to it with the fewest hops.
+
+- You may name anything in the catalog, even if you've found it, it's a plain star on no award, or
+  it's likely too faint. Your choice takes the place of the order, however soon another target
+  vanishes.
+- If it's resting after a miss, that's lifted for this answer alone. Other resting stars still aren't
+  hopped by.
+- A named star at which a chain may start is the whole chain.
+- If you can't be offered it, `target` is null, and `reason` is about that object: `daylight`,
+  `nothing_in_view` if it's hidden, clouded or past your limit, or `no_star_chain` if a chain is all
+  that it lacks.
+- An id that isn't in the catalog gets 400 with `unknown_object`, at any hour. An empty or malformed
+  one gets 400 too.
+
+Naming an object changes nothing in your log, your progress or your later answers.
+
 ## Haze, twilight and the Moon
 
 An object's **dimmed magnitude**, at a site and a moment, is its catalog magnitude plus these three,
@@ -94,7 +116,7 @@ object had none, and in reports that an older release saved.
 A miss low in the haze says little about what's overhead. A target is likely too faint, and goes
 last, just when its dimmed magnitude now is no brighter than the one kept in a `too_faint` report of
 yours, at this site, in the last 12 hours, for an object of the same kind. A report with null puts
-off no other object. Either way, the missed object itself rests for 12 hours.
+off no other object. Either way, the missed object itself rests for 12 hours, unless you name it.
 
 ## The API
 
@@ -103,7 +125,7 @@ off no other object. Either way, the missed object itself rests for 12 hours.
 | `POST /join`, `POST /login` | anyone | `name`, `password`. The reply has a `token` |
 | `POST /logout`, `DELETE /me` | member | Leaving deletes her setup and log, and always takes her `password`. A wrong or missing one gets 403 |
 | `PUT /me/setup`, `GET /me/setup` | member | `site`, `field_of_view` (its width), `limiting_magnitude` |
-| `GET /me/next` | member | Her next target, and the chain of stars that ends at it |
+| `GET /me/next` | member | Her next target, and the chain of stars that ends at it. With `?object=ID`, the target is that object |
 | `POST /me/log` | member | `object`, and `outcome`: `found`, `too_faint` or `clouded_over` |
 | `GET /me/log`, `DELETE /me/log/:id` | member | Her log, newest first, and taking a report back |
 | `GET /awards`, `GET /awards/:id` | member | Her progress, and one award's checklist |
@@ -134,8 +156,10 @@ given:
   trillionth of a degree.
 - It's light when the Sun is less than 6° below the horizon. The answer is always `daylight` then,
   and otherwise only if it gets light within 5 minutes.
-- The target isn't one that she has found. Nothing in the chain was too faint for her at that site in
-  the last 12 hours.
+- If she names an object, the target and the chain's last stop are never a different one. If she
+  doesn't, the target isn't one that she has found.
+- Nothing in the chain was too faint for her at that site in the last 12 hours, except an object
+  that she names.
 - Nothing in the chain looks fainter than her limit, now or in 5 minutes, and each stop shows its
   dimmed magnitude now.
 - `minutes_left` is a multiple of 5, from 5 to 180. Unless it's 180, it gets light or the target is
@@ -156,6 +180,10 @@ given:
   fact that's only tested: along each axis, the ends of a hop that fits are less than one field
   apart.
 - Unless it's `daylight`, the answer is `nothing_in_view` just when no target is in view.
+- In those last two, an object that she names is the only target, whatever her log and the awards
+  say of it.
+- She's refused just when she has no setup, her site has been removed, or the id that she names isn't
+  in the catalog.
 
 **Proved** of the awards:
 - Her progress is the number of the award's objects that her log has a find of, and it's `earned`
@@ -179,6 +207,8 @@ those. The cloudy patches do, since they're shared.
 The proofs take the store and sign-in on trust, and say nothing of a request that panics or runs out
 of time. Those about replies stop at the value that a handler turns into JSON.
 
+**Checked by the compiler:** `/me/next` saves nothing, whether she names an object or not.
+
 **Checked on every change:** a report keeps its object's dimmed magnitude on arrival, a report's
 patch is centered on its object, an object stays in the catalog while an award lists it, an
 organizer's change leaves the club with one, and the limits on what's stored hold.
@@ -194,10 +224,13 @@ organizer's change leaves the club with one, and the limits on what's stored hol
 - That an object keeps close to the direct way between two positions, so that no mast is missed.
   Objects are watched second by second, at any site, past rooftops of any width. So is the Sun,
   around any dawn or dusk, and through polar dawns that last a minute.
-- That the chain has the fewest hops. Whole picks are also compared with a plain picker that has its
-  own astronomy, at any site and under rooftops, masts, clouds, haze and the Moon.
+- That the chain has the fewest hops, so that a named star at which one may start is the whole of it.
+  Whole picks, named or not, are also compared with a plain picker that has its own astronomy, at any
+  site and under rooftops, masts, clouds, haze and the Moon.
+- That naming an object leaves her later answers as they were, and which status and code a refusal
+  has.
 - That a valid request is accepted, that what's stored is what was sent, and that each handler passes
-  on the real caller and the time.
+  on the real caller, the time and the id that she names.
 - The limit on a member's reports of cloud, and that nobody else's reports get hers refused.
 - That no other reply, such as a page of her log, gives away what someone else has reported, and
   that a patch doesn't say who reported it. How long a reply takes isn't tested for leaks.
@@ -206,4 +239,5 @@ organizer's change leaves the club with one, and the limits on what's stored hol
   setup and log.
 - Speed. With a full catalog that's spread over the sky, a full log and 2,200 patches, a pick takes
   about half a second. A crowded catalog is far slower: with 25,000 galaxies just out of reach of
-  25,000 stars, it took 18 seconds.
+  25,000 stars, it took 18 seconds. With a target among 25,000 faint stars that are just out of reach
+  of 25,000 others, named or not, it got 504 after 30 seconds.

@@ -10,6 +10,8 @@
 //   given two facts about the sky that are only tested. track.stet and dawn.stet state them.
 // - She's sent to or by way of something that looks fainter than her limit, or her target fades at
 //   a fifth minute of those that she's told. They rule those out, given dimming.stet's formulas.
+// - She names an object and is offered another. The claims on `next.advice_for` rule that out.
+// - Naming an object changes what's stored. The compiler checks that a `read` route saves nothing.
 // - A report of cloud leaves no patch, or leaves it in the wrong place. `State.rules` refuses that.
 // - A report keeps the wrong dimmed magnitude, or that's altered later. `State.rules` refuses that.
 // - A report is refused because others have used up a limit. Each limit on reports is for one
