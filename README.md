@@ -146,51 +146,59 @@ NOTES.md has the order in which targets are picked, the limits and the other rul
 
 ## What's proved, and what's tested
 
-**Proved** of every answer to `/me/next`, from the stored catalog, her site, its clouds, her setup
-and her log. These take the altitudes, azimuths and dimmed magnitudes that the program works out as
-given:
-- Each stop is the catalog's object of that id. It's above the horizon and every rooftop, and more
-  than 15° from the center of every current cloudy patch at her site.
+**Proved** of every pick that `/me/next` makes, given the catalog, her site, its clouds, her setup and
+her log. The proofs take the program's altitudes, azimuths and dimmed magnitudes as right, both now
+and later in the night. Working those out is only tested.
+
+Where she's sent:
+- Each stop of the chain is the catalog's object of that id. It's above the skyline, now and for the
+  next 5 minutes.
+- Each stop is now more than 15° from the center of every current cloudy patch at her site. It may
+  move into one afterward.
+- Each stop is within her limit, now and in 5 minutes, and shows its dimmed magnitude now.
+- No stop was too faint for her at that site in the last 12 hours, except an object that she names.
 - The chain starts at a naked-eye star whose dimmed magnitude is at most `naked_eye_magnitude` + 1.
-  Each stop before the target is a star, and no hop is longer than her field of view is wide, to a
-  trillionth of a degree.
-- It's light when the Sun is less than 6° below the horizon. The answer is always `daylight` then,
-  and otherwise only if it gets light within 5 minutes.
-- If she names an object, the target and the chain's last stop are never a different one. If she
+  Each stop before the target is a star, and no hop is longer than her field of view is wide.
+- If she names an object, she's never offered a different one, and the chain ends at it. If she
   doesn't, the target isn't one that she has found.
-- Nothing in the chain was too faint for her at that site in the last 12 hours, except an object
-  that she names.
-- Nothing in the chain looks fainter than her limit, now or in 5 minutes, and each stop shows its
-  dimmed magnitude now.
-- `minutes_left` is a multiple of 5, from 5 to 180. Unless it's 180, it gets light or the target is
-  behind the skyline at some moment before 5 more have passed, or it's past her limit when they have.
-- The target is within her limit at every fifth minute of those.
-- In each 5 of those minutes, it's dark at every second, or the Sun is more than 6° down at both
-  ends. That it can't get light between two such ends is only tested.
-- The target is above the skyline at every fifth minute of those. At any millisecond in between, and
-  for each rooftop, it's either clear of that rooftop, or on its way between two positions that are
-  at most 5 minutes apart and have no part of it between them as high as the lower one. The same
-  goes for each star of the chain, for 5 minutes. That this keeps it from getting more than 0.02°
-  behind a rooftop or the horizon is only tested.
-- Nothing is passed over for lack of time unless it's behind the skyline within 5 minutes, or for
-  being faint unless it's past her limit now or in 5 minutes, or is resting after a miss.
-- Unless it's `daylight`, she's offered a target whenever a chain leads to one, and no target that
-  she could reach comes before it in NOTES.md's order. So she's never kept on something that can
-  wait while another has under an hour left, unless that one is likely too faint. These rest on one
-  fact that's only tested: along each axis, the ends of a hop that fits are less than one field
-  apart.
-- Unless it's `daylight`, the answer is `nothing_in_view` just when no target is in view.
-- In those last two, an object that she names is the only target, whatever her log and the awards
-  say of it.
-- She's refused just when she has no setup, her site has been removed, or the id that she names isn't
-  in the catalog.
+
+How long she has:
+- `minutes_left` is a multiple of 5, from 5 to 180.
+- For that long, the sky stays dark and the target stays above the skyline. It's within her limit at
+  every fifth minute.
+- Unless it's 180, she doesn't have 5 minutes more. By then it has got light or the target has gone
+  behind the skyline, or at that moment it's past her limit.
+
+What she's offered:
+- The answer is always `daylight` while it's light, which is when the Sun is less than 6° below the
+  horizon. Otherwise it's `daylight` only if it gets light within 5 minutes.
+- At any other time, she's offered a target whenever a chain leads to one. If she names an object,
+  that's the only target, whatever her log and the awards say of it.
+- No target that she could reach comes before the one that she's offered, in NOTES.md's order. So
+  she's never kept on something that can wait while one that she could reach has under an hour left,
+  unless that one is likely too faint. That hour is the target's own, and its guide stars may set
+  sooner.
+- When it isn't `daylight`, the answer is `nothing_in_view` just when no target is in view. An object
+  is out of view only if it's behind the skyline at some moment in the next 5 minutes, is in a cloudy
+  patch, is past her limit now or in 5 minutes, or is resting after a miss and isn't named.
+- A well-formed request from a signed-in member is refused just when she has no setup, her site has
+  been removed, or the id that she names isn't in the catalog.
+
+Some of those rest on three facts about the sky, which are only tested:
+- An object keeps close to the direct way between two positions that are 5 minutes apart. Staying
+  above the skyline is proved outright at every fifth minute, and needs this in between, where an
+  object may get up to 0.02° behind it.
+- If the Sun is more than 6° down at both ends of 5 minutes, it doesn't get light in between. Staying
+  dark is proved outright at every fifth minute, and needs this in between.
+- The search looks far enough around each star to find all that are one hop away. That no chain is
+  overlooked, and so no better target, needs this.
 
 **Proved** of the awards:
 - Her progress is the number of the award's objects that her log has a find of, and it's `earned`
   just when that reaches `needed`. A checklist sorts the objects by the same log.
 - A report adds one if it's her first find of an object on the list, and otherwise nothing. Seeing
   one object again and again never earns an award that needs two, and a later report never undoes
-  an award.
+  an award. Objects are told apart by id, so one that's listed under two ids counts twice.
 
 **Proved** of every route that saves:
 - Only the organizer changes the catalog, the sites and the awards, and an award is saved only with
@@ -205,7 +213,7 @@ members' setups and logs make no difference to her next target or her awards, or
 those. The cloudy patches do, since they're shared.
 
 The proofs take the store and sign-in on trust, and say nothing of a request that panics or runs out
-of time. Those about replies stop at the value that a handler turns into JSON.
+of time. They cover what goes into a reply, and not how it's written as JSON.
 
 **Checked by the compiler:** `/me/next` saves nothing, whether she names an object or not.
 
@@ -229,8 +237,9 @@ organizer's change leaves the club with one, and the limits on what's stored hol
   site and under rooftops, masts, clouds, haze and the Moon.
 - That naming an object leaves her later answers as they were, and which status and code a refusal
   has.
-- That a valid request is accepted, that what's stored is what was sent, and that each handler passes
-  on the real caller, the time and the id that she names.
+- That a valid request is accepted, and that what's stored and read back is what was sent.
+- That each route passes on the real caller, the time and the id that she names, and that `/me/next`
+  hands the picker all that it has read, such as her log and her field of view.
 - The limit on a member's reports of cloud, and that nobody else's reports get hers refused.
 - That no other reply, such as a page of her log, gives away what someone else has reported, and
   that a patch doesn't say who reported it. How long a reply takes isn't tested for leaks.
