@@ -54,3 +54,67 @@ which may be another object, and `/catalog?from=zz` gets the first page.
   linked folder works.
 - 50,000 objects spread over the sky, with fields from 1° to 180°, and with and without naked-eye
   stars. The slowest pick took 1.4 seconds.
+
+## 2027-01-07, of 3a18b4d
+
+**No bug found.** This one looked where the review above didn't.
+
+### For the owner to decide
+These add to the nine above, and assume the same site and member. I saw them all.
+
+10. **With a large catalog, she's nearly always sent to something that has 5 minutes left.** I made up
+    a sky of 6,146 stars and 2,000 clusters, nebulae and galaxies, with rooftops 10° to 34° high and
+    a limit of 10. She found one target every 10 minutes for 6 hours, which I played by moving the
+    site east. Of 36 offers, 35 had 5 minutes and one had 10. Some took 10 or 11 hops, and none was
+    above 36°. She can't ask for more time, except by naming an object.
+11. **An id that's used again inherits the old one's past.** She finds cluster x1. The organizer
+    removes it, adds a nebula elsewhere as x1, and makes an award of that. She has earned it at once,
+    and isn't offered the nebula. Likewise, if her site is removed and its id is given to a place 5°
+    further north, her 409 ends without her choosing it, and the old site's cloud hides the new one's
+    sky.
+12. **A miss in twilight costs her the object for the night.** At 17:25 UTC on 2027-01-07, at
+    longitude 0, she's offered a galaxy of magnitude 6.5 at (90, 40), dimmed to 8.48, and reports it
+    too faint. At 19:00 and 23:00 it's almost 2 magnitudes brighter, but she's told `nothing_in_view`
+    unless she names it.
+13. **Nobody can change a password.** There's no route for it, and restarting with a new
+    `ORGANIZER_PASSWORD` leaves the old one working, without a warning. An organizer whose password
+    has leaked stays one until that account leaves. A member who forgets hers can't get back to her
+    log.
+14. **One person with many accounts can fill the memory, and then others' reports are refused.** That
+    goes against the aim of rule 8 in NOTES.md. With `STET_MEMORY=64M`, 25 accounts sent 487,036
+    reports in 140 seconds. Another member, with one entry in her log, then got 507 for each report,
+    even after deleting that entry, and 503 for logging in. At 256M, 1.8 million reports got a new
+    member 503, and reports still worked. I don't count it as a bug, since it's the server library's
+    limit, I had lowered it, and members are trusted.
+15. **A report made while the server's clock is fast outlasts its time once that's put right.** With
+    the clock 10 days fast, she reports one galaxy clouded over and another too faint. After it's
+    corrected, neither is offered that night, the next, or 5 days later. She can delete the miss, but
+    nobody can clear the patch.
+16. **An award can be earned with something that never rises.** She reports the Small Magellanic
+    Cloud found, at latitude 40, and earns an award for it. Only her private log shows that it had no
+    dimmed magnitude.
+17. **Two sites at one place don't share their clouds.** With a roof and a lawn at the same
+    coordinates, a member on the lawn reports a galaxy clouded over, and one on the roof is then sent
+    to it.
+18. **A cluster that's plain to the naked eye still needs a guide star.** Naming one of magnitude 1.6
+    at (260, 45), with no star near it in the catalog, gets `no_star_chain`.
+
+### What I tried
+- A real upgrade. The build of fd935b3, from before the first review, saved 50,000 objects, 360
+  rooftops, an award and 3,006 reports. Today's build read them all back the same, and its sessions,
+  a password and an idempotency key still worked.
+- The ticket's "as it is today, and as fast", against the build of 0e4c20d on that data. The stars
+  were crowded along the Milky Way, and the galaxies in Virgo. All 48 pairs of picks, with fields from
+  0.25° to 60°, had the same target, minutes and chain, and both builds took 0.04 to 0.15 seconds.
+  When 150 members asked at once, all were answered in 6 seconds.
+- A limit that's equal to a dimmed magnitude, at every hundredth from −2 to 15.99. A hop that's equal
+  to the field, and one just over, for 1,162 fields. Objects at the pole, at the zenith and at `ra`
+  360.
+- Odd JSON: exponents, NaN, null, too many decimals, repeated or unknown fields, and half a
+  surrogate pair. Also a catalog upload that's cut short.
+- Names that resemble the organizer's, asking for a role on joining, logging out, wrong passwords,
+  and adding an organizer under a taken name, an email address or a short password.
+- Races: saving an award while its object is removed and reported, picks while the catalog is
+  replaced, 130 awards sent 16 at a time, and paging through a log while it changes.
+- On the simulated clock, in tests that I didn't commit: a power failure just after leaving, a clock
+  that's set back, and dates from 1970 to 2100.
