@@ -1,5 +1,5 @@
-// Scenes of what a member can really see, through haze, twilight and moonlight, and of naming an
-// object.
+// Scenes of what a member can really see, through haze, twilight and moonlight, of naming an
+// object, and of the time that she needs.
 import tasks
 import server/scenarios { anonymous, Reply, stored_rows, TestClient }
 import /src/club {
@@ -290,5 +290,57 @@ test "however many objects she names at once, each gets its own answer and nothi
     set_clock("2027-01-07T00:00:01Z")  // The Moon has moved on meanwhile.
     expect paths.map(path => ann.get(path).body) == replies
     expect tables.map(it => stored_rows(it)) == rows
+  })
+}
+
+// Returns the organizer and a member, on a moonless night with star t and galaxy h in the south.
+fn meet_under_one_galaxy() -> (TestClient, TestClient) {
+  (olga, ann) = meet_at(moonless)
+  place(olga, "t", "star", 1.0, 180.0, 53.0)
+  place(olga, "h", "galaxy", 5.0, 180.0, 50.0)
+  (olga, ann)
+}
+
+// The target and its minutes.
+fn offer(member: TestClient) -> (Text, Int) {
+  advice = member.get("/me/next")
+  (advice.text_at("target"), advice.int_at("minutes_left"))
+}
+
+fn need(member: TestClient, minutes: Str) -> Reply {
+  setup = `{"site":"roof","field_of_view":5,"limiting_magnitude":9,"minutes_needed":N}`
+  member.put("/me/setup", setup.replace("N", minutes))
+}
+
+// Galaxies a, b and c are going down behind a rooftop, and star s leads to each of them.
+fn place_three_setting_galaxies(olga: TestClient) {
+  skyline = `[{"from":240,"to":330,"altitude":20}]`
+  expect olga.put("/sites/roof", open_sky.replace("[]", skyline)).status() == 200
+  place(olga, "s", "star", 1.0, 270.0, 25.5)
+  for (id, altitude) in [("a", 21.5), ("b", 24.3), ("c", 28.2)] {
+    place(olga, id, "galaxy", 5.0, 270.0, altitude)
+  }
+}
+
+test "she's offered the first to vanish of those that have the time that she needs" {
+  with_server(() => {
+    (olga, ann) = meet_under_one_galaxy()
+    place_three_setting_galaxies(olga)
+    expect offer(ann) == ("a", 5)
+    for (needed, target, minutes) in [("20", "b", 20), ("25", "c", 40), ("45", "h", 180)] {
+      expect need(ann, needed).status() == 200
+      expect offer(ann) == (target, minutes)
+    }
+  })
+}
+
+test "if nothing has the time that she needs she gets the most, and she may name what has less" {
+  with_server(() => {
+    (olga, ann) = meet_under_one_galaxy()
+    place_three_setting_galaxies(olga)
+    expect need(ann, "60").status() == 200
+    expect answer_for(ann, "a") == "s 1.40, a 5.52 for 5"
+    expect report(ann, "h", "found").status() == 201
+    expect offer(ann) == ("c", 40)
   })
 }
