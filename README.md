@@ -124,7 +124,7 @@ off no other object. Either way, the missed object itself rests for 12 hours, un
 |-|-|-|
 | `POST /join`, `POST /login` | anyone | `name`, `password`. The reply has a `token` |
 | `POST /logout`, `DELETE /me` | member | Leaving deletes her setup and log, and always takes her `password`. A wrong or missing one gets 403 |
-| `PUT /me/setup`, `GET /me/setup` | member | `site`, `field_of_view` (its width), `limiting_magnitude` |
+| `PUT /me/setup`, `GET /me/setup` | member | `site`, `field_of_view` (its width), `limiting_magnitude`, and `minutes_needed` (a multiple of 5 from 5 to 60, and 5 if left out) |
 | `GET /me/next` | member | Her next target, and the chain of stars that ends at it. With `?object=ID`, the target is that object |
 | `POST /me/log` | member | `object`, and `outcome`: `found`, `too_faint` or `clouded_over` |
 | `GET /me/log`, `DELETE /me/log/:id` | member | Her log, newest first, and taking a report back |

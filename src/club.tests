@@ -60,6 +60,11 @@ pub fn observer(name: Str) -> TestClient {
   member
 }
 
+pub fn need(member: TestClient, minutes: Str) -> Reply {
+  setup = `{"site":"roof","field_of_view":5,"limiting_magnitude":9,"minutes_needed":N}`
+  member.put("/me/setup", setup.replace("N", minutes))
+}
+
 pub fn report(member: TestClient, object: Str, outcome: Str) -> Reply {
   member.post("/me/log", json.object().put("object", object).put("outcome", outcome).finish())
 }

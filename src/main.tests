@@ -7,7 +7,7 @@ import server/scenarios {
 }
 import server/two_worlds
 import ./club {
-  binoculars, club_settings, gemini_catalog, honolulu, leave, log_in, observer, open_club,
+  binoculars, club_settings, gemini_catalog, honolulu, leave, log_in, need, observer, open_club,
   organizer, orion_award, report, set_haze, sign_up, winter_catalog,
 }
 import ./plain_club { Action, PlainClub }
@@ -100,6 +100,23 @@ test "a member saves her site and field of view" {
   })
 }
 
+test "the minutes that she needs are a multiple of 5 from 5 to 60, and 5 if they're left out" {
+  with_server(() => {
+    (_, ann) = (open_club(), observer("ann"))
+    expect ann.get("/me/setup").int_at("minutes_needed") == 5
+    for minutes in 5..=60 by 5 {
+      expect need(ann, "{minutes}").int_at("minutes_needed") == minutes
+    }
+
+    for minutes in ["0", "7", "65", "-5", "4", "61", "7.5", "1e99", "null", "true", `"20"`] {
+      expect need(ann, minutes).status() == 400
+    }
+
+    expect ann.get("/me/setup").int_at("minutes_needed") == 60
+    expect ann.put("/me/setup", binoculars).int_at("minutes_needed") == 5
+  })
+}
+
 // The proofs begin at what's stored, so that has to be what was sent.
 test "an object, a site and a setup are saved as they're sent, and replace the old ones" {
   with_server(() => {
@@ -111,7 +128,7 @@ test "an object, a site and a setup are saved as they're sent, and replace the o
       + `"haze":0.125,`
       + `"skyline":[{"from":350.25,"to":10.50,"altitude":40.75},{"from":0.00,"to":360.00,"altitude":5.00}]`
     expect olga.put("/sites/roof", "\{{site}}").status() == 200
-    setup = `{"site":"roof","field_of_view":1.25,"limiting_magnitude":11.5}`
+    setup = `{"site":"roof","field_of_view":1.25,"limiting_magnitude":11.5,"minutes_needed":35}`
     expect ann.put("/me/setup", setup).status() == 200
 
     kill()

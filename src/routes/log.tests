@@ -37,7 +37,7 @@ test "data that was saved before there was haze still opens, and nothing in it i
         + `"naked_eye_magnitude":2.5,"haze":0.3,`
         + `"skyline":[{"from":240.00,"to":300.00,"altitude":15.00}]}]`
     expect ann.get("/me/setup").body
-      == `{"site":"roof","field_of_view":5.00,"limiting_magnitude":9}`
+      == `{"site":"roof","field_of_view":5.00,"limiting_magnitude":9,"minutes_needed":5}`
     expect ann.get("/awards/orion").json_at("found") == `["alnilam"]`
     expect ann.get("/catalog").int_at("items.size") == 2
 

@@ -3,7 +3,8 @@
 import tasks
 import server/scenarios { anonymous, Reply, stored_rows, TestClient }
 import /src/club {
-  binoculars, full_moon, meet_at, moonless, open_sky, place, report, set_clock, set_haze, sign_up,
+  binoculars, full_moon, meet_at, moonless, need, open_sky, place, report, set_clock, set_haze,
+  sign_up,
 }
 import /src/main { with_server }
 
@@ -305,11 +306,6 @@ fn meet_under_one_galaxy() -> (TestClient, TestClient) {
 fn offer(member: TestClient) -> (Text, Int) {
   advice = member.get("/me/next")
   (advice.text_at("target"), advice.int_at("minutes_left"))
-}
-
-fn need(member: TestClient, minutes: Str) -> Reply {
-  setup = `{"site":"roof","field_of_view":5,"limiting_magnitude":9,"minutes_needed":N}`
-  member.put("/me/setup", setup.replace("N", minutes))
 }
 
 // Galaxies a, b and c are going down behind a rooftop, and star s leads to each of them.
