@@ -119,6 +119,15 @@ pub fn pick(situation: Situation) -> Offer {
     }
   }
 
+  // The harm: she's never offered less time than she needs while a target that she could reach has
+  // more.
+  claim every chain: List<Visible> {
+    if succeeds and could_offer(chain, situation) {
+      result.minutes_left >= situation.setup.minutes_needed
+        or result.minutes_left >= situation.time_left(chain[chain.size - 1])
+    }
+  }
+
   forecast = situation.forecast()
   if forecast.dark_minutes == 0 { fail NoTarget.daylight }
   visible = visible_objects(situation, forecast)

@@ -63,7 +63,12 @@ pub fn any_night(latitude: Latitude, longitude: Longitude, edit rng: random.Rng)
     catalog: [],
     site: Site { name: "Roof", latitude, longitude, naked_eye_magnitude: 3.0, skyline, haze },
     patches,
-    setup: Setup { site: "roof", field_of_view: whole(5 + rng.below(10)), limiting_magnitude: 8.0 },
+    setup: Setup {
+      site: "roof",
+      field_of_view: whole(5 + rng.below(10)),
+      limiting_magnitude: 8.0,
+      minutes_needed: if rng.below(3) == 0 { 5 } else { 5 + 5 * rng.below(12) },
+    },
     log: List.filled_by(rng.below(30), _ => Entry {
       object: "{rng.below(62)}",
       outcome: Outcome.all[rng.below(3)],
@@ -252,7 +257,10 @@ pub fn goals(night: Situation) -> List<Goal> {
     )
   }
 
-  ranked.sorted_by(((rank, _)) => rank).map(((_, goal)) => goal)
+  in_order = ranked.sorted_by(((rank, _)) => rank).map(((_, goal)) => goal)
+  needed = night.setup.minutes_needed
+  in_order.filter(goal => goal.minutes_left >= needed)
+    + in_order.filter(goal => goal.minutes_left < needed).sorted_by(goal => -goal.minutes_left)
 }
 
 // The fewest hops from a naked-eye star to each object that has a chain.
