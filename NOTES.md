@@ -8,7 +8,7 @@ None.
 2. I'm never sent into a patch that someone at my site has reported cloudy.
 3. Each hop between stars fits my field of view.
 4. An object counts once toward an award, however often I see it.
-5. What's about to vanish comes before what can wait, unless tonight has shown that it's likely too faint for me, or I name an object.
+5. What's about to vanish comes before what can wait, unless it has less time than I need, tonight has shown that it's likely too faint for me, or I name an object.
 6. I'm never told to aim a telescope while the Sun is up.
 7. Only I can read or change my log, and only the organizer can change the catalog, the sites and the awards.
 8. Nobody else can use up a limit on my reports.
@@ -19,6 +19,7 @@ None.
 13. My target is within my limit at every fifth minute of those that I'm told I have.
 14. When I name an object, I'm never offered a different one.
 15. Naming an object changes nothing in my log, my progress or my later answers.
+16. Unless I name an object, I'm never offered less time than I need while I could reach a target that has enough.
 
 ## Other rules
 - Unless she names one, a target is anything in the catalog that she hasn't found, at any site. A plain `star` is one only while it's on an award that she hasn't earned.
@@ -29,11 +30,12 @@ None.
 - A target has to have a chain, and it and each star on the way have to stay above the skyline for the whole of the next 5 minutes. Their dimmed magnitudes have to be within her limit both now and in 5 minutes, and equal is within. Otherwise the next best is offered, or nothing if she named it.
 - A chain starts at a star whose catalog magnitude is at most the site's `naked_eye_magnitude`, and whose dimmed magnitude now is at most 1 more than that.
 - Targets are put in order by these, each settling only a tie in those above it:
-  1. Last come those whose dimmed magnitude now is no brighter than the one kept in a `too_faint` report of hers, at this site, in the last 12 hours, for an object of the same kind. A report that kept null puts off no other object.
-  2. Those with under an hour left come first, soonest first.
-  3. Those that were ever clouded over for her come before those she hasn't tried, and then those that were ever too faint at this site, even if they were clouded over too.
-  4. Those on an award that she hasn't earned come first.
-  5. The soonest to vanish, then the brightest by dimmed magnitude now, then the lowest id.
+  1. Last come those whose `minutes_left` is less than her `minutes_needed`, with the most time first.
+  2. Last come those whose dimmed magnitude now is no brighter than the one kept in a `too_faint` report of hers, at this site, in the last 12 hours, for an object of the same kind. A report that kept null puts off no other object.
+  3. Those with under an hour left come first, soonest first.
+  4. Those that were ever clouded over for her come before those she hasn't tried, and then those that were ever too faint at this site, even if they were clouded over too.
+  5. Those on an award that she hasn't earned come first.
+  6. The soonest to vanish, then the brightest by dimmed magnitude now, then the lowest id.
 - A miss takes its object's kind from the catalog when she asks, so a removed object puts off nothing.
 - `minutes_left` counts to the first moment that the target is behind the skyline, however soon it comes out again, or to dawn if that's first. It also stops at the last fifth minute before the first one at which the target is past her limit, and brightness isn't judged in between. It's rounded down to a multiple of 5, is at most 180, and takes no account of cloud. The order uses this number, so all that outlast the night tie on time.
 - Dawn is the moment when the Sun is first less than 6° below the horizon. With under 5 minutes of dark left, the answer is `daylight`.

@@ -57,6 +57,11 @@ A member goes observing:
 `minutes_left` counts until the target meets the skyline or fades past her limit, or until dawn,
 whichever is first.
 
+What's about to vanish comes first, so with a large catalog there's always something with 5 minutes
+left. To get more, put `minutes_needed` in your setup. Targets with less than that come after all
+others, and among them the one with the most time comes first. It makes no difference to an object
+that you name, and guide stars still only have to stay up for 5 minutes.
+
 When there's no target, `target` is null, and `reason` is `daylight`, `nothing_in_view` or
 `no_star_chain`.
 
@@ -113,8 +118,8 @@ Each report keeps its object's dimmed magnitude on arrival, and shows it as `dim
 reply and in your log. Later changes to the site or the catalog don't alter it. It's null if the
 object had none, and in reports that an older release saved.
 
-A miss low in the haze says little about what's overhead. A target is likely too faint, and goes
-last, just when its dimmed magnitude now is no brighter than the one kept in a `too_faint` report of
+A miss low in the haze says little about what's overhead. A target is likely too faint, and is put
+off, just when its dimmed magnitude now is no brighter than the one kept in a `too_faint` report of
 yours, at this site, in the last 12 hours, for an object of the same kind. A report with null puts
 off no other object. Either way, the missed object itself rests for 12 hours, unless you name it.
 
@@ -176,8 +181,9 @@ What she's offered:
   that's the only target, whatever her log and the awards say of it.
 - No target that she could reach comes before the one that she's offered, in NOTES.md's order. So
   she's never kept on something that can wait while one that she could reach has under an hour left,
-  unless that one is likely too faint. That hour is the target's own, and its guide stars may set
-  sooner.
+  unless that one has less time than she needs or is likely too faint. That hour is the target's own,
+  and its guide stars may set sooner.
+- She's only offered less than her `minutes_needed` if no target that she could reach has more.
 - When it isn't `daylight`, the answer is `nothing_in_view` just when no target is in view. An object
   is out of view only if it's behind the skyline at some moment in the next 5 minutes, is in a cloudy
   patch, is past her limit now or in 5 minutes, or is resting after a miss and isn't named.

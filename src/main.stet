@@ -6,6 +6,8 @@
 //   doesn't fit her field of view. The claims on `picker.pick` rule those out.
 // - She's sent to what can wait while another target vanishes, or is told that there's none when
 //   there is. They rule those out too. routes/next.stet ties a pick to the store and the reply.
+// - She's offered less time than she needs while a target that she could reach has enough. They
+//   rule that out too.
 // - She's told that she has more minutes than she does, or 5 fewer. They rule that out as well,
 //   given two facts about the sky that are only tested. track.stet and dawn.stet state them.
 // - She's sent to or by way of something that looks fainter than her limit, or her target fades at

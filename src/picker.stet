@@ -110,7 +110,8 @@ pub fn pick(situation: Situation) -> Offer {
     }
   }
 
-  // The harm: she's never kept on something that can wait while another target is about to vanish.
+  // The harm: she's never kept on something that can wait while another target, which has the time
+  // that she needs, is about to vanish.
   claim every chain: List<Visible> {
     if succeeds
         and could_offer(chain, situation)
@@ -184,14 +185,19 @@ spec fn is_wanted(target: Visible, situation: Situation) -> Bool {
 }
 
 spec fn is_last_chance(target: Visible, situation: Situation) -> Bool {
-  situation.time_left(target) < 60 and not situation.doubts(target)
+  situation.setup.minutes_needed <= situation.time_left(target) < 60
+    and not situation.doubts(target)
 }
 
 // The order in NOTES.md.
 spec fn comes_before(a: Visible, b: Visible, situation: Situation) -> Bool {
-  if situation.doubts(a) != situation.doubts(b) { return situation.doubts(b) }
-
   (a_minutes, b_minutes) = (situation.time_left(a), situation.time_left(b))
+  needed = situation.setup.minutes_needed
+  if a_minutes != b_minutes and (a_minutes < needed or b_minutes < needed) {
+    return a_minutes > b_minutes
+  }
+
+  if situation.doubts(a) != situation.doubts(b) { return situation.doubts(b) }
   if a_minutes != b_minutes and (a_minutes < 60 or b_minutes < 60) { return a_minutes < b_minutes }
 
   (a_history, b_history) = (situation.history(a), situation.history(b))
@@ -352,9 +358,9 @@ fn ranked_candidates(
   }
 
   missed = situation.misses()
-  candidates.sort_by(candidate => {
-    rank(visible[candidate.at], candidate.minutes_left, missed, situation.for_awards)
-  })
+  candidates.sort_by(
+    candidate => situation.rank(visible[candidate.at], candidate.minutes_left, missed)
+  )
 
   candidates
 }
@@ -370,17 +376,19 @@ fn Situation.wants(self, seen: Visible, found: Set<Text>) -> Bool {
 const urgent_minutes = 60
 
 // The lowest rank is offered first. Each part only settles a tie in those before it.
-fn rank(
+fn Situation.rank(
+  self,
   target: Visible,
   minutes_left: Int,
   missed: Misses,
-  for_awards: Set<Text>,
-) -> (Bool, Int, Int, Bool, Int, Dimmed, Str) {
+) -> (Int, Bool, Int, Int, Bool, Int, Dimmed, Str) {
+  minutes_short = max(@setup.minutes_needed - minutes_left, 0)
   (
+    minutes_short,
     missed.is_doubtful(target.object.kind, target.dimmed_magnitude),
     min(minutes_left, urgent_minutes),
     Int(missed.history(target.id)),
-    not for_awards.has(target.id),
+    not @for_awards.has(target.id),
     minutes_left,
     target.dimmed_magnitude,
     target.id[..],
