@@ -1,5 +1,5 @@
-// Scenes of what a member can really see, through haze, twilight and moonlight, of naming an
-// object, and of the time that she needs.
+// Scenes of what a member is offered: what she can really see, an object that she names, the time
+// that she needs, and how long a miss holds her back.
 import tasks
 import server/scenarios { anonymous, Reply, stored_rows, TestClient }
 import /src/club {
@@ -338,5 +338,22 @@ test "if nothing has the time that she needs she gets the most, and she may name
     expect answer_for(ann, "a") == "s 1.40, a 5.52 for 5"
     expect report(ann, "h", "found").status() == 201
     expect offer(ann) == ("c", 40)
+  })
+}
+
+test "a miss at dusk stops resting its object once that looks a magnitude brighter" {
+  with_server(() => {
+    (olga, ann) = meet_at("2027-01-07T17:25:00Z")
+    place(olga, "s", "star", 1.0, 90.0, 43.0)
+    place(olga, "g", "galaxy", 6.5, 90.0, 40.0)
+    expect report(ann, "g", "too_faint").json_at("dimmed_magnitude") == "8.48"
+
+    set_clock("2027-01-07T17:45:00Z")
+    expect ask_for(ann, "g").json_at("chain.1.dimmed_magnitude") == "7.56"
+    expect answer(ann) == "nothing_in_view"
+    for (when, dimmed) in [("17:50", "7.33"), ("19:00", "6.55")] {
+      set_clock("2027-01-07T{when}:00Z")
+      expect answer(ann).ends_with(", g {dimmed} for 180")
+    }
   })
 }
