@@ -19,7 +19,9 @@ pub type Misses {
 // Only her misses at `site` count as too faint, since another site may be darker.
 pub fn Misses.new(log: [Entry], site: Str, catalog: [(Text, Object)], now: Moment) -> Misses {
   claim every object: Text {
-    result.is_resting(object) == was_too_faint_tonight(log, site, object, now)
+    every dimmed: Dimmed {
+      result.is_resting(object) == should_rest(log, site, object, dimmed, now)
+    }
   }
 
   claim every object: Text { result.history(object) == history_in(log, site, object) }
@@ -127,8 +129,13 @@ pub fn Misses.history(self, id: Str) -> History {
   }
 }
 
-pub spec fn was_too_faint_tonight(log: [Entry], site: Str, object: Str, now: Moment) -> Bool {
-  any entry in log { entry.object == object and is_miss_tonight(entry, site, now) }
+// `dimmed` is how the object looks now.
+pub spec fn should_rest(log: [Entry], site: Str, object: Str, dimmed: Dimmed, now: Moment) -> Bool {
+  any entry in log {
+    entry.object == object
+      and is_miss_tonight(entry, site, now)
+      and not (entry.dimmed_magnitude is some(kept) and dimmed.units <= kept.units - 100)
+  }
 }
 
 spec fn is_miss_tonight(entry: Entry, site: Str, now: Moment) -> Bool {

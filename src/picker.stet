@@ -7,7 +7,7 @@ import ./dawn { is_dark_for, is_light_within, minutes_of_dark }
 import ./dimming { Dimmed }
 import ./forecast { Forecast }
 import ./geometry { on_sphere }
-import ./misses { History, history_in, is_likely_too_faint, Misses, was_too_faint_tonight }
+import ./misses { History, history_in, is_likely_too_faint, Misses, should_rest }
 import ./observer { Entry, Setup }
 import ./site { clears, Site }
 import ./sky { Degrees, Direction }
@@ -264,7 +264,9 @@ spec fn is_bright_enough(stop: Visible, situation: Situation) -> Bool {
   situation.forecast().dimmed_if_within(stop.direction, stop.object.magnitude, limit)
       == stop.dimmed_magnitude
     and (situation.named == stop.id
-      or not was_too_faint_tonight(situation.log, situation.setup.site, stop.id, situation.now))
+      or not should_rest(
+        situation.log, situation.setup.site, stop.id, stop.dimmed_magnitude, situation.now,
+      ))
 }
 
 // It's within her limit after that many steps of 5 minutes.

@@ -314,6 +314,45 @@ test "a star that was too faint isn't hopped by" {
   expect pick(situation).chain[0].id == "star-31"
 }
 
+// A miss of a galaxy or of its only star, and how much brighter that looks now, if it's known.
+data Miss { is_of_star: Bool, gain: Gain? }
+type Gain = Dimmed where -2 <= it <= 3
+
+fn is_offered_after(misses: [Miss]) -> Bool {
+  var situation = evening([])
+  situation.catalog = [object("star", :star, 180.0, 1.0), object("galaxy", :galaxy, 183.0, 8.0)]
+  situation.log = misses.map(miss => {
+    looks_now: Dimmed = if miss.is_of_star { 1 } else { 8 }
+    entry = logged(if miss.is_of_star { "star" } else { "galaxy" }, :too_faint, 1h)
+    Entry { ..entry, dimmed_magnitude: miss.gain.map(gain => looks_now + gain) }
+  })
+
+  _ = pick(situation) catch _ { return false }
+  true
+}
+
+test "a rest ends at exactly one magnitude brighter, for a target and for a star" {
+  is_of_star = each(false, true)
+  expect is_offered_after([Miss { is_of_star, gain: 1 }])
+  expect not is_offered_after([Miss { is_of_star, gain: 0.99 }])
+}
+
+test "she gets a target just when it and its star look a magnitude brighter than at each miss" (
+  misses: List<Miss>,
+) {
+  expect is_offered_after(misses) == misses.all(miss => miss.gain is some(gain) and gain >= 1)
+}
+
+test "a miss whose rest has ended still counts in the order" {
+  var situation = evening([
+    object("missed", :galaxy, 120.0, 5.0),
+    object("as-faint", :galaxy, 98.0, 8.0),
+    object("untried", :galaxy, 200.0, 7.9),
+  ])
+  situation.log = [logged("missed", :too_faint, 1h)]
+  expect tour(situation) == ["untried", "missed", "as-faint"]
+}
+
 fn way_to(id: Str, situation: Situation) -> List<Text> {
   pick(Situation { ..situation, named: id }).chain.map(stop => stop.id)
 }

@@ -88,7 +88,7 @@ pub fn any_night(latitude: Latitude, longitude: Longitude, edit rng: random.Rng)
       is_target(other_id, other, night) and either_may_be_brighter(object, other, night)
     })
 
-    if nearly_ties or is_near_an_edge(object, night) or is_near_a_limit(object, night) { continue }
+    if nearly_ties or is_near_an_edge(object, night) or is_near_a_limit(id, object, night) { continue }
     night.catalog.push((id, object))
   }
 
@@ -123,23 +123,21 @@ fn either_may_be_brighter(a: Object, b: Object, night: Situation) -> Bool {
   least != most and least <= 0.0 <= most
 }
 
-fn is_near_a_limit(object: Object, night: Situation) -> Bool {
+fn is_near_a_limit(id: Str, object: Object, night: Situation) -> Bool {
   (brightest, faintest) = (dimmed(object, night, error: -1.0), dimmed(object, night, error: 1.0))
   minutes_bright(object, night, -1.0) != minutes_bright(object, night, 1.0)
     or can_start(object, night, -1.0) != can_start(object, night, 1.0)
+    or is_resting(id, object, night, -1.0) != is_resting(id, object, night, 1.0)
     or night.log.any(
       entry => entry.dimmed_magnitude is some(kept) and brightest < F64(kept) <= faintest
     )
 }
 
 fn looks_like_a_miss(object: Object, night: Situation) -> Bool {
-  night.log.any(entry => {
-    entry.outcome is :too_faint
-      and entry.site == night.setup.site
-      and entry.at > night.now - 12h
-      and entry.dimmed_magnitude is some(kept)
+  misses_tonight(night).any(miss => {
+    miss.dimmed_magnitude is some(kept)
       and F64(kept) <= dimmed(object, night)
-      and night.catalog.any(((id, other)) => id == entry.object and other.kind == object.kind)
+      and night.catalog.any(((id, other)) => id == miss.object and other.kind == object.kind)
   })
 }
 
@@ -227,7 +225,7 @@ pub fn is_in_view(id: Str, object: Object, night: Situation) -> Bool {
   minutes_up(places, night) >= 5
     and is_clear(places[0], night)
     and minutes_bright(object, night) >= 5
-    and (night.named == id or not was_too_faint(id, night, 12h))
+    and (night.named == id or not is_resting(id, object, night))
 }
 
 // Each target that she can reach, in the order that they're offered.
@@ -243,7 +241,7 @@ pub fn goals(night: Situation) -> List<Goal> {
     minutes = min(minutes_in_view, minutes_to_dawn(night))
     is_doubtful = looks_like_a_miss(object, night)
     urgency = if minutes < 60 { minutes } else { 999 }
-    chance = if was_too_faint(id, night, 999h) {
+    chance = if misses(night).any(miss => miss.object == id) {
       2
     } else if was(id, :clouded_over, night) {
       0
@@ -288,12 +286,18 @@ fn was(id: Str, outcome: Outcome, night: Situation) -> Bool {
   night.log.any(entry => entry.object == id and entry.outcome == outcome)
 }
 
-fn was_too_faint(id: Str, night: Situation, lately: Duration) -> Bool {
-  night.log.any(entry => {
-    entry.object == id
-      and entry.outcome is :too_faint
-      and entry.site == night.setup.site
-      and entry.at > night.now - lately
+fn misses(night: Situation) -> List<Entry> {
+  night.log.filter(entry => entry.outcome is :too_faint and entry.site == night.setup.site)
+}
+
+fn misses_tonight(night: Situation) -> List<Entry> {
+  misses(night).filter(miss => miss.at > night.now - 12h)
+}
+
+fn is_resting(id: Str, object: Object, night: Situation, error: F64 = 0.0) -> Bool {
+  misses_tonight(night).filter(miss => miss.object == id).any(miss => {
+    kept = miss.dimmed_magnitude else return true
+    dimmed(object, night, 0, error) > F64(kept - 1)
   })
 }
 
