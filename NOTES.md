@@ -41,7 +41,7 @@ None.
 - Dawn is the moment when the Sun is first less than 6° below the horizon. With under 5 minutes of dark left, the answer is `daylight`.
 - Something that never gets more than 0.02° behind the skyline may count either way. That's an angle on the sky, and not a difference of azimuths.
 - A target isn't hurried because its guide stars will set.
-- An object that was too faint for her rests for 12 hours at that site, as a target and as a star to hop by. Naming it lifts its own rest, for that answer alone.
+- An object that was too faint for her rests for 12 hours at that site, as a target and as a star to hop by. The rest is lifted while its dimmed magnitude now is at least 1.00 brighter than that kept in each of those misses, none of which kept null. Such a miss still counts in the order. Naming an object lifts its own rest, for that answer alone.
 - A hop may be as long as the field is wide. For a margin, a member gives a smaller field.
 - A chain hops only by `star` and `double_star` objects. A target that's itself a naked-eye star is the whole chain, if a chain may start at it.
 - The planets aren't known. The Moon only dims things: it's never a target, and doesn't hide what's behind it.

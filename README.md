@@ -121,7 +121,12 @@ object had none, and in reports that an older release saved.
 A miss low in the haze says little about what's overhead. A target is likely too faint, and is put
 off, just when its dimmed magnitude now is no brighter than the one kept in a `too_faint` report of
 yours, at this site, in the last 12 hours, for an object of the same kind. A report with null puts
-off no other object. Either way, the missed object itself rests for 12 hours, unless you name it.
+off no other object.
+
+The missed object itself **rests** for 12 hours at that site, as a target and as a star to hop by,
+unless you name it. A miss doesn't rest it while it looks at least 1.00 brighter than the miss kept,
+as it may once twilight is over, and rests it again if it dims. A miss with null rests it throughout.
+With several misses, it rests while any one of them rests it.
 
 ## The API
 
@@ -161,7 +166,8 @@ Where she's sent:
 - Each stop is now more than 15° from the center of every current cloudy patch at her site. It may
   move into one afterward.
 - Each stop is within her limit, now and in 5 minutes, and shows its dimmed magnitude now.
-- No stop was too faint for her at that site in the last 12 hours, except an object that she names.
+- No stop was too faint for her at that site in the last 12 hours, unless she names it, or it now
+  looks at least 1.00 brighter than that miss kept.
 - The chain starts at a naked-eye star whose dimmed magnitude is at most `naked_eye_magnitude` + 1.
   Each stop before the target is a star, and no hop is longer than her field of view is wide.
 - If she names an object, she's never offered a different one, and the chain ends at it. If she

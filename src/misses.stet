@@ -10,7 +10,10 @@ pub type History = clouded_over | untried | too_faint
 pub type Misses {
   clouded_over: Set<Text>,
   too_faint: Set<Text>,
-  too_faint_tonight: Set<Text>,
+  // For each object that was too faint tonight, the brightest dimmed magnitude that a miss kept.
+  brightest: Map<Text, Dimmed>,
+  // Those with a miss tonight that kept none.
+  unmeasured: Set<Text>,
   // For each kind, the brightest dimmed magnitude that was too faint tonight. Kinds are kept
   // apart since a galaxy is much harder to see than a cluster of the same magnitude.
   doubts: Map<Kind, Dimmed>,
@@ -20,7 +23,7 @@ pub type Misses {
 pub fn Misses.new(log: [Entry], site: Str, catalog: [(Text, Object)], now: Moment) -> Misses {
   claim every object: Text {
     every dimmed: Dimmed {
-      result.is_resting(object) == should_rest(log, site, object, dimmed, now)
+      result.is_resting(object, dimmed) == should_rest(log, site, object, dimmed, now)
     }
   }
 
@@ -31,52 +34,56 @@ pub fn Misses.new(log: [Entry], site: Str, catalog: [(Text, Object)], now: Momen
     }
   }
 
-  var clouded_over = Set<Text>(), too_faint = Set<Text>(), too_faint_tonight = Set<Text>()
+  var clouded_over = Set<Text>(), too_faint = Set<Text>()
   for entry in log {
     if entry.outcome is :clouded_over { clouded_over.add(entry.object) }
-    if entry.outcome is :too_faint and entry.site == site {
-      too_faint.add(entry.object)
-      if now - entry.at < one_night { too_faint_tonight.add(entry.object) }
-    }
+    if entry.outcome is :too_faint and entry.site == site { too_faint.add(entry.object) }
   }
 
-  Misses {
-    clouded_over,
-    too_faint,
-    too_faint_tonight,
-    doubts: brightest_of_each_kind(brightest_misses(log, site, now), catalog),
-  }
+  tonight = misses_tonight(log, site, now)
+  (brightest, unmeasured) = (brightest_misses(tonight), unmeasured_misses(tonight))
+  doubts = brightest_of_each_kind(brightest, catalog)
+  Misses { clouded_over, too_faint, brightest, unmeasured, doubts }
 }
 
 const one_night = 12h
 
-// For each object that was too faint tonight, the brightest dimmed magnitude that a report kept.
-fn brightest_misses(log: [Entry], site: Str, now: Moment) -> Map<Text, Dimmed> {
-  claim every entry in log {
-    if is_miss_tonight(entry, site, now) and entry.dimmed_magnitude is some(kept) {
-      result.get(entry.object) is some(magnitude) and magnitude <= kept
+fn misses_tonight(log: [Entry], site: Str, now: Moment) -> List<Entry> {
+  claim every entry: Entry {
+    result.has(entry) == (log.has(entry) and is_miss_tonight(entry, site, now))
+  }
+
+  log.filter(
+    entry => entry.outcome is :too_faint and entry.site == site and now - entry.at < one_night
+  )
+}
+
+fn brightest_misses(misses: [Entry]) -> Map<Text, Dimmed> {
+  claim every miss in misses {
+    if miss.dimmed_magnitude is some(kept) {
+      result.get(miss.object) is some(magnitude) and magnitude <= kept
     }
   }
 
   claim every id, magnitude in result {
-    any entry in log {
-      is_miss_tonight(entry, site, now)
-        and entry.object == id
-        and entry.dimmed_magnitude == magnitude
-    }
+    any miss in misses { miss.object == id and miss.dimmed_magnitude == magnitude }
   }
 
   var brightest = Map<Text, Dimmed>()
-  for entry in log {
-    if entry.outcome is not :too_faint or entry.site != site or now - entry.at >= one_night {
-      continue
-    }
-
-    kept = entry.dimmed_magnitude else continue
-    brightest[entry.object] = min(kept, brightest.get(entry.object) else kept)
+  for miss in misses {
+    kept = miss.dimmed_magnitude else continue
+    brightest[miss.object] = min(kept, brightest.get(miss.object) else kept)
   }
 
   brightest
+}
+
+fn unmeasured_misses(misses: [Entry]) -> Set<Text> {
+  claim every id: Text {
+    result.has(id) == any miss in misses { miss.object == id and miss.dimmed_magnitude is none }
+  }
+
+  Set.of(misses.filter(miss => miss.dimmed_magnitude is none).map(miss => Text(miss.object)))
 }
 
 fn brightest_of_each_kind(
@@ -111,8 +118,12 @@ spec fn are_brightest(
     }
 }
 
-// Unless she names it, she isn't sent to it again tonight, as a target or as a star to hop by.
-pub fn Misses.is_resting(self, id: Str) -> Bool { @too_faint_tonight.has(id) }
+// Unless she names it, she isn't sent to it again tonight, as a target or as a star to hop by,
+// except while it looks at least a magnitude brighter than at each miss. `dimmed` is how it looks
+// now.
+pub fn Misses.is_resting(self, id: Str, dimmed: Dimmed) -> Bool {
+  @unmeasured.has(id) or (@brightest.get(id) is some(kept) and dimmed > kept - 1)
+}
 
 // It looks no brighter than something of its kind did when that was too faint tonight.
 pub fn Misses.is_doubtful(self, kind: Kind, dimmed: Dimmed) -> Bool {

@@ -300,9 +300,10 @@ fn visible_objects(situation: Situation, forecast: Forecast) -> List<Visible> {
       }
     }
 
-    if missed.is_resting(id) and situation.named != id { continue }
     direction = object.direction()
     dimmed_magnitude = forecast.dimmed_if_within(direction, object.magnitude, limit) else continue
+    if missed.is_resting(id, dimmed_magnitude) and situation.named != id { continue }
+
     position = overhead.position_of(direction)
     prove every stop: Visible {
       if identical(stop.object, object) and is_in_clear_sky(stop, situation) {

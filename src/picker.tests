@@ -39,8 +39,8 @@ fn evening(targets: [(Text, Object)]) -> Situation {
 
 fn target(situation: Situation) -> Text { pick(situation).target().id }
 
-fn logged(id: Id, outcome: Outcome, ago: Duration, site: Id = "roof") -> Entry {
-  Entry { object: id, outcome, site, at: midnight - ago, dimmed_magnitude: 8 }
+fn logged(id: Id, outcome: Outcome, ago: Duration, site: Id = "roof", kept: Dimmed = 8) -> Entry {
+  Entry { object: id, outcome, site, at: midnight - ago, dimmed_magnitude: kept }
 }
 
 // The targets that she gets if she finds each one at once.
@@ -292,7 +292,7 @@ test "what was too faint rests for the night at that site, and others like it go
 
 test "the brightest that a miss kept is what counts, and one that kept nothing only rests" {
   var situation = evening([
-    object("missed", :galaxy, 95.0, 5.0),
+    object("missed", :galaxy, 95.0, 7.5),
     object("setting", :galaxy, 98.0, 8.0),
     object("staying", :galaxy, 200.0, 7.9),
   ])
@@ -310,7 +310,10 @@ test "the brightest that a miss kept is what counts, and one that kept nothing o
 
 test "a star that was too faint isn't hopped by" {
   var situation = evening([object("galaxy", :galaxy, 120.5)])
-  situation.log = [logged("star-29", :too_faint, 0s), logged("star-30", :too_faint, 0s)]
+  situation.log = [
+    logged("star-29", :too_faint, 0s, kept: 2),
+    logged("star-30", :too_faint, 0s, kept: 2),
+  ]
   expect pick(situation).chain[0].id == "star-31"
 }
 
@@ -379,7 +382,7 @@ test "a named star needs no award, and is the whole chain if one may start at it
 test "naming an object lifts its own rest, and no other's" {
   var situation = evening([])
   situation.catalog = [object("star", :star, 180.0, 1.0), object("galaxy", :galaxy, 183.0)]
-  situation.log = [logged("star", :too_faint, 0s), logged("galaxy", :too_faint, 0s)]
+  situation.log = [logged("star", :too_faint, 0s, kept: 1), logged("galaxy", :too_faint, 0s)]
   expect way_to("star", situation) == ["star"]
   expect way_to("galaxy", situation) fails :no_star_chain
 }

@@ -88,7 +88,10 @@ pub fn any_night(latitude: Latitude, longitude: Longitude, edit rng: random.Rng)
       is_target(other_id, other, night) and either_may_be_brighter(object, other, night)
     })
 
-    if nearly_ties or is_near_an_edge(object, night) or is_near_a_limit(id, object, night) { continue }
+    if nearly_ties or is_near_an_edge(object, night) or is_near_a_limit(id, object, night) {
+      continue
+    }
+
     night.catalog.push((id, object))
   }
 

@@ -357,3 +357,17 @@ test "a miss at dusk stops resting its object once that looks a magnitude bright
     }
   })
 }
+
+test "an object that dims again within the 12 hours rests again" {
+  with_server(() => {
+    (olga, ann) = meet_at("2027-01-07T17:25:00Z")
+    place(olga, "s", "star", 1.0, 90.0, 43.0)
+    place(olga, "g", "galaxy", 6.5, 90.0, 40.0)
+    expect report(ann, "g", "too_faint").status() == 201
+    set_clock("2027-01-08T01:00:00Z")
+    expect offer(ann).0 == "g"
+
+    set_clock("2027-01-08T03:30:00Z")  // It's sinking into the haze.
+    expect answer(ann) == "nothing_in_view" and ask_for(ann, "g").text_at("target") == "g"
+  })
+}
