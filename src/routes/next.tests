@@ -1,7 +1,7 @@
 // Scenes of what a member is offered: what she can really see, an object that she names, the time
 // that she needs, and how long a miss holds her back.
 import tasks
-import server/scenarios { anonymous, Reply, stored_rows, TestClient }
+import server/scenarios { anonymous, kill, Reply, start, stored_rows, TestClient }
 import /src/club {
   binoculars, full_moon, meet_at, moonless, need, open_sky, place, report, set_clock, set_haze,
   sign_up,
@@ -369,5 +369,58 @@ test "an object that dims again within the 12 hours rests again" {
 
     set_clock("2027-01-08T03:30:00Z")  // It's sinking into the haze.
     expect answer(ann) == "nothing_in_view" and ask_for(ann, "g").text_at("target") == "g"
+  })
+}
+
+test "a find cancels her older misses of that object at that site, until she deletes it" {
+  with_server(() => {
+    (olga, ann) = meet_under_one_galaxy()
+    expect report(ann, "t", "too_faint").status() == 201
+    expect answer_for(ann, "h") == "no_star_chain"
+    find = report(ann, "t", "found").text_at("id")
+    expect answer_for(ann, "h") == way_to_h
+    expect ann.delete("/me/log/{find}").status() == 204
+    expect answer_for(ann, "h") == "no_star_chain"
+
+    expect olga.put("/sites/yard", open_sky).status() == 200
+    expect ann.put("/me/setup", binoculars.replace("roof", "yard")).status() == 200
+    expect report(ann, "t", "found").status() == 201
+    expect ann.put("/me/setup", binoculars.replace("6", "5")).status() == 200
+    expect answer_for(ann, "h") == "no_star_chain"
+
+    for outcome in ["found", "too_faint"] { expect report(ann, "t", outcome).status() == 201 }
+    expect answer_for(ann, "h") == "no_star_chain"
+  })
+}
+
+test "a miss that a find cancels makes nothing likely too faint, and stays in her log" {
+  with_server(() => {
+    (olga, ann) = meet_under_one_galaxy()
+    place(olga, "k", "galaxy", 6.0, 90.0, 60.0)
+    place(olga, "v", "star", 1.0, 270.0, 23.0)
+    place(olga, "m", "galaxy", 8.0, 270.0, 20.5)
+    expect report(ann, "k", "too_faint").status() == 201
+    expect offer(ann) == ("h", 180)
+    expect report(ann, "k", "found").status() == 201
+    expect offer(ann) == ("m", 35)
+
+    log = ann.get("/me/log")
+    expect log.text_at("items.0.outcome") == "found"
+      and log.text_at("items.1.outcome") == "too_faint"
+  })
+}
+
+test "a find cancels by the order of her log, even after a restart with the clock set back" {
+  with_server(() => {
+    (_, ann) = meet_under_one_galaxy()
+    (first, second, expected) =
+      each(("too_faint", "found", way_to_h), ("found", "too_faint", "no_star_chain"))
+    set_clock("2027-01-07T01:00:00Z")
+    expect report(ann, "t", first).status() == 201
+    kill()
+    set_clock(moonless)
+    start([])
+    expect report(ann, "t", second).status() == 201
+    expect answer_for(ann, "h") == expected
   })
 }
