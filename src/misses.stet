@@ -34,6 +34,14 @@ pub fn Misses.new(log: [Entry], site: Str, catalog: [(Text, Object)], now: Momen
     }
   }
 
+  // The harm: if she has gone on to find all that she missed here, nothing is held back.
+  claim if has_found_each_miss(log, site) {
+    every dimmed: Dimmed {
+      (every object: Text { not result.is_resting(object, dimmed) })
+        and every kind: Kind { not result.is_doubtful(kind, dimmed) }
+    }
+  }
+
   var clouded_over = Set<Text>(), too_faint = Set<Text>()
   for entry in log {
     if entry.outcome is :clouded_over { clouded_over.add(entry.object) }
@@ -50,7 +58,7 @@ const one_night = 12h
 
 fn misses_tonight(log: [Entry], site: Str, now: Moment) -> List<Entry> {
   claim every entry: Entry {
-    result.has(entry) == (log.has(entry) and is_miss_tonight(entry, site, now))
+    result.has(entry) == is_miss_tonight(entry, log, site, now)
   }
 
   log.filter(
@@ -144,13 +152,30 @@ pub fn Misses.history(self, id: Str) -> History {
 pub spec fn should_rest(log: [Entry], site: Str, object: Str, dimmed: Dimmed, now: Moment) -> Bool {
   any entry in log {
     entry.object == object
-      and is_miss_tonight(entry, site, now)
+      and is_miss_tonight(entry, log, site, now)
       and not (entry.dimmed_magnitude is some(kept) and dimmed.units <= kept.units - 100)
   }
 }
 
-spec fn is_miss_tonight(entry: Entry, site: Str, now: Moment) -> Bool {
-  entry.outcome is :too_faint and entry.site == site and now - entry.at < 12h
+spec fn is_miss_tonight(entry: Entry, log: [Entry], site: Str, now: Moment) -> Bool {
+  entry.outcome is :too_faint
+    and entry.site == site
+    and now - entry.at < 12h
+    and any at in 0..log.size {
+      log[at] == entry and not is_found_after(at, log, entry.object, site)
+    }
+}
+
+spec fn is_found_after(at: Int, log: [Entry], object: Str, site: Str) -> Bool {
+  any later in 0..log.size {
+    later > at and log[later].outcome is :found and log[later].object == object and log[later].site == site
+  }
+}
+
+spec fn has_found_each_miss(log: [Entry], site: Str) -> Bool {
+  every at, entry in log {
+    if entry.outcome is :too_faint and entry.site == site { is_found_after(at, log, entry.object, site) }
+  }
 }
 
 pub spec fn history_in(log: [Entry], site: Str, object: Str) -> History {
@@ -178,7 +203,7 @@ pub spec fn is_likely_too_faint(
   any listed in catalog {
     listed.1.kind == kind and any entry in log {
       entry.object == listed.0
-        and is_miss_tonight(entry, site, now)
+        and is_miss_tonight(entry, log, site, now)
         and entry.dimmed_magnitude is some(kept)
         and dimmed >= kept
     }

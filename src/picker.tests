@@ -356,6 +356,40 @@ test "a miss whose rest has ended still counts in the order" {
   expect tour(situation) == ["untried", "missed", "as-faint"]
 }
 
+type Sight = guide | faint | setting
+data Report { sight: Sight, outcome: Outcome, is_elsewhere: Bool, hours_ago: Hours }
+type Hours = Int where -1 <= it <= 13
+
+// Star `guide` is the only way to two galaxies. Another is setting, and is as faint as one of them.
+fn tour_after(reports: [Report]) -> List<Text> {
+  var situation = evening([])
+  situation.catalog = [
+    object("guide", :star, 180.0, 1.0),
+    object("faint", :galaxy, 183.0, 8.0),
+    object("bright", :galaxy, 183.0, 5.0),
+    object("setting-guide", :star, 96.0, 1.0),
+    object("setting", :galaxy, 98.0, 8.0),
+  ]
+  situation.log = reports.map(report => {
+    Report { sight, outcome, is_elsewhere, hours_ago } = report
+    site: Id = if is_elsewhere { "yard" } else { "roof" }
+    logged(sight.name, outcome, 1h * hours_ago, site, if sight is :guide { 1 } else { 8 })
+  })
+
+  tour(situation)
+}
+
+test "once she has found an object here, it's as if she had never missed it before" (
+  earlier: List<Report>,
+  sight: Sight,
+  hours_ago: Hours,
+  later: List<Report>,
+) {
+  rest = [Report { sight, outcome: :found, is_elsewhere: false, hours_ago }] + later
+  others = earlier.filter(report => report.sight != sight or report.outcome is not :too_faint)
+  expect tour_after(earlier + rest) == tour_after(others + rest)
+}
+
 fn way_to(id: Str, situation: Situation) -> List<Text> {
   pick(Situation { ..situation, named: id }).chain.map(stop => stop.id)
 }
@@ -453,7 +487,9 @@ fn follow_plain_picker(take night: Situation) -> List<Goal> {
     offer = pick(night)
     id = offer.target().id
     expect Goal { id, minutes_left: offer.minutes_left, hops: offer.chain.size - 1 } == goal
-    night.log.push(Entry { object: id, outcome: :found, site: "roof", at: night.now })
+
+    // A find at this site could cancel a miss, and so change the order of the rest.
+    night.log.push(Entry { object: id, outcome: :found, site: "yard", at: night.now })
   }
 
   expect pick(night) fails :nothing_in_view | :no_star_chain
@@ -484,7 +520,7 @@ test "from pole to pole, those nights have targets that are about to vanish, and
 // Returns those that she was offered.
 fn name_some(night: Situation, edit rng: random.Rng) -> List<Goal> {
   var offered = List<Goal>()
-  for _ in 0..4 {
+  for _ in 0..6 {
     (id, object) = rng.choice(night.catalog) else break
     situation = Situation { ..night, named: id }
     if minutes_to_dawn(situation) == 0 {

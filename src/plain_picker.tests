@@ -83,6 +83,13 @@ pub fn any_night(latitude: Latitude, longitude: Longitude, edit rng: random.Rng)
     for_awards: Set.of(List.filled_by(15, _ => "{rng.below(60)}")),
   }
 
+  // Some of what she missed she has also found, before or after, and here or elsewhere.
+  for miss in misses(night) {
+    if rng.below(3) != 0 { continue }
+    find = Entry { ..miss, outcome: :found, site: if rng.below(4) == 0 { "yard" } else { "roof" } }
+    night.log.insert(rng.below(night.log.size + 1), find)
+  }
+
   for (id, object) in catalog {
     nearly_ties = is_target(id, object, night) and night.catalog.any(((other_id, other)) => {
       is_target(other_id, other, night) and either_may_be_brighter(object, other, night)
@@ -289,8 +296,15 @@ fn was(id: Str, outcome: Outcome, night: Situation) -> Bool {
   night.log.any(entry => entry.object == id and entry.outcome == outcome)
 }
 
+// Her misses at this site that no find has canceled.
 fn misses(night: Situation) -> List<Entry> {
-  night.log.filter(entry => entry.outcome is :too_faint and entry.site == night.setup.site)
+  var standing = List<Entry>()
+  for entry in night.log.filter(entry => entry.site == night.setup.site) {
+    if entry.outcome is :too_faint { standing.push(entry) }
+    if entry.outcome is :found { standing.retain(miss => miss.object != entry.object) }
+  }
+
+  standing
 }
 
 fn misses_tonight(night: Situation) -> List<Entry> {
