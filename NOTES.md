@@ -20,6 +20,7 @@ None.
 14. When I name an object, I'm never offered a different one.
 15. Naming an object changes nothing in my log, my progress or my later answers.
 16. Unless I name an object, I'm never offered less time than I need while I could reach a target that has enough.
+17. A miss holds nothing back once I've gone on to find its object at that site.
 
 ## Other rules
 - Unless she names one, a target is anything in the catalog that she hasn't found, at any site. A plain `star` is one only while it's on an award that she hasn't earned.
@@ -31,7 +32,7 @@ None.
 - A chain starts at a star whose catalog magnitude is at most the site's `naked_eye_magnitude`, and whose dimmed magnitude now is at most 1 more than that.
 - Targets are put in order by these, each settling only a tie in those above it:
   1. Last come those whose `minutes_left` is less than her `minutes_needed`, with the most time first.
-  2. Last come those whose dimmed magnitude now is no brighter than the one kept in a `too_faint` report of hers, at this site, in the last 12 hours, for an object of the same kind. A report that kept null puts off no other object.
+  2. Last come those whose dimmed magnitude now is no brighter than the one kept in a `too_faint` report of hers, at this site, in the last 12 hours, for an object of the same kind. A report that kept null, or that a find has canceled, puts off no other object.
   3. Those with under an hour left come first, soonest first.
   4. Those that were ever clouded over for her come before those she hasn't tried, and then those that were ever too faint at this site, even if they were clouded over too.
   5. Those on an award that she hasn't earned come first.
@@ -42,6 +43,7 @@ None.
 - Something that never gets more than 0.02° behind the skyline may count either way. That's an angle on the sky, and not a difference of azimuths.
 - A target isn't hurried because its guide stars will set.
 - An object that was too faint for her rests for 12 hours at that site, as a target and as a star to hop by. The rest is lifted while its dimmed magnitude now is at least 1.00 brighter than that kept in each of those misses, none of which kept null. Such a miss still counts in the order. Naming an object lifts its own rest, for that answer alone.
+- A find cancels by the order of her log, even if the clock was set back in between. It cancels only `too_faint` reports, so a cloudy patch stays.
 - A hop may be as long as the field is wide. For a margin, a member gives a smaller field.
 - A chain hops only by `star` and `double_star` objects. A target that's itself a naked-eye star is the whole chain, if a chain may start at it.
 - The planets aren't known. The Moon only dims things: it's never a target, and doesn't hide what's behind it.

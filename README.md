@@ -128,6 +128,10 @@ unless you name it. A miss doesn't rest it while it looks at least 1.00 brighter
 as it may once twilight is over, and rests it again if it dims. A miss with null rests it throughout.
 With several misses, it rests while any one of them rests it.
 
+**A find cancels** your misses of that object, at that site, that are older in your log. A canceled
+miss rests nothing, and makes nothing likely too faint. It stays in your log, and counts again if you
+delete the find. A newer miss counts as usual.
+
 ## The API
 
 | Route | Who | What |
@@ -166,8 +170,8 @@ Where she's sent:
 - Each stop is now more than 15° from the center of every current cloudy patch at her site. It may
   move into one afterward.
 - Each stop is within her limit, now and in 5 minutes, and shows its dimmed magnitude now.
-- No stop was too faint for her at that site in the last 12 hours, unless she names it, or it now
-  looks at least 1.00 brighter than that miss kept.
+- No stop was too faint for her at that site in the last 12 hours, unless she names it, a find
+  there comes later in her log, or it now looks at least 1.00 brighter than that miss kept.
 - The chain starts at a naked-eye star whose dimmed magnitude is at most `naked_eye_magnitude` + 1.
   Each stop before the target is a star, and no hop is longer than her field of view is wide.
 - If she names an object, she's never offered a different one, and the chain ends at it. If she
@@ -190,6 +194,8 @@ What she's offered:
   unless that one has less time than she needs or is likely too faint. That hour is the target's own,
   and its guide stars may set sooner.
 - She's only offered less than her `minutes_needed` if no target that she could reach has more.
+- A miss neither rests its object nor makes any likely too faint once a find of that object, at that
+  site, comes later in her log.
 - When it isn't `daylight`, the answer is `nothing_in_view` just when no target is in view. An object
   is out of view only if it's behind the skyline at some moment in the next 5 minutes, is in a cloudy
   patch, is past her limit now or in 5 minutes, or is resting after a miss and isn't named.
@@ -249,6 +255,7 @@ organizer's change leaves the club with one, and the limits on what's stored hol
   site and under rooftops, masts, clouds, haze and the Moon.
 - That naming an object leaves her later answers as they were, and which status and code a refusal
   has.
+- That her log is in the order that her reports arrived, even if the clock is set back.
 - That a valid request is accepted, and that what's stored and read back is what was sent.
 - That each route passes on the real caller, the time and the id that she names, and that `/me/next`
   hands the picker all that it has read, such as her log and her field of view.

@@ -12,8 +12,8 @@
 //   given two facts about the sky that are only tested. track.stet and dawn.stet state them.
 // - She's sent to or by way of something that looks fainter than her limit, or her target fades at
 //   a fifth minute of those that she's told. They rule those out, given dimming.stet's formulas.
-// - A miss rests an object that now looks a magnitude brighter. They rule that out, by way of the
-//   claims on `Misses.new`.
+// - A miss rests an object that now looks a magnitude brighter, or holds anything back after she
+//   has found its object there. They rule those out, by way of the claims on `Misses.new`.
 // - She names an object and is offered another. The claims on `next.advice_for` rule that out.
 // - Naming an object changes what's stored. The compiler checks that a `read` route saves nothing.
 // - A report of cloud leaves no patch, or leaves it in the wrong place. `State.rules` refuses that.

@@ -19,7 +19,8 @@ pub type Misses {
   doubts: Map<Kind, Dimmed>,
 }
 
-// Only her misses at `site` count as too faint, since another site may be darker.
+// Only her misses at `site` count as too faint, since another site may be darker. The log is oldest
+// first.
 pub fn Misses.new(log: [Entry], site: Str, catalog: [(Text, Object)], now: Moment) -> Misses {
   claim every object: Text {
     every dimmed: Dimmed {
@@ -56,14 +57,37 @@ pub fn Misses.new(log: [Entry], site: Str, catalog: [(Text, Object)], now: Momen
 
 const one_night = 12h
 
+// A find cancels the misses of its object, at its site, that come before it in the log. That goes
+// by the log's order and not by `at`, since the clock may have been set back.
 fn misses_tonight(log: [Entry], site: Str, now: Moment) -> List<Entry> {
-  claim every entry: Entry {
-    result.has(entry) == is_miss_tonight(entry, log, site, now)
+  claim every entry: Entry { result.has(entry) == is_miss_tonight(entry, log, site, now) }
+
+  var misses = List<Entry>(), found_later = Set<Text>()
+  for at, entry in reverse log {
+    invariant every object: Text {
+      found_later.has(object) == is_found_after(at - 1, log, object, site)
+    }
+
+    invariant every miss in misses { is_miss_tonight(miss, log, site, now) }
+    invariant every i in at..log.size {
+      if log[i].outcome is :too_faint
+          and log[i].site == site
+          and now - log[i].at < 12h
+          and not is_found_after(i, log, log[i].object, site) {
+        misses.has(log[i])
+      }
+    }
+
+    if entry.site != site { continue }
+    if entry.outcome is :found { found_later.add(entry.object) }
+    if entry.outcome is :too_faint
+        and now - entry.at < one_night
+        and not found_later.has(entry.object) {
+      misses.push(entry)
+    }
   }
 
-  log.filter(
-    entry => entry.outcome is :too_faint and entry.site == site and now - entry.at < one_night
-  )
+  misses
 }
 
 fn brightest_misses(misses: [Entry]) -> Map<Text, Dimmed> {
@@ -168,13 +192,18 @@ spec fn is_miss_tonight(entry: Entry, log: [Entry], site: Str, now: Moment) -> B
 
 spec fn is_found_after(at: Int, log: [Entry], object: Str, site: Str) -> Bool {
   any later in 0..log.size {
-    later > at and log[later].outcome is :found and log[later].object == object and log[later].site == site
+    later > at
+      and log[later].outcome is :found
+      and log[later].object == object
+      and log[later].site == site
   }
 }
 
 spec fn has_found_each_miss(log: [Entry], site: Str) -> Bool {
   every at, entry in log {
-    if entry.outcome is :too_faint and entry.site == site { is_found_after(at, log, entry.object, site) }
+    if entry.outcome is :too_faint and entry.site == site {
+      is_found_after(at, log, entry.object, site)
+    }
   }
 }
 

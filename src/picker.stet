@@ -20,7 +20,7 @@ pub data Situation {
   site: Site,
   patches: List<Patch>,
   setup: Setup,
-  log: List<Entry>,
+  log: List<Entry>,  // oldest first
   for_awards: Set<Text>,
   named: Text? = none,  // the one object that she has asked for
 }
