@@ -424,3 +424,25 @@ test "a find cancels by the order of her log, even after a restart with the cloc
     expect answer_for(ann, "h") == expected
   })
 }
+
+fn build_rooftop(olga: TestClient, from: Str, to: Str) -> Reply {
+  olga.put(
+    "/sites/roof",
+    open_sky.replace("[]", "[\{\"from\":{from},\"to\":{to},\"altitude\":60}]"),
+  )
+}
+
+test "a rooftop with no width is refused, since it could mean a wall or a mast" {
+  with_server(() => {
+    (olga, ann) = meet_under_one_galaxy()
+    for (from, to) in [("0", "0"), ("90", "90"), ("360", "360"), ("360", "0")] {
+      refused = build_rooftop(olga, from, to)
+      expect refused.status() == 400
+      expect refused.contains("a wall all round runs from 0 to 360, and a mast needs some width")
+      expect ann.get("/sites").json_at("items.0.skyline") == "[]"
+    }
+
+    expect build_rooftop(olga, "90", "90.01").status() == 200 and answer(ann) == way_to_h
+    expect build_rooftop(olga, "0", "360").status() == 200 and answer(ann) == "nothing_in_view"
+  })
+}
