@@ -16,13 +16,15 @@ with scenarios
 
 pub fn with_server(scene: fn()) { scenarios.run(main, settings: club_settings, scene) }
 
-// The build of commit 8040751 wrote these. The room at the end of state.1 has been cut off.
-const old_files = embed "../test/before_dimming/"
+// The builds of commits 8040751 and 19f5f0a wrote these. The room at the end of each state.1 has
+// been cut off.
+pub const before_dimming = embed "../test/before_dimming/"
+pub const before_widths = embed "../test/before_widths/"
 
 // The scene has to start the server.
-pub fn with_old_data(scene: fn()) {
+pub fn with_old_data(files: [(Str, [u8])], scene: fn()) {
   scenarios.run(main, autostart: false, () => {
-    for (name, bytes) in old_files { scenarios.write_file("data/{name}", bytes) }
+    for (name, bytes) in files { scenarios.write_file("data/{name}", bytes) }
     scene()
   })
 }

@@ -1,7 +1,7 @@
 // Scenes of the dimmed magnitude that a report keeps.
 import server/scenarios { as_user, kill, start }
 import /src/club { meet_at, moonless, place, set_clock, set_haze }
-import /src/main { with_old_data, with_server }
+import /src/main { before_dimming, with_old_data, with_server }
 
 with scenarios
 
@@ -23,7 +23,7 @@ test "a report keeps its object's dimmed magnitude, whatever becomes of the site
 }
 
 test "data that was saved before there was haze still opens, and nothing in it is lost" {
-  with_old_data(() => {
+  with_old_data(before_dimming, () => {
     // A scene can't check a real password hash, so these are sessions in that sample data.
     olga = as_user("olga").with_header("authorization", "Bearer [REDACTED]")
     ann = as_user("ann").with_header("authorization", "Bearer [REDACTED]")

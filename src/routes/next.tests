@@ -1,12 +1,12 @@
 // Scenes of what a member is offered: what she can really see, an object that she names, the time
 // that she needs, and how long a miss holds her back.
 import tasks
-import server/scenarios { anonymous, kill, Reply, start, stored_rows, TestClient }
+import server/scenarios { anonymous, as_user, kill, Reply, start, stored_rows, TestClient }
 import /src/club {
   binoculars, full_moon, meet_at, moonless, need, open_sky, place, report, set_clock, set_haze,
   sign_up,
 }
-import /src/main { with_server }
+import /src/main { before_widths, with_old_data, with_server }
 
 with scenarios
 
@@ -444,5 +444,23 @@ test "a rooftop with no width is refused, since it could mean a wall or a mast" 
 
     expect build_rooftop(olga, "90", "90.01").status() == 200 and answer(ann) == way_to_h
     expect build_rooftop(olga, "0", "360").status() == 200 and answer(ann) == "nothing_in_view"
+  })
+}
+
+test "a site that's already saved with rooftops of no width still has them as masts" {
+  with_old_data(before_widths, () => {
+    // A scene can't check a real password hash, so these are sessions in that sample data.
+    olga = as_user("olga").with_header("authorization", "Bearer [REDACTED]")
+    ann = as_user("ann").with_header("authorization", "Bearer [REDACTED]")
+    set_clock(moonless)
+    start([])
+
+    expect ann.get("/sites").json_at("items.0.skyline")
+      == `[{"from":0.00,"to":0.00,"altitude":60.00},{"from":360.00,"to":0.00,"altitude":60.00},`
+        + `{"from":188.20,"to":188.20,"altitude":80.00}]`
+    expect olga.put("/sites/yard", open_sky).status() == 200
+    place(olga, "t", "star", 1.0, 180.0, 53.0)
+    place(olga, "h", "galaxy", 5.0, 180.0, 50.0)
+    expect offer(ann) == ("h", 20)
   })
 }
