@@ -45,6 +45,13 @@ pub fn Rooftop.hides(self, position: Position) -> Bool {
     or (@to == 360 and position.azimuth == 0)
 }
 
+pub fn Rooftop.has_width(self) -> Bool {
+  claim result == any azimuth: Int { spans(self, azimuth) and spans(self, azimuth + 1) }
+
+  prove spans(self, @from.units)
+  turn(@from, @to) > 0
+}
+
 // The sky between two positions: from the azimuth `from` clockwise for `width`, which is the short
 // way round, and from the lower one's altitude upward.
 pub type Sweep { from: Azimuth, width: Degrees, altitude: Degrees }

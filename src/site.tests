@@ -26,3 +26,10 @@ test "where rooftops overlap, the taller one counts" {
     (Rooftop { from: 0, to: 90, altitude: 10 }, Rooftop { from: 40, to: 50, altitude: 60 })
   expect not is_seen([low, tall], 45, 30) and not is_seen([tall, low], 45, 30)
 }
+
+test "a rooftop has some width just when it hides more than one azimuth" {
+  edges: List<Bearing> = [0, 0.01, 90, 359.99, 360]
+  rooftop = Rooftop { from: edges[each(0..5)], to: edges[each(0..5)], altitude: 60 }
+  is_hidden = List.filled_by(36_000, units => not is_seen([rooftop], Degrees.units(units), 50))
+  expect rooftop.has_width() == (is_hidden.count(it => it) > 1)
+}

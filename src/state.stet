@@ -112,6 +112,15 @@ pub State is saved_state.Stored {
       message: "You're the club's only organizer, so you can't leave until there's another.",
     )
 
+    // Sites that an older release saved may have such rooftops, which count as masts.
+    have_width = sites.all_changes(before.sites, (_, _, site) => {
+      (site else return true).skyline.all(rooftop => rooftop.has_width())
+    })
+
+    kept_have_width =
+      tx.keeps_rule("a site is saved only with rooftops that have some width", have_width)
+    proved require kept_have_width
+
     only_known = awards.all_changes(before.awards, (_, _, award) => {
       (award else return true).objects.all(object => objects.has(object))
     })

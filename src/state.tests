@@ -92,6 +92,17 @@ test "only the organizer changes the sites" {
   expect not is_allowed("ann", state => state.sites.put("yard", roof))
 }
 
+test "a site is saved only with rooftops that have some width" {
+  (wall, line) =
+    (site.Rooftop { from: 0, to: 360, altitude: 60 }, site.Rooftop { from: 0, to: 0, altitude: 60 })
+  id = each("roof", "yard")
+  expect is_allowed("organizer", state => state.sites.put(id, Site { ..roof, skyline: [wall] }))
+  expect not is_allowed("organizer", state => state.sites.put(id, Site {
+    ..roof,
+    skyline: [wall, line],
+  }))
+}
+
 test "only the organizer changes the awards" {
   expect is_allowed("organizer", state => state.awards.remove("first"))
   expect not is_allowed("ann", state => state.awards.remove("first"))
