@@ -152,6 +152,9 @@ delete the find. A newer miss counts as usual.
 - Every angle is in degrees, even `ra`. Coordinates are J2000, and east longitude is positive.
 - Azimuth runs clockwise from north. Each rooftop in a skyline hides the sky up to its `altitude`,
   between `from` and `to`, going clockwise. Those and the field of view take two decimal places.
+- A wall all round runs from 0 to 360, and a mast needs some width. A site with a rooftop whose `from`
+  equals its `to`, or that runs from 360 to 0, gets 400. If an older release saved one, it's still a
+  mast, until the site is next saved.
 - Ids are small letters, digits, `-` and `_`.
 - The catalog, the sites and the log come in pages. Pass a page's `next` as `?from=`, and `limit` for
   up to 1,000 items.
@@ -221,6 +224,7 @@ Some of those rest on three facts about the sky, which are only tested:
 **Proved** of every route that saves:
 - Only the organizer changes the catalog, the sites and the awards, and an award is saved only with
   objects that are in the catalog.
+- A site is saved only if each of its rooftops has some width.
 - Nobody changes another member's setup or log.
 - A report is logged for her site, at the time that it arrives. A report of cloud leaves a patch at
   that site for 30 minutes, and no patch is edited or removed before its time is up.
@@ -262,7 +266,7 @@ organizer's change leaves the club with one, and the limits on what's stored hol
 - The limit on a member's reports of cloud, and that nobody else's reports get hers refused.
 - That no other reply, such as a page of her log, gives away what someone else has reported, and
   that a patch doesn't say who reported it. How long a reply takes isn't tested for leaks.
-- That data which was saved before there was haze still opens, with nothing lost.
+- That data which older releases saved still opens, with nothing lost.
 - That reports survive crashes, that members can act at the same time, and that leaving deletes her
   setup and log.
 - Speed. With a full catalog that's spread over the sky, a full log and 2,200 patches, a pick takes

@@ -24,6 +24,7 @@
 //   award.stet.
 // - A member changes the catalog, a site or an award. `State.rules` refuses that, whichever route
 //   tries.
+// - A wall all round is saved as a rooftop with no width. `State.rules` refuses any such rooftop.
 // - The club is left without an organizer. `State.rules` refuses that too.
 // - An account is deleted without its password. The claim on `accounts.leave` rules that out.
 // - Someone reads or changes another member's rows. access.stet and `State.rules` refuse that,

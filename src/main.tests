@@ -1,4 +1,5 @@
 // These tests run the real server on a simulated network, disk and clock.
+import json
 import tasks
 import server/access_test { Customer }
 import server/request_search
@@ -8,7 +9,7 @@ import server/scenarios {
 import server/two_worlds
 import ./club {
   binoculars, club_settings, gemini_catalog, honolulu, leave, log_in, need, observer, open_club,
-  organizer, orion_award, report, set_haze, sign_up, winter_catalog,
+  open_sky, organizer, orion_award, report, set_haze, sign_up, winter_catalog,
 }
 import ./plain_club { Action, PlainClub }
 
@@ -74,6 +75,24 @@ test "the organizer saves and removes a site, and members read it" {
     expect olga.delete("/sites/roof").status() == 204
     expect olga.delete("/sites/roof").status() == 404
     expect ann.get("/sites").int_at("items.size") == 0
+  })
+}
+
+test "a skyline may have 360 rooftops, and one with no width anywhere among them is refused" {
+  with_server(() => {
+    (size, no_width_at, status) = each((360, -1, 200), (361, -1, 400), (360, 359, 400))
+    rooftops = List.filled_by(size, at => {
+      json.object()
+        .put("from", 10)
+        .put("to", if at == no_width_at { 10 } else { 20 })
+        .put("altitude", 5)
+        .finish()
+    })
+
+    olga = organizer()
+    expect olga.put("/sites/roof", open_sky.replace("[]", "[{rooftops.join(",")}]")).status()
+      == status
+    expect olga.get("/sites").int_at("items.size") == if status == 200 { 1 } else { 0 }
   })
 }
 

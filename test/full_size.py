@@ -185,7 +185,7 @@ def main():
             list(pool.map(lambda _: call(ann, "GET", "/me/next"), range(16)))
 
         # Nearly everything now goes behind a mast within minutes.
-        masts = [{"from": at, "to": at, "altitude": 90} for at in range(360)]
+        masts = [{"from": at, "to": round(at + 0.01, 2), "altitude": 90} for at in range(360)]
         call(olga, "PUT", "/sites/roof", site | {"skyline": masts})
         call(ann, "PUT", "/me/setup", setup | {"field_of_view": 180})
         advice = timed("next, among masts", ann, "GET", "/me/next")

@@ -56,6 +56,12 @@ fn patch_view(patch: Patch) -> PatchView {
   PatchView { altitude: patch.center.altitude, azimuth: patch.center.azimuth, until: patch.until }
 }
 
+// A rooftop that ends where it begins could mean a wall or a mast. `Skyline` itself allows one, so
+// that sites which an older release saved still open.
+type NewSkyline = Skyline
+  where it.all(rooftop => rooftop.has_width()),
+    "has a rooftop with no width: a wall all round runs from 0 to 360, and a mast needs some width"
+
 // The skyline has no default, so that leaving it out of an update can't flatten it.
 data SiteForm is Json {
   name: Name,
@@ -63,13 +69,13 @@ data SiteForm is Json {
   longitude: Longitude,
   naked_eye_magnitude: Magnitude = 3.0,
   haze: Haze = 0.3,
-  skyline: Skyline,
+  skyline: NewSkyline,
 }
 
 fn save(caller: Staff<Text>, request: Request, id: Id, form: SiteForm) -> Response {
-  SiteForm { name, latitude, longitude, naked_eye_magnitude, haze, skyline } = form
-  site = Site { name, latitude, longitude, naked_eye_magnitude, haze, skyline }
   database.write(request, caller, (state, _) => {
+    SiteForm { name, latitude, longitude, naked_eye_magnitude, haze, skyline } = form
+    site = Site { name, latitude, longitude, naked_eye_magnitude, haze, skyline }
     state.sites.put(id, site)
     http.json_of(200, view(id, site))
   })
