@@ -464,3 +464,24 @@ test "a site that's already saved with rooftops of no width still has them as ma
     expect offer(ann) == ("h", 20)
   })
 }
+
+test "she isn't sent to something that's about to enter a cloudy patch" {
+  with_server(() => {
+    (olga, ann) = meet_under_one_galaxy()
+    (azimuth, expected) = each((204.2, "nothing_in_view"), (207.0, way_to_h))
+    place(olga, "c", "star", 9.0, azimuth, 50.0)
+    expect report(ann, "c", "clouded_over").status() == 201
+    expect answer_for(ann, "h") == expected and answer(ann) == expected
+  })
+}
+
+test "she isn't sent by way of a star that's about to enter a cloudy patch" {
+  with_server(() => {
+    (olga, ann) = meet_at(moonless)
+    place(olga, "t", "star", 1.0, 180.0, 50.0)
+    place(olga, "h", "galaxy", 5.0, 175.0, 50.0)
+    place(olga, "c", "star", 9.0, 204.2, 50.0)
+    expect report(ann, "c", "clouded_over").status() == 201
+    expect answer_for(ann, "h") == "no_star_chain"
+  })
+}
