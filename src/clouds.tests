@@ -35,7 +35,7 @@ test "the object that was reported stays hidden for as long as its patch lasts" 
 }
 
 // The nearest position to a point, and exactly where that is.
-fn rounded(point: Point) -> (Position, Point) {
+pub fn rounded(point: Point) -> (Position, Point) {
   azimuth = (point.around * 100.0).round().to_int_clamped(0, 36_000) % 36_000
   altitude = (point.up * 100.0).round().to_int_clamped(-9_000, 9_000)
   position = Position { azimuth: Degrees.units(azimuth), altitude: Degrees.units(altitude) }

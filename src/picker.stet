@@ -10,7 +10,7 @@ import ./geometry { on_sphere }
 import ./misses { History, history_in, is_likely_too_faint, Misses, should_rest }
 import ./observer { Entry, Setup }
 import ./site { clears, Site }
-import ./sky { Degrees, Direction }
+import ./sky { Degrees, Direction, Position }
 import ./star_hop { are_among, can_be_found, can_follow, Eyes, Visible }
 
 // All that a pick depends on. `for_awards` is the objects of the awards that she hasn't earned.
@@ -231,13 +231,19 @@ spec fn is_listed(stop: Visible, catalog: [(Text, Object)]) -> Bool {
   any listed in catalog { listed.0 == stop.id and identical(listed.1, stop.object) }
 }
 
-// The stop is where its coordinates put it, and neither a rooftop nor a cloud is in the way.
+// The stop is where its coordinates put it, and neither a rooftop nor a cloud is in the way. Nor
+// will it have moved into one of the current patches in 5 minutes, even one that ends sooner.
 spec fn is_in_clear_sky(stop: Visible, situation: Situation) -> Bool {
   (x, y, z) = on_sphere(stop.object.ra, stop.object.dec)
   identical(stop.direction, Direction { x, y, z })
     and stop.position == situation.site.sky(situation.now).position_of(stop.direction)
     and clears(situation.site.skyline, stop.position)
     and not is_cloudy(situation.patches, stop.position, situation.now)
+    and not is_cloudy(situation.patches, situation.position_in_5_minutes(stop), situation.now)
+}
+
+spec fn Situation.position_in_5_minutes(self, stop: Visible) -> Position {
+  @site.sky(@now + 5m).position_of(stop.direction)
 }
 
 // Something that grazes the skyline may count either way, so these two go by the forecast. Its own

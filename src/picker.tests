@@ -1,12 +1,13 @@
 import random
 import time
 import ./catalog { Kind }
+import ./clouds { rounded }
 import ./names { Id }
 import ./observer { Outcome }
 import ./plain_picker { any_night, Goal, goals, minutes_to_dawn }
-import ./plain_sky { any_moment, any_point, Point }
+import ./plain_sky { any_moment, any_point, distance, moved, Point }
 import ./site { Rooftop, Skyline }
-import ./sky { Latitude, Longitude, Position, Sky }
+import ./sky { Latitude, Longitude, Sky }
 
 // At this midnight on the equator, right ascension 180° is overhead. So an object on the celestial
 // equator at 90° + n is n degrees up in the west, and sets in 4n minutes. The Moon is down all
@@ -79,6 +80,42 @@ test "a cloudy patch hides its targets until it has passed" {
 
   situation.now += 30m
   expect target(situation) == "west"
+}
+
+// The patch's edge is near the target, and it may end at any time.
+test "anywhere, she's offered a target just when it's clear of cloud both now and in 5 minutes" (
+  latitude: Latitude,
+  seed: u64,
+) {
+  var rng = random.new(seed), situation = evening([])
+  situation.site.latitude = latitude
+  while plain_sky.sun(latitude, 0.0, situation.now).up > -8.0 {
+    situation.now = any_moment(edit rng)
+  }
+
+  star = any_high_star(situation, edit rng)
+  situation.catalog = [("high", star)]
+  if rng.below(2) == 0 { situation.named = "high" }
+  places = [0s, 5m].map(later => {
+    plain_sky.position(
+      Point { around: star.ra, up: star.dec },
+      latitude,
+      0.0,
+      situation.now + later,
+    )
+  })
+
+  for _ in 0..10 {
+    (position, center) = rounded(moved(places[0], 360.0 * rng.float(), 14.0 + 3.0 * rng.float()))
+    situation.patches = [
+      Patch { center: position, until: situation.now + 1s * (1 + rng.below(1_800)) },
+    ]
+    if places.any(place => distance(center, place) < 14.97) {
+      expect pick(situation) fails :nothing_in_view
+    } else if places.all(place => distance(center, place) > 15.03) {
+      expect target(situation) == "high"
+    }
+  }
 }
 
 test "under an overcast sky, she runs out of targets before her 200 reports of cloud" {

@@ -177,7 +177,7 @@ fn is_near_an_edge(object: Object, night: Situation) -> Bool {
   minutes = minutes_up(places, night)
   [45.0, 135.0, 225.0, 315.0].any(bearing => {
     beside = places.map(place => moved(place, bearing, 0.05))
-    minutes_up(beside, night) != minutes or is_clear(beside[0], night) != is_clear(places[0], night)
+    minutes_up(beside, night) != minutes or is_clear(beside, night) != is_clear(places, night)
   })
 }
 
@@ -233,7 +233,7 @@ pub data Goal { id: Text, minutes_left: Int, hops: Int }
 pub fn is_in_view(id: Str, object: Object, night: Situation) -> Bool {
   places = watch(object, night)
   minutes_up(places, night) >= 5
-    and is_clear(places[0], night)
+    and is_clear(places, night)
     and minutes_bright(object, night) >= 5
     and (night.named == id or not is_resting(id, object, night))
 }
@@ -328,9 +328,11 @@ fn is_up(place: Point, skyline: [Rooftop]) -> Bool {
   })
 }
 
-fn is_clear(place: Point, night: Situation) -> Bool {
+// It's outside each current patch, at the first look and 5 minutes later.
+fn is_clear(places: [Point], night: Situation) -> Bool {
   night.patches.all(patch => {
     center = Point { around: F64(patch.center.azimuth), up: F64(patch.center.altitude) }
-    patch.until <= night.now or distance(center, place) > 15.0
+    patch.until <= night.now
+      or [places[0], places[4 * 5]].all(place => distance(center, place) > 15.0)
   })
 }

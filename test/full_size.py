@@ -101,7 +101,10 @@ def check_offer(member, field, catalog, site, named=None):
         expected = position(catalog[stop["id"]], site["longitude"], asked)
         assert distance(place, expected) < 0.02 + drift, (stop, expected)
         assert stop["altitude"] > site["skyline"][int(stop["azimuth"])]["altitude"], stop
-        assert all(distance(place, (p["azimuth"], p["altitude"])) > 15 for p in patches), stop
+        centers = [(patch["azimuth"], patch["altitude"]) for patch in patches]
+        assert all(distance(place, center) > 15 for center in centers), stop
+        soon = position(catalog[stop["id"]], site["longitude"], asked + 300)
+        assert all(distance(soon, center) > 15 - 0.02 - drift for center in centers), stop
         check_dimming(stop, advice["moon"])
         assert stop["dimmed_magnitude"] <= setup["limiting_magnitude"], stop
     places = [(catalog[stop["id"]]["ra"], catalog[stop["id"]]["dec"]) for stop in chain]

@@ -73,6 +73,22 @@ pub fn advice_for(viewer: Viewer, state: State, now: Moment, named: Id?) -> Advi
       }
   }
 
+  // Nor will any stop's object be in one of those patches in 5 minutes.
+  claim if succeeds {
+    viewer.setup(state) is some(setup)
+      and state.sites.row(setup.site) is some(site)
+      and every stop in result.chain {
+        state.objects.row(stop.id) is some(object) and every patch: Patch {
+          if state.has_patch(setup.site, patch) and now < patch.until {
+            not is_within_15_degrees(
+              patch.center,
+              site.sky(now + 5m).position_of(object.direction()),
+            )
+          }
+        }
+      }
+  }
+
   // Nor does any stop look fainter than her limit.
   claim if succeeds {
     viewer.setup(state) is some(setup)
