@@ -5,7 +5,7 @@ None.
 
 ## What must always hold
 1. I'm never sent to something that's below my site's skyline.
-2. I'm never sent into a patch that someone at my site has reported cloudy.
+2. I'm never sent to, or by way of, something that's in a current cloudy patch at my site, now or in 5 minutes.
 3. Each hop between stars fits my field of view.
 4. An object counts once toward an award, however often I see it.
 5. What's about to vanish comes before what can wait, unless it has less time than I need, tonight has shown that it's likely too faint for me, or I name an object.
@@ -49,6 +49,7 @@ None.
 - The planets aren't known. The Moon only dims things: it's never a target, and doesn't hide what's behind it.
 - A report may be about any object in the catalog, offered or not. It's logged for the site in her setup, at the time that it arrives, and keeps the object's dimmed magnitude there and then, whatever its outcome and even by day.
 - A cloudy patch is the sky within 15° of the object that was reported, for 30 minutes, and for everyone at that site.
+- Cloud is judged now and in 5 minutes, and not in between, against every patch that's current when she asks, even one that ends sooner.
 - A patch is centered on where the object is when the report arrives, and doesn't drift. It doesn't say who reported it, and it stays if she deletes the entry or leaves.
 - Progress follows her log and the award's current list. Finds from before the award count, and deleting a find or changing the list can undo an earned award.
 - Two ids are two objects, even at the same coordinates.

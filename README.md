@@ -55,7 +55,9 @@ A member goes observing:
      "reason":null,"moon":{"altitude":-72.14,"azimuth":35.06,"lit":0.00}}
 
 `minutes_left` counts until the target meets the skyline or fades past her limit, or until dawn,
-whichever is first.
+whichever is first. It takes no account of cloud. The target and each star on the way are more than
+15° from the center of every current cloudy patch, both now and in 5 minutes, even if the patch ends
+sooner. After that they may move into one.
 
 What's about to vanish comes first, so with a large catalog there's always something with 5 minutes
 left. To get more, put `minutes_needed` in your setup. Targets with less than that come after all
@@ -170,8 +172,8 @@ and later in the night. Working those out is only tested.
 Where she's sent:
 - Each stop of the chain is the catalog's object of that id. It's above the skyline, now and for the
   next 5 minutes.
-- Each stop is now more than 15° from the center of every current cloudy patch at her site. It may
-  move into one afterward.
+- Each stop is more than 15° from the center of every current cloudy patch at her site, both now and
+  in 5 minutes. It may move into one afterward.
 - Each stop is within her limit, now and in 5 minutes, and shows its dimmed magnitude now.
 - No stop was too faint for her at that site in the last 12 hours, unless she names it, a find
   there comes later in her log, or it now looks at least 1.00 brighter than that miss kept.
@@ -200,8 +202,8 @@ What she's offered:
 - A miss neither rests its object nor makes any likely too faint once a find of that object, at that
   site, comes later in her log.
 - When it isn't `daylight`, the answer is `nothing_in_view` just when no target is in view. An object
-  is out of view only if it's behind the skyline at some moment in the next 5 minutes, is in a cloudy
-  patch, is past her limit now or in 5 minutes, or is resting after a miss and isn't named.
+  is out of view only if it's behind the skyline at some moment in the next 5 minutes, is in a current
+  patch or past her limit either now or in 5 minutes, or is resting after a miss and isn't named.
 - A well-formed request from a signed-in member is refused just when she has no setup, her site has
   been removed, or the id that she names isn't in the catalog.
 

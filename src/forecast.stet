@@ -3,7 +3,7 @@ import ./catalog { Magnitude }
 import ./dawn { minutes_of_dark }
 import ./dimming { Dimmed, dimmed_at, Dimming, is_within }
 import ./site { Site }
-import ./sky { Direction, Sky }
+import ./sky { Direction, Position, Sky }
 import ./track { Look, Track }
 
 pub const step_minutes = 5
@@ -77,6 +77,12 @@ pub fn Forecast.has_time_left(self, object: Direction) -> Bool {
   claim if result { @is_up_for(object, 5) } else { @track(object).is_ever_hidden(0, 300_000) }
 
   @track(object).stays_up(@look(object, 0), @look(object, 1))
+}
+
+pub fn Forecast.position_in_5_minutes(self, object: Direction) -> Position {
+  claim result == @site.sky(@now + 5m).position_of(object)
+
+  @look(object, 1).position
 }
 
 // The object's dimmed magnitude now, if it's within the limit both now and after the first step.

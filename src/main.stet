@@ -2,8 +2,9 @@
 // data, and the other modules work out the sky. NOTES.md lists what must always hold.
 //
 // What must never happen, and what stops it:
-// - A member is sent behind the skyline, into a cloudy patch, out in daylight, or along a hop that
-//   doesn't fit her field of view. The claims on `picker.pick` rule those out.
+// - A member is sent behind the skyline, to what's in a cloudy patch now or in 5 minutes, out in
+//   daylight, or along a hop that doesn't fit her field of view. The claims on `picker.pick` rule
+//   those out.
 // - She's sent to what can wait while another target vanishes, or is told that there's none when
 //   there is. They rule those out too. routes/next.stet ties a pick to the store and the reply.
 // - She's offered less time than she needs while a target that she could reach has enough. They

@@ -10,7 +10,7 @@ import ./geometry { on_sphere }
 import ./misses { History, history_in, is_likely_too_faint, Misses, should_rest }
 import ./observer { Entry, Setup }
 import ./site { clears, Site }
-import ./sky { Degrees, Direction, Position }
+import ./sky { Degrees, Direction }
 import ./star_hop { are_among, can_be_found, can_follow, Eyes, Visible }
 
 // All that a pick depends on. `for_awards` is the objects of the awards that she hasn't earned.
@@ -75,6 +75,17 @@ pub fn pick(situation: Situation) -> Offer {
   claim if succeeds {
     every stop in result.chain {
       F64(stop.dimmed_magnitude) <= situation.setup.limiting_magnitude
+    }
+  }
+
+  // The harm: she's never sent to, or by way of, something that's about to enter a cloudy patch.
+  claim if succeeds {
+    every stop in result.chain {
+      not is_cloudy(
+        situation.patches,
+        situation.site.sky(situation.now + 5m).position_of(stop.direction),
+        situation.now,
+      )
     }
   }
 
@@ -225,25 +236,26 @@ spec fn is_in_view(stop: Visible, situation: Situation) -> Bool {
     and is_in_clear_sky(stop, situation)
     and is_bright_enough(stop, situation)
     and situation.has_time_for(stop)
+    and not situation.is_bound_for_cloud(stop.direction)
 }
 
 spec fn is_listed(stop: Visible, catalog: [(Text, Object)]) -> Bool {
   any listed in catalog { listed.0 == stop.id and identical(listed.1, stop.object) }
 }
 
-// The stop is where its coordinates put it, and neither a rooftop nor a cloud is in the way. Nor
-// will it have moved into one of the current patches in 5 minutes, even one that ends sooner.
+// The stop is where its coordinates put it, and neither a rooftop nor a cloud is in the way.
 spec fn is_in_clear_sky(stop: Visible, situation: Situation) -> Bool {
   (x, y, z) = on_sphere(stop.object.ra, stop.object.dec)
   identical(stop.direction, Direction { x, y, z })
     and stop.position == situation.site.sky(situation.now).position_of(stop.direction)
     and clears(situation.site.skyline, stop.position)
     and not is_cloudy(situation.patches, stop.position, situation.now)
-    and not is_cloudy(situation.patches, situation.position_in_5_minutes(stop), situation.now)
 }
 
-spec fn Situation.position_in_5_minutes(self, stop: Visible) -> Position {
-  @site.sky(@now + 5m).position_of(stop.direction)
+// In 5 minutes it will be in a patch that's current now, even if that ends sooner.
+spec fn Situation.is_bound_for_cloud(self, object: Direction) -> Bool {
+  opaque
+  is_cloudy(@patches, @forecast().position_in_5_minutes(object), @now)
 }
 
 // Something that grazes the skyline may count either way, so these two go by the forecast. Its own
@@ -301,7 +313,8 @@ fn visible_objects(situation: Situation, forecast: Forecast) -> List<Visible> {
       if is_listed(stop, situation.catalog[..at])
           and is_in_clear_sky(stop, situation)
           and is_bright_enough(stop, situation)
-          and situation.has_time_for(stop) {
+          and situation.has_time_for(stop)
+          and not situation.is_bound_for_cloud(stop.direction) {
         any seen in visible { identical(stop, seen) }
       }
     }
@@ -310,16 +323,24 @@ fn visible_objects(situation: Situation, forecast: Forecast) -> List<Visible> {
     dimmed_magnitude = forecast.dimmed_if_within(direction, object.magnitude, limit) else continue
     if missed.is_resting(id, dimmed_magnitude) and situation.named != id { continue }
 
-    position = overhead.position_of(direction)
+    (position, soon) = (overhead.position_of(direction), forecast.position_in_5_minutes(direction))
+    prove cover.hides(soon) == situation.is_bound_for_cloud(direction)
     prove every stop: Visible {
       if identical(stop.object, object) and is_in_clear_sky(stop, situation) {
         identical(stop.direction, direction) and stop.position == position
       }
     }
 
+    prove every stop: Visible {
+      if identical(stop.direction, direction) {
+        situation.is_bound_for_cloud(stop.direction) == cover.hides(soon)
+      }
+    }
+
     if site.is_above(situation.site.skyline, position)
         and forecast.has_time_left(direction)
-        and not cover.hides(position) {
+        and not cover.hides(position)
+        and not cover.hides(soon) {
       visible.push(Visible { id, object, direction, position, dimmed_magnitude })
     }
   }

@@ -7,7 +7,7 @@ import ./observer { Outcome }
 import ./plain_picker { any_night, Goal, goals, minutes_to_dawn }
 import ./plain_sky { any_moment, any_point, distance, moved, Point }
 import ./site { Rooftop, Skyline }
-import ./sky { Latitude, Longitude, Sky }
+import ./sky { Latitude, Longitude, Position, Sky }
 
 // At this midnight on the equator, right ascension 180° is overhead. So an object on the celestial
 // equator at 90° + n is n degrees up in the west, and sets in 4n minutes. The Moon is down all

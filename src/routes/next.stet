@@ -8,7 +8,7 @@ import server/verbs { Verbs }
 import /src/access { Viewer }
 import /src/award { Award, found_objects }
 import /src/catalog { Kind }
-import /src/clouds { is_within_15_degrees, Patch }
+import /src/clouds { is_cloudy, is_within_15_degrees, Patch }
 import /src/dimming { Dimmed }
 import /src/names { Id }
 import /src/observer { Entry }
@@ -105,7 +105,26 @@ pub fn advice_for(viewer: Viewer, state: State, now: Moment, named: Id?) -> Advi
   spec is_unknown = named is some(id) and not state.objects.has(id)
   claim succeeds == (has_site and not is_unknown)
 
-  advise(situation_of(viewer, state, now, named))
+  situation = situation_of(viewer, state, now, named)
+  prove if picker.pick(situation) returns offer {
+    every stop in offer.chain { identical(state.objects.row(stop.id), some(stop.object)) }
+  }
+
+  prove if picker.pick(situation) returns offer {
+    every stop in offer.chain { identical(stop.object.direction(), stop.direction) }
+  }
+
+  advice = advise(situation)
+  prove every stop in advice.chain {
+    state.objects.row(stop.id) is some(object)
+      and not is_cloudy(
+        situation.patches,
+        situation.site.sky(now + 5m).position_of(object.direction()),
+        now,
+      )
+  }
+
+  advice
 }
 
 spec fn Stop.position(self) -> Position { Position { altitude: @altitude, azimuth: @azimuth } }
