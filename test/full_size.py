@@ -86,8 +86,9 @@ def check_dimming(stop, moon):
     assert abs(stop["dimmed_magnitude"] - expected) < 0.04, (stop, moon, expected)
 
 
-def check_offer(member, field, catalog, site, named=None):
+def check_offer(member, field, catalog, site, named=None, needed=5):
     setup = {"site": "roof", "field_of_view": field, "limiting_magnitude": 12}
+    setup["minutes_needed"] = needed
     call(member, "PUT", "/me/setup", setup)
     patches = call(member, "GET", "/sites/roof/clouds")["patches"]
     asked = time.time()
@@ -95,6 +96,7 @@ def check_offer(member, field, catalog, site, named=None):
     advice = timed(f"{label}, in a field of {field}°", member, "GET", f"/me/next{query}")
     assert not named or advice["target"] == named or advice["reason"] == "no_star_chain", advice
     chain = advice["chain"]
+    assert named or not chain or advice["minutes_left"] >= needed, advice
     drift = (time.time() - asked) / 240
     for stop in chain:
         place = stop["azimuth"], stop["altitude"]
@@ -175,6 +177,8 @@ def main():
         for field in [1, 2, 5, 180]:
             assert check_offer(ann, field, catalog, site)
         check_offer(ann, 0.01, catalog, site)
+        for needed in [20, 60]:
+            assert check_offer(ann, 5, catalog, site, needed=needed)
 
         # She names a galaxy that she has found, one that's resting, and a plain star.
         for among in [ids[1:1_000:2], ids[40_001:41_000:2], ids[20_002:20_400:2]]:
