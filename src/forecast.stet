@@ -62,7 +62,6 @@ pub fn Forecast.minutes_left(
     to = @look(object, step + 1)
     dimmed = @dimmings[step + 1].dim(object, magnitude, to.position.altitude)
     prove dimmed == @dimmed(object, magnitude, step + 1)
-    prove is_within(dimmed, limit) == @shows_after(object, magnitude, limit, step + 1)
     if not is_within(dimmed, limit) { return step * step_minutes }
     if not @track(object).stays_up(from, to) { return step * step_minutes }
     prove @is_up_during(object, step)

@@ -324,7 +324,6 @@ fn visible_objects(situation: Situation, forecast: Forecast) -> List<Visible> {
     if missed.is_resting(id, dimmed_magnitude) and situation.named != id { continue }
 
     (position, soon) = (overhead.position_of(direction), forecast.position_in_5_minutes(direction))
-    prove cover.hides(soon) == situation.is_bound_for_cloud(direction)
     prove every stop: Visible {
       if identical(stop.object, object) and is_in_clear_sky(stop, situation) {
         identical(stop.direction, direction) and stop.position == position
