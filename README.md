@@ -60,9 +60,10 @@ whichever is first. It takes no account of cloud. The target and each star on th
 sooner. After that they may move into one.
 
 What's about to vanish comes first, so with a large catalog there's always something with 5 minutes
-left. To get more, put `minutes_needed` in your setup. Targets with less than that come after all
-others, and among them the one with the most time comes first. It makes no difference to an object
-that you name, and guide stars still only have to stay up for 5 minutes.
+left. To get more, raise `minutes_needed` in your setup, which is 5 until you do. Targets with less
+than that come after all others, even those that are likely too faint, and among them the one with
+the most time comes first. It makes no difference to an object that you name, and guide stars only
+have to stay up for 5 minutes.
 
 When there's no target, `target` is null, and `reason` is `daylight`, `nothing_in_view` or
 `no_star_chain`.
@@ -122,8 +123,8 @@ object had none, and in reports that an older release saved.
 
 A miss low in the haze says little about what's overhead. A target is likely too faint, and is put
 off, just when its dimmed magnitude now is no brighter than the one kept in a `too_faint` report of
-yours, at this site, in the last 12 hours, for an object of the same kind. A report with null puts
-off no other object.
+yours, at this site, in the last 12 hours, for an object of the same kind. A report with null, or one
+that a find has canceled, puts off no other object.
 
 The missed object itself **rests** for 12 hours at that site, as a target and as a star to hop by,
 unless you name it. A miss doesn't rest it while it looks at least 1.00 brighter than the miss kept,

@@ -162,6 +162,7 @@ pub fn Misses.is_doubtful(self, kind: Kind, dimmed: Dimmed) -> Bool {
   @doubts.get(kind) is some(magnitude) and dimmed >= magnitude
 }
 
+// A canceled miss counts here, but does no harm, since what she has found isn't put in order.
 pub fn Misses.history(self, id: Str) -> History {
   if @too_faint.has(id) {
     :too_faint
