@@ -4,23 +4,17 @@
 None.
 
 ## What must always hold
-1. I'm never sent to something that's below my site's skyline.
-2. I'm never sent to, or by way of, something that's in a current cloudy patch at my site, now or in 5 minutes.
-3. Each hop between stars fits my field of view.
-4. An object counts once toward an award, however often I see it.
-5. What's about to vanish comes before what can wait, unless it has less time than I need, tonight has shown that it's likely too faint for me, or I name an object.
-6. I'm never told to aim a telescope while the Sun is up.
-7. Only I can read or change my log, and only the organizer can change the catalog, the sites and the awards.
-8. Nobody else can use up a limit on my reports.
-9. My target stays above the skyline, and the sky stays dark, for every one of the minutes that I'm told I have.
-10. I'm never told 5 or more minutes fewer than I have before my target is hidden or fades, or dawn comes, unless I'm told 180.
+1. I'm never sent to, or by way of, something that's below my site's skyline, in a current cloudy patch there, or fainter than my limit, now or in 5 minutes.
+2. Each hop between stars fits my field of view.
+3. I'm never told to aim a telescope while the Sun is up. For all of the minutes that I'm told I have, the sky stays dark and my target stays above the skyline, and it's within my limit at every fifth one.
+4. I'm never told 5 or more minutes fewer than I have before my target is hidden or fades, or dawn comes, unless I'm told 180.
+5. Unless I name an object, I'm never offered less time than I need while I could reach a target that has enough. Of those that have enough, what's about to vanish comes before what can wait, unless tonight has shown that it's likely too faint for me.
+6. When I name an object, I'm never offered a different one, and nothing changes in my log, my progress or my later answers.
+7. A miss holds nothing back once I've gone on to find its object at that site.
+8. An object counts once toward an award, however often I see it.
+9. Only I can read or change my log, and only the organizer can change the catalog, the sites and the awards.
+10. Nobody else can use up a limit on my reports.
 11. No request leaves the club without an organizer, or deletes my account without my password.
-12. I'm never sent to, or by way of, something that looks fainter than my limit.
-13. My target is within my limit at every fifth minute of those that I'm told I have.
-14. When I name an object, I'm never offered a different one.
-15. Naming an object changes nothing in my log, my progress or my later answers.
-16. Unless I name an object, I'm never offered less time than I need while I could reach a target that has enough.
-17. A miss holds nothing back once I've gone on to find its object at that site.
 
 ## Other rules
 - Unless she names one, a target is anything in the catalog that she hasn't found, at any site. A plain `star` is one only while it's on an award that she hasn't earned.
