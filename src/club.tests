@@ -1,5 +1,5 @@
 // Helpers for the scenes, which run the real server on a simulated network, disk and clock.
-import json
+import json { Json }
 import time
 import server/scenarios { Reply, TestClient, anonymous, as_user, move_clock }
 import ./plain_sky { Point }
@@ -17,52 +17,42 @@ pub fn log_in(name: Str) -> TestClient {
 
 pub fn organizer() -> TestClient { log_in("olga") }
 
-// Some of the winter sky.
-pub const winter_catalog = `
-  {"objects":[
-    {"id":"alnilam","name":"Alnilam","kind":"star","ra":84.0534,"dec":-1.2019,"magnitude":1.69},
-    {"id":"m42","name":"Orion Nebula","kind":"nebula","ra":83.8221,"dec":-5.3911,"magnitude":4}
-  ]}
-  `
+// What the scenes send. These aren't the server's own types, so they can hold what it has to
+// refuse. A field that's none is left out.
+pub data SentObject is Json { id: Text, name: Text, kind: Text, ra: F64, dec: F64, magnitude: F64 }
+pub data SentRooftop is Json { from: F64, to: F64, altitude: F64 }
 
-// These are well away from Orion, and set later.
-pub const gemini_catalog = `
-  {"objects":[
-    {"id":"tejat","name":"Tejat","kind":"star","ra":95.7401,"dec":22.5136,"magnitude":2.87},
-    {"id":"propus","name":"Propus","kind":"star","ra":93.7194,"dec":22.5068,"magnitude":3.28},
-    {"id":"m35","name":"M35","kind":"cluster","ra":92.225,"dec":24.3333,"magnitude":5.3}
-  ]}
-  `
-
-// Scenes begin on 2027-03-01 at 09:00 UTC, which is 11 at night in Honolulu. Orion is going down in
-// the west, toward this site's one building.
-pub const honolulu = `
-  {"name":"School roof","latitude":21.3,"longitude":-157.86,
-   "skyline":[{"from":240,"to":300,"altitude":15}]}
-  `
-
-pub const orion_award = `{"name":"Orion","objects":["m42","alnilam"]}`
-
-pub const binoculars = `{"site":"roof","field_of_view":6,"limiting_magnitude":9}`
-
-// Returns the organizer, who has loaded the catalog and added the site.
-pub fn open_club() -> TestClient {
-  olga = organizer()
-  expect olga.post("/catalog", winter_catalog).status() == 200
-  expect olga.put("/sites/roof", honolulu).status() == 200
-  olga
+pub data SentSite is Json {
+  name: Text,
+  latitude: F64,
+  longitude: F64,
+  skyline: List<SentRooftop>,
+  haze: F64? = none,
 }
 
-// Returns a new member, who's at the site with her binoculars.
-pub fn observer(name: Str) -> TestClient {
-  member = sign_up(name)
-  expect member.put("/me/setup", binoculars).status() == 200
-  member
+pub data SentSetup is Json {
+  site: Text,
+  field_of_view: F64,
+  limiting_magnitude: F64,
+  minutes_needed: Int? = none,
 }
 
-pub fn need(member: TestClient, minutes: Str) -> Reply {
-  setup = `{"site":"roof","field_of_view":5,"limiting_magnitude":9,"minutes_needed":N}`
-  member.put("/me/setup", setup.replace("N", minutes))
+pub data SentAward is Json { name: Text, objects: List<Text>, needed: Int? = none }
+
+pub fn add_objects(sender: TestClient, objects: [SentObject]) -> Reply {
+  sender.post("/catalog", json.object().raw("objects", json.encode(objects)).finish())
+}
+
+pub fn save_site(sender: TestClient, id: Str, site: SentSite) -> Reply {
+  sender.put("/sites/{id}", json.encode(site))
+}
+
+pub fn save_award(sender: TestClient, id: Str, award: SentAward) -> Reply {
+  sender.put("/awards/{id}", json.encode(award))
+}
+
+pub fn save_setup(member: TestClient, setup: SentSetup) -> Reply {
+  member.put("/me/setup", json.encode(setup))
 }
 
 pub fn report(member: TestClient, object: Str, outcome: Str) -> Reply {
@@ -73,38 +63,78 @@ pub fn leave(member: TestClient, password: Str) -> Reply {
   member.call("DELETE", "/me", json.object().put("password", password).finish())
 }
 
+pub fn rooftop(from: F64, to: F64, altitude: F64) -> SentRooftop {
+  SentRooftop { from, to, altitude }
+}
+
+fn listing(id: Str, name: Str, kind: Str, ra: F64, dec: F64, magnitude: F64) -> SentObject {
+  SentObject { id, name, kind, ra, dec, magnitude }
+}
+
+// Some of the winter sky.
+pub const alnilam = listing("alnilam", "Alnilam", "star", 84.0534, -1.2019, 1.69)
+pub const m42 = listing("m42", "Orion Nebula", "nebula", 83.8221, -5.3911, 4.0)
+pub const winter_catalog: List<SentObject> = [alnilam, m42]
+
+// These are well away from Orion, and set later.
+pub const gemini_catalog: List<SentObject> = [
+  listing("tejat", "Tejat", "star", 95.7401, 22.5136, 2.87),
+  listing("propus", "Propus", "star", 93.7194, 22.5068, 3.28),
+  listing("m35", "M35", "cluster", 92.225, 24.3333, 5.3),
+]
+
+// Scenes begin on 2027-03-01 at 09:00 UTC, which is 11 at night in Honolulu. Orion is going down in
+// the west, toward this site's one building.
+pub const honolulu = SentSite {
+  name: "School roof",
+  latitude: 21.3,
+  longitude: -157.86,
+  skyline: [rooftop(from: 240.0, to: 300.0, altitude: 15.0)],
+}
+
+pub const orion_award = SentAward { name: "Orion", objects: ["m42", "alnilam"] }
+
+pub const binoculars = SentSetup { site: "roof", field_of_view: 6.0, limiting_magnitude: 9.0 }
+
+// Returns the organizer, who has loaded the catalog and added the site.
+pub fn open_club() -> TestClient {
+  olga = organizer()
+  expect add_objects(olga, winter_catalog).status() == 200
+  expect save_site(olga, "roof", honolulu).status() == 200
+  olga
+}
+
+// Returns a new member, who's at the site with her binoculars.
+pub fn observer(name: Str) -> TestClient {
+  member = sign_up(name)
+  expect save_setup(member, binoculars).status() == 200
+  member
+}
+
 pub fn set_clock(to: Str) {
   move_clock((time.parse(to) else panic("that's a time")) - Clock.now())
 }
 
-pub const open_sky = `{"name":"Roof","latitude":40,"longitude":0,"skyline":[]}`
-
-pub fn set_haze(olga: TestClient, haze: Str) -> Reply {
-  olga.put("/sites/roof", open_sky.replace("[]", "[],\"haze\":{haze}"))
-}
+// The other scenes make up a sky of their own over this site, and see it through this finder.
+pub const open_sky = SentSite { name: "Roof", latitude: 40.0, longitude: 0.0, skyline: [] }
+pub const finder = SentSetup { site: "roof", field_of_view: 5.0, limiting_magnitude: 9.0 }
 
 // These are midnights at that site.
 pub const moonless = "2027-01-07T00:00:00Z"
 pub const full_moon = "2027-01-22T00:00:00Z"
 
-// Returns the organizer, and a member who's at that site with a field of 5° and a limit of 9.
+// Returns the organizer, and a member who's at that site with her finder.
 pub fn meet_at(when: Str) -> (TestClient, TestClient) {
   set_clock(when)
   (olga, ann) = (organizer(), sign_up("ann"))
-  expect olga.put("/sites/roof", open_sky).status() == 200
-  expect ann.put("/me/setup", binoculars.replace("6", "5")).status() == 200
+  expect save_site(olga, "roof", open_sky).status() == 200
+  expect save_setup(ann, finder).status() == 200
   (olga, ann)
 }
 
 // Adds or replaces an object, so that it's at this azimuth and altitude from that site now.
 pub fn place(olga: TestClient, id: Str, kind: Str, magnitude: F64, azimuth: F64, altitude: F64) {
   point = plain_sky.coordinates(Point { around: azimuth, up: altitude }, 40.0, 0.0, Clock.now())
-  object = json.object()
-    .put("id", id)
-    .put("name", "Something")
-    .put("kind", kind)
-    .put("ra", point.around.floor_mod(360.0))
-    .put("dec", point.up)
-    .put("magnitude", magnitude)
-  expect olga.post("/catalog", "\{\"objects\":[{object.finish()}]}").status() == 200
+  object = listing(id, "Something", kind, point.around.floor_mod(360.0), point.up, magnitude)
+  expect add_objects(olga, [object]).status() == 200
 }

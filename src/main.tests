@@ -4,12 +4,14 @@ import tasks
 import server/access_test { Customer }
 import server/request_search
 import server/scenarios {
-  TestClient, anonymous, as_user, day, kill, move_clock, power_loss, start, stored_rows, wait,
+  Reply, TestClient, anonymous, as_user, day, kill, move_clock, power_loss, start, stored_rows,
+  wait,
 }
 import server/two_worlds
 import ./club {
-  binoculars, club_settings, gemini_catalog, honolulu, leave, log_in, need, observer, open_club,
-  open_sky, organizer, orion_award, report, set_haze, sign_up, winter_catalog,
+  add_objects, alnilam, binoculars, club_settings, gemini_catalog, honolulu, leave, log_in, m42,
+  observer, open_club, open_sky, organizer, orion_award, report, rooftop, save_award, save_setup,
+  save_site, SentAward, SentObject, SentSetup, SentSite, sign_up, winter_catalog,
 }
 import ./plain_club { Action, PlainClub }
 
@@ -32,42 +34,43 @@ pub fn with_old_data(files: [(Str, [u8])], scene: fn()) {
 
 test "only the organizer adds to the catalog, which survives a crash" {
   with_server(() => {
-    expect anonymous().post("/catalog", winter_catalog).status() == 401
-    expect sign_up("ann").post("/catalog", winter_catalog).status() == 403
+    expect add_objects(anonymous(), winter_catalog).status() == 401
+    expect add_objects(sign_up("ann"), winter_catalog).status() == 403
     olga = organizer()
     for _ in 0..2 {
-      expect olga.post("/catalog", winter_catalog).int_at("catalog_size") == 2
+      expect add_objects(olga, winter_catalog).int_at("catalog_size") == 2
     }
 
     kill()
     start([])
-    expect olga.post("/catalog", `{"objects":[]}`).int_at("catalog_size") == 2
+    expect add_objects(olga, []).int_at("catalog_size") == 2
   })
 }
 
 test "a batch with a bad object adds nothing" {
   with_server(() => {
     olga = organizer()
-    for (good, bad) in [
-      ("83.8221", "361"),
-      ("-5.3911", "-91"),
-      ("m42", "M42"),
-      ("m42", "alnilam"),
+    for bad in [
+      SentObject { ..m42, ra: 361.0 },
+      SentObject { ..m42, dec: -91.0 },
+      SentObject { ..m42, id: "M42" },
+      SentObject { ..m42, id: "alnilam" },
     ] {
-      expect olga.post("/catalog", winter_catalog.replace(good, bad)).status() == 400
+      expect add_objects(olga, [alnilam, bad]).status() == 400
     }
 
-    expect olga.post("/catalog", `{"objects":[]}`).int_at("catalog_size") == 0
+    expect add_objects(olga, []).int_at("catalog_size") == 0
   })
 }
 
 test "the organizer saves and removes a site, and members read it" {
   with_server(() => {
     (olga, ann) = (organizer(), sign_up("ann"))
-    expect ann.put("/sites/roof", honolulu).status() == 403
-    expect olga.put("/sites/roof", honolulu.replace("21.3", "91")).status() == 400
-    expect olga.put("/sites/roof", honolulu.replace("300", "361")).status() == 400
-    expect olga.put("/sites/roof", honolulu).status() == 200
+    expect save_site(ann, "roof", honolulu).status() == 403
+    expect save_site(olga, "roof", SentSite { ..honolulu, latitude: 91.0 }).status() == 400
+    past_north = rooftop(from: 240.0, to: 361.0, altitude: 15.0)
+    expect save_site(olga, "roof", SentSite { ..honolulu, skyline: [past_north] }).status() == 400
+    expect save_site(olga, "roof", honolulu).status() == 200
     expect ann.get("/sites").json_at("items.0.skyline")
       == `[{"from":240.00,"to":300.00,"altitude":15.00}]`
 
@@ -81,31 +84,32 @@ test "the organizer saves and removes a site, and members read it" {
 test "a skyline may have 360 rooftops, and one with no width anywhere among them is refused" {
   with_server(() => {
     (size, no_width_at, status) = each((360, -1, 200), (361, -1, 400), (360, 359, 400))
-    rooftops = List.filled_by(size, at => {
-      json.object()
-        .put("from", 10)
-        .put("to", if at == no_width_at { 10 } else { 20 })
-        .put("altitude", 5)
-        .finish()
+    skyline = List.filled_by(size, at => {
+      rooftop(from: 10.0, to: if at == no_width_at { 10.0 } else { 20.0 }, altitude: 5.0)
     })
 
     olga = organizer()
-    expect olga.put("/sites/roof", open_sky.replace("[]", "[{rooftops.join(",")}]")).status()
-      == status
+    expect save_site(olga, "roof", SentSite { ..open_sky, skyline }).status() == status
     expect olga.get("/sites").int_at("items.size") == if status == 200 { 1 } else { 0 }
   })
+}
+
+// `haze` is any JSON.
+fn send_haze(olga: TestClient, haze: Str) -> Reply {
+  site = json.object().put("name", "Roof").put("latitude", 40).put("longitude", 0)
+  olga.put("/sites/roof", site.raw("skyline", "[]").raw("haze", haze).finish())
 }
 
 test "a site's haze is from 0 to 1, and is 0.3 if it's left out" {
   with_server(() => {
     olga = organizer()
-    for haze in ["0", "1"] { expect set_haze(olga, haze).json_at("haze") == haze }
+    for haze in ["0", "1"] { expect send_haze(olga, haze).json_at("haze") == haze }
     for haze in ["1.5", "-0.1", "1.0001", "1e999", "null", "true", `"0.5"`] {
-      expect set_haze(olga, haze).status() == 400
+      expect send_haze(olga, haze).status() == 400
     }
 
     expect olga.get("/sites").json_at("items.0.haze") == "1"
-    expect olga.put("/sites/roof", honolulu).json_at("haze") == "0.3"
+    expect save_site(olga, "roof", honolulu).json_at("haze") == "0.3"
   })
 }
 
@@ -114,11 +118,17 @@ test "a member saves her site and field of view" {
     _ = open_club()
     (ann, bo) = (observer("ann"), sign_up("bo"))
     expect bo.get("/me/setup").status() == 404
-    expect ann.put("/me/setup", binoculars.replace("roof", "yard")).text_at("error")
+    expect save_setup(ann, SentSetup { ..binoculars, site: "yard" }).text_at("error")
       == "unknown_site"
-    expect ann.put("/me/setup", binoculars.replace("6", "0")).status() == 400
+    expect save_setup(ann, SentSetup { ..binoculars, field_of_view: 0.0 }).status() == 400
     expect ann.get("/me/setup").json_at("field_of_view") == "6.00"
   })
+}
+
+// `minutes` is any JSON.
+fn send_minutes_needed(member: TestClient, minutes: Str) -> Reply {
+  setup = json.object().put("site", "roof").put("field_of_view", 5).put("limiting_magnitude", 9)
+  member.put("/me/setup", setup.raw("minutes_needed", minutes).finish())
 }
 
 test "the minutes that she needs are a multiple of 5 from 5 to 60, and 5 if they're left out" {
@@ -126,15 +136,15 @@ test "the minutes that she needs are a multiple of 5 from 5 to 60, and 5 if they
     (_, ann) = (open_club(), observer("ann"))
     expect ann.get("/me/setup").int_at("minutes_needed") == 5
     for minutes in 5..=60 by 5 {
-      expect need(ann, "{minutes}").int_at("minutes_needed") == minutes
+      expect send_minutes_needed(ann, "{minutes}").int_at("minutes_needed") == minutes
     }
 
     for minutes in ["0", "7", "65", "-5", "4", "61", "7.5", "1e99", "null", "true", `"20"`] {
-      expect need(ann, minutes).status() == 400
+      expect send_minutes_needed(ann, minutes).status() == 400
     }
 
     expect ann.get("/me/setup").int_at("minutes_needed") == 60
-    expect ann.put("/me/setup", binoculars).int_at("minutes_needed") == 5
+    expect save_setup(ann, binoculars).int_at("minutes_needed") == 5
   })
 }
 
@@ -224,7 +234,7 @@ test "whatever fails, an acknowledged report is kept and a retry doesn't log it 
 test "a report of cloud marks a patch at that site for half an hour" {
   with_server(() => {
     (olga, ann, bo) = (open_club(), observer("ann"), observer("bo"))
-    expect olga.put("/sites/yard", honolulu).status() == 200
+    expect save_site(olga, "yard", honolulu).status() == 200
     expect report(ann, "m42", each("found", "too_faint")).status() == 201
     id = report(ann, "m42", "clouded_over").text_at("id")
     expect ann.delete("/me/log/{id}").status() == 204
@@ -243,7 +253,7 @@ test "a report of cloud marks a patch at that site for half an hour" {
 test "an object counts once toward an award, however often it's seen" {
   with_server(() => {
     (olga, ann, bo) = (open_club(), observer("ann"), observer("bo"))
-    expect olga.put("/awards/orion", orion_award).status() == 204
+    expect save_award(olga, "orion", orion_award).status() == 204
     statuses =
       simulate(only: [], () => tasks.map_index(3, _ => report(ann, "m42", "found").status()))
     expect statuses == [201, 201, 201]
@@ -264,13 +274,13 @@ test "an award lists distinct objects from the catalog, and may need only some" 
   with_server(() => {
     (olga, ann) = (open_club(), observer("ann"))
     expect report(ann, "m42", "found").status() == 201
-    expect ann.put("/awards/orion", orion_award).status() == 403
-    expect olga.put("/awards/orion", orion_award.replace("alnilam", "m42")).status() == 400
-    expect olga.put("/awards/orion", orion_award.replace("alnilam", "m999")).text_at("field")
-      == "objects[1]"
+    expect save_award(ann, "orion", orion_award).status() == 403
+    twice = SentAward { ..orion_award, objects: ["m42", "m42"] }
+    expect save_award(olga, "orion", twice).status() == 400
+    unknown = SentAward { ..orion_award, objects: ["m42", "m999"] }
+    expect save_award(olga, "orion", unknown).text_at("field") == "objects[1]"
     for (needed, status) in [(0, 400), (3, 400), (1, 204)] {
-      expect olga.put("/awards/orion", orion_award.replace("]", "],\"needed\":{needed}")).status()
-        == status
+      expect save_award(olga, "orion", SentAward { ..orion_award, needed }).status() == status
     }
 
     expect ann.get("/awards").json_at("items.0.earned") == "true"
@@ -284,7 +294,7 @@ test "an award lists distinct objects from the catalog, and may need only some" 
 test "a member is led to each target in turn, until there's none left" {
   with_server(() => {
     (olga, ann) = (open_club(), observer("ann"))
-    expect olga.post("/catalog", gemini_catalog).status() == 200
+    expect add_objects(olga, gemini_catalog).status() == 200
     first = ann.get("/me/next")
     expect first.text_at("target") == "m42" and first.int_at("minutes_left") == 75
     expect first.text_at("chain.0.id") == "alnilam" and first.json_at("chain.1.hop") == "4.20"
@@ -292,9 +302,9 @@ test "a member is led to each target in turn, until there's none left" {
 
     expect report(ann, "m42", "found").status() == 201
     expect ann.get("/me/next").int_at("chain.size") == 2
-    expect ann.put("/me/setup", binoculars.replace("6", "3")).status() == 200
+    expect save_setup(ann, SentSetup { ..binoculars, field_of_view: 3.0 }).status() == 200
     expect ann.get("/me/next").text_at("chain.1.id") == "propus"
-    expect ann.put("/me/setup", binoculars.replace("6", "2")).status() == 200
+    expect save_setup(ann, SentSetup { ..binoculars, field_of_view: 2.0 }).status() == 200
     expect ann.get("/me/next").text_at("reason") == "no_star_chain"
 
     expect report(ann, "m35", "found").status() == 201
@@ -309,7 +319,7 @@ test "the next target follows the sky through the night" {
   with_server(() => {
     (olga, ann) = (open_club(), observer("ann"))
     expect sign_up("bo").get("/me/next").text_at("error") == "no_setup"
-    expect olga.post("/catalog", gemini_catalog).status() == 200
+    expect add_objects(olga, gemini_catalog).status() == 200
     move_clock(90m)  // Orion is still up, but behind the building.
     expect ann.get("/me/next").text_at("target") == "m35"
     move_clock(3h)
@@ -322,9 +332,9 @@ test "the next target follows the sky through the night" {
 test "one member's clouds steer the others at her site, even after a power failure" {
   with_server(() => {
     (olga, ann, bo, cy) = (open_club(), observer("ann"), observer("bo"), observer("cy"))
-    expect olga.post("/catalog", gemini_catalog).status() == 200
-    expect olga.put("/sites/yard", honolulu).status() == 200
-    expect cy.put("/me/setup", binoculars.replace("roof", "yard")).status() == 200
+    expect add_objects(olga, gemini_catalog).status() == 200
+    expect save_site(olga, "yard", honolulu).status() == 200
+    expect save_setup(cy, SentSetup { ..binoculars, site: "yard" }).status() == 200
     expect report(ann, "m42", "clouded_over").status() == 201
 
     power_loss()
@@ -338,7 +348,7 @@ test "one member's clouds steer the others at her site, even after a power failu
 
 test "when two members report cloud at once, neither is sent into either patch" {
   with_server(() => {
-    expect open_club().post("/catalog", gemini_catalog).status() == 200
+    expect add_objects(open_club(), gemini_catalog).status() == 200
     (people, objects) = ([observer("ann"), observer("bo")], ["m42", "m35"])
     offers = simulate(only: [], () => tasks.map_index(2, i => {
       expect report(people[i], objects[i], "clouded_over").status() == 201
@@ -356,8 +366,8 @@ test "a flood of cloud reports at another site doesn't get Bo sent into his own 
   set_time_limit(120s)
   with_server(() => {
     (olga, ann, bo) = (open_club(), observer("ann"), observer("bo"))
-    expect olga.put("/sites/yard", honolulu).status() == 200
-    expect ann.put("/me/setup", binoculars.replace("roof", "yard")).status() == 200
+    expect save_site(olga, "yard", honolulu).status() == 200
+    expect save_setup(ann, SentSetup { ..binoculars, site: "yard" }).status() == 200
     for _ in 0..2_000 { _ = report(ann, "m42", "clouded_over") }
 
     expect report(bo, "m42", "clouded_over").status() == 201
@@ -384,10 +394,9 @@ test "a member may report cloud 200 times in half an hour, and old patches don't
 test "her misses and the awards that she hasn't earned change her next target" {
   with_server(() => {
     (olga, ann, bo) = (open_club(), observer("ann"), observer("bo"))
-    expect olga.post("/catalog", gemini_catalog).status() == 200
-    expect olga.put("/awards/twins", `{"name":"Twins","objects":["m35","tejat"],"needed":1}`)
-        .status()
-      == 204
+    expect add_objects(olga, gemini_catalog).status() == 200
+    twins = SentAward { name: "Twins", objects: ["m35", "tejat"], needed: 1 }
+    expect save_award(olga, "twins", twins).status() == 204
     expect report(bo, "m35", "found").status() == 201
     expect ann.get("/me/next").text_at("target") == "m35"
     expect bo.get("/me/next").text_at("target") == "m42"
@@ -437,7 +446,7 @@ fn set_up_customer(name: Str) -> Customer {
   _ = member.get("/me/next?object=m42")
   _ = report(member, "m42", "too_faint")
   _ = report(member, "alnilam", "clouded_over")
-  _ = olga.put("/awards/orion", orion_award)
+  _ = save_award(olga, "orion", orion_award)
 
   // Someone with the same password leaves, so that a copy of that request works for the member too.
   joined = anonymous().post("/join", "name={name}2&password={name}+password", :form)
@@ -478,9 +487,9 @@ test "nobody else can tell what Ann has found" {
 test "nobody else can tell what was too faint for Ann, or what she observes with" {
   two_worlds.run(with_server, worlds => {
     (ann, bo) = (set_up_customer("ann").people[0], set_up_customer("bo").people[0])
-    expect organizer().post("/catalog", gemini_catalog).status() == 200
+    expect add_objects(organizer(), gemini_catalog).status() == 200
     _ = worlds.secretly(owner: ann, outsiders: [bo, organizer(), anonymous()], () => {
-      expect ann.put("/me/setup", binoculars.replace("6", "7")).status() == 200
+      expect save_setup(ann, SentSetup { ..binoculars, field_of_view: 7.0 }).status() == 200
       report(ann, "m35", "too_faint")
     })
   })
@@ -489,7 +498,7 @@ test "nobody else can tell what was too faint for Ann, or what she observes with
 test "others see a cloudy patch, but can't tell who reported it" {
   two_worlds.run(with_server, worlds => {
     (olga, ann, bo, cy) = (open_club(), observer("ann"), observer("bo"), observer("cy"))
-    expect olga.put("/awards/orion", orion_award).status() == 204
+    expect save_award(olga, "orion", orion_award).status() == 204
     _ = worlds.secretly_either(
       owner: ann,
       outsiders: [cy, olga, anonymous()],
@@ -544,7 +553,7 @@ test "nothing but her own password deletes her account, whenever she logged in" 
 test "the only organizer can't leave, and trying changes nothing" {
   with_server(() => {
     (olga, _) = (open_club(), sign_up("ann"))
-    expect olga.put("/me/setup", binoculars).status() == 200
+    expect save_setup(olga, binoculars).status() == 200
     expect report(olga, "m42", "found").status() == 201
     log = olga.get("/me/log").body
 
@@ -552,7 +561,7 @@ test "the only organizer can't leave, and trying changes nothing" {
     expect refusal.status() == 409 and refusal.contains("only organizer")
     wait(1m)
     expect olga.get("/me/log").body == log
-    expect olga.post("/catalog", gemini_catalog).status() == 200
+    expect add_objects(olga, gemini_catalog).status() == 200
   })
 }
 
@@ -585,7 +594,7 @@ test "when everyone leaves at once, just one organizer is left" {
     kill()
     start([])
     for i, person in people {
-      expect person.post("/catalog", winter_catalog).status()
+      expect add_objects(person, winter_catalog).status()
         == if statuses[i] == 409 { 200 } else { 401 }
     }
   })

@@ -1,10 +1,12 @@
 // A club that's kept in plain lists beside the real server. It trusts `picker.pick`, which has its
 // own proofs and tests, and checks all that lies between that and a member.
-import json { Json }
 import server/scenarios { kill, move_clock, start, TestClient }
 import ./catalog { Kind, Object }
 import ./clouds { Patch }
-import ./club { binoculars, gemini_catalog, honolulu, open_club, report, winter_catalog }
+import ./club {
+  add_objects, binoculars, gemini_catalog, honolulu, open_club, report, save_award, save_setup,
+  save_site, SentAward, SentSetup, SentSite, winter_catalog,
+}
 import ./dimming { dimmed_at }
 import ./observer { Entry, Outcome, Setup }
 import ./picker { Situation }
@@ -30,10 +32,10 @@ const award_objects: List<Text> = ["m42", "m35", "tejat"]
 
 pub fn PlainClub.open() -> PlainClub {
   olga = open_club()
-  expect olga.post("/catalog", gemini_catalog).status() == 200
-  expect olga.put("/sites/roofs", honolulu.replace("21.3", "40")).status() == 200
-  award = json.object().put("name", "Winter").put("objects", award_objects).put("needed", 2)
-  expect olga.put("/awards/winter", award.finish()).status() == 204
+  expect add_objects(olga, gemini_catalog).status() == 200
+  expect save_site(olga, "roofs", SentSite { ..honolulu, latitude: 40.0 }).status() == 200
+  award = SentAward { name: "Winter", objects: award_objects, needed: 2 }
+  expect save_award(olga, "winter", award).status() == 204
   PlainClub { members: Person.all.map(person => Member { client: club.observer(person.name) }) }
 }
 
@@ -69,7 +71,7 @@ pub fn PlainClub.act(edit self, action: Action) {
     }
     :go_to(person, place) => {
       edit member = @members[Int(person)]
-      expect member.client.put("/me/setup", binoculars.replace("roof", place.name)).status() == 200
+      expect save_setup(member.client, SentSetup { ..binoculars, site: place.name }).status() == 200
       member.place = place
     }
     // The plain club keeps no trace of this, so the server's later replies mustn't show one.
@@ -134,13 +136,12 @@ fn site_at(place: Place) -> Site {
   }
 }
 
-data Listing is Json { id: Text, kind: Kind, ra: F64, dec: F64, magnitude: F64 }
-data Batch is Json { objects: List<Listing> }
-
 fn all_objects() -> List<(Text, Object)> {
-  listings = [winter_catalog, gemini_catalog].flat_map(batch => json.decode<Batch>(batch).objects)
-  listings.map(listing => {
-    Listing { id, kind, ra, dec, magnitude } = listing
-    (id, Object { name: "Something", kind, ra, dec, magnitude })
+  (winter_catalog + gemini_catalog).map(sent => {
+    kind = Kind.from_name(sent.kind) else panic("the server accepted it")
+    (
+      sent.id,
+      Object { name: "Something", kind, ra: sent.ra, dec: sent.dec, magnitude: sent.magnitude },
+    )
   })
 }

@@ -1,6 +1,6 @@
 // Scenes of the dimmed magnitude that a report keeps.
 import server/scenarios { as_user, kill, start }
-import /src/club { meet_at, moonless, place, set_clock, set_haze }
+import /src/club { meet_at, moonless, open_sky, place, save_site, SentSite, set_clock }
 import /src/main { before_dimming, with_old_data, with_server }
 
 with scenarios
@@ -14,7 +14,7 @@ test "a report keeps its object's dimmed magnitude, whatever becomes of the site
     log = ann.get("/me/log")
     expect log.contains(`"dimmed_magnitude":` + kept)
 
-    expect set_haze(olga, "0").status() == 200
+    expect save_site(olga, "roof", SentSite { ..open_sky, haze: 0.0 }).status() == 200
     place(olga, "m", "galaxy", 5.0, 90.0, 60.0)
     expect ann.get("/me/log").body == log.body
     expect ["/catalog/m", "/sites/roof"].all(path => olga.delete(path).status() == 204)
@@ -43,7 +43,7 @@ test "data that was saved before there was haze still opens, and nothing in it i
 
     place(olga, "g", "galaxy", 6.0, 90.0, 10.0)
     expect club.report(ann, "g", "found").json_at("dimmed_magnitude") == "7.43"
-    expect set_haze(olga, "0").status() == 200
+    expect save_site(olga, "roof", SentSite { ..open_sky, haze: 0.0 }).status() == 200
     kill()
     start([])
     log = ann.get("/me/log")

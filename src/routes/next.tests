@@ -3,8 +3,8 @@
 import tasks
 import server/scenarios { anonymous, as_user, kill, Reply, start, stored_rows, TestClient }
 import /src/club {
-  binoculars, full_moon, meet_at, moonless, need, open_sky, place, report, set_clock, set_haze,
-  sign_up,
+  finder, full_moon, meet_at, moonless, open_sky, place, report, rooftop, save_award, save_setup,
+  save_site, SentAward, SentRooftop, SentSetup, SentSite, set_clock, sign_up,
 }
 import /src/main { before_widths, with_old_data, with_server }
 
@@ -50,7 +50,7 @@ test "a galaxy that's low in the haze isn't in view" {
     place(olga, "s", "star", 1.0, 90.0, 8.0)
     place(olga, "g", "galaxy", 8.0, 90.0, 5.0)
     expect answer(ann) == "nothing_in_view"
-    expect set_haze(olga, "0").status() == 200
+    expect save_site(olga, "roof", SentSite { ..open_sky, haze: 0.0 }).status() == 200
     expect answer(ann) == "s 1.00, g 8.00 for 180"
   })
 }
@@ -69,8 +69,9 @@ test "a faint galaxy has to wait for twilight to deepen" {
 test "the Moon dims everything, even from behind a rooftop, and most of all what's near it" {
   with_server(() => {
     (olga, ann) = meet_at(full_moon)
-    skyline = each("[]", `[{"from":170,"to":250,"altitude":85}]`)
-    expect olga.put("/sites/roof", open_sky.replace("[]", skyline)).status() == 200
+    tower = rooftop(from: 170.0, to: 250.0, altitude: 85.0)
+    skyline: List<SentRooftop> = each([], [tower])
+    expect save_site(olga, "roof", SentSite { ..open_sky, skyline }).status() == 200
     place(olga, "s", "star", 1.0, 90.0, 33.0)
     place(olga, "g", "galaxy", 7.0, 90.0, 30.0)
     expect answer(ann) == "s 2.24, g 8.29 for 180"
@@ -81,7 +82,7 @@ test "the Moon dims everything, even from behind a rooftop, and most of all what
     expect answer(ann) == "nothing_in_view"
     expect ann.get("/me/next").json_at("moon") == advice.json_at("moon")
 
-    expect olga.put("/sites/roof", open_sky).status() == 200
+    expect save_site(olga, "roof", open_sky).status() == 200
     place(olga, "s", "star", 1.0, 206.0, 54.0)
     place(olga, "g", "galaxy", 5.0, 206.0, 57.0)
     expect answer(ann) == "s 2.76, g 6.94 for 180"
@@ -112,7 +113,7 @@ test "a galaxy that's sinking into the haze is hurried" {
     (olga, ann) = meet_at(moonless)
     place_two_galaxies(olga, 8.0)
     expect answer(ann) == "s 1.47, g 8.56 for 35"
-    expect set_haze(olga, "0").status() == 200
+    expect save_site(olga, "roof", SentSite { ..open_sky, haze: 0.0 }).status() == 200
     expect answer(ann) == "s 1.00, g 8.00 for 105"
   })
 }
@@ -130,8 +131,8 @@ test "a galaxy's time is up when the rising Moon will wash it out" {
 test "a miss only puts off what looks as faint as the missed object did" {
   with_server(() => {
     (olga, ann) = meet_at(moonless)
-    skyline = `[{"from":260,"to":290,"altitude":15}]`
-    expect olga.put("/sites/roof", open_sky.replace("[]", skyline)).status() == 200
+    skyline: List<SentRooftop> = [rooftop(from: 260.0, to: 290.0, altitude: 15.0)]
+    expect save_site(olga, "roof", SentSite { ..open_sky, skyline }).status() == 200
     place_two_galaxies(olga, 6.5)
     (altitude, kept, expected) = each(
       (10.0, "7.43", "s 1.47, g 7.06 for 25"),
@@ -172,7 +173,7 @@ test "she gets the object that she names, however soon another vanishes" {
 test "she may name what she has found" {
   with_server(() => {
     (olga, ann) = meet_under_two_galaxies()
-    expect olga.put("/awards/both", `{"name":"Both","objects":["g","h"]}`).status() == 204
+    expect save_award(olga, "both", SentAward { name: "Both", objects: ["g", "h"] }).status() == 204
     expect report(ann, "h", "found").status() == 201
     expect answer_for(ann, "h") == way_to_h
     expect ann.get("/me/log").int_at("items.size") == 1
@@ -219,7 +220,7 @@ test "what she names needs a chain, and gets the one with the fewest hops" {
     expect answer_for(ann, "k") == "t 1.08, v 6.10, k 5.13 for 180"
     for at in 1..=2 { expect is_hop(ask_for(ann, "k"), at, 4.5) }
 
-    expect ann.put("/me/setup", binoculars.replace("6", "10")).status() == 200
+    expect save_setup(ann, SentSetup { ..finder, field_of_view: 10.0 }).status() == 200
     expect answer_for(ann, "k") == "t 1.08, k 5.13 for 180"
   })
 }
@@ -227,11 +228,11 @@ test "what she names needs a chain, and gets the one with the fewest hops" {
 test "what she names is refused by day, behind a rooftop or in someone else's cloud" {
   with_server(() => {
     (olga, ann) = meet_under_two_galaxies()
-    skyline = `[{"from":260,"to":290,"altitude":21}]`
-    expect olga.put("/sites/roof", open_sky.replace("[]", skyline)).status() == 200
+    skyline: List<SentRooftop> = [rooftop(from: 260.0, to: 290.0, altitude: 21.0)]
+    expect save_site(olga, "roof", SentSite { ..open_sky, skyline }).status() == 200
     expect answer_for(ann, "g") == "nothing_in_view" and answer_for(ann, "h") == way_to_h
 
-    expect olga.put("/me/setup", binoculars).status() == 200
+    expect save_setup(olga, finder).status() == 200
     expect report(olga, "t", "clouded_over").status() == 201
     expect answer_for(ann, "h") == "nothing_in_view"
 
@@ -275,7 +276,7 @@ test "she may name what's likely too faint, and a removed object's miss puts off
 test "however many objects she names at once, each gets its own answer and nothing changes" {
   with_server(() => {
     (olga, ann) = meet_under_two_galaxies()
-    expect olga.put("/awards/both", `{"name":"Both","objects":["g","h"]}`).status() == 204
+    expect save_award(olga, "both", SentAward { name: "Both", objects: ["g", "h"] }).status() == 204
     expect report(ann, "g", "found").status() == 201
     expect report(ann, "h", "too_faint").status() == 201
     (paths, tables) = (["/me/log", "/awards/both", "/me/next"], ["log", "setups", "patches"])
@@ -310,8 +311,8 @@ fn offer(member: TestClient) -> (Text, Int) {
 
 // Galaxies a, b and c are going down behind a rooftop, and star s leads to each of them.
 fn place_three_setting_galaxies(olga: TestClient) {
-  skyline = `[{"from":240,"to":330,"altitude":20}]`
-  expect olga.put("/sites/roof", open_sky.replace("[]", skyline)).status() == 200
+  skyline: List<SentRooftop> = [rooftop(from: 240.0, to: 330.0, altitude: 20.0)]
+  expect save_site(olga, "roof", SentSite { ..open_sky, skyline }).status() == 200
   place(olga, "s", "star", 1.0, 270.0, 25.5)
   for (id, altitude) in [("a", 21.5), ("b", 24.3), ("c", 28.2)] {
     place(olga, id, "galaxy", 5.0, 270.0, altitude)
@@ -323,8 +324,8 @@ test "she's offered the first to vanish of those that have the time that she nee
     (olga, ann) = meet_under_one_galaxy()
     place_three_setting_galaxies(olga)
     expect offer(ann) == ("a", 5)
-    for (needed, target, minutes) in [("20", "b", 20), ("25", "c", 40), ("45", "h", 180)] {
-      expect need(ann, needed).status() == 200
+    for (needed, target, minutes) in [(20, "b", 20), (25, "c", 40), (45, "h", 180)] {
+      expect save_setup(ann, SentSetup { ..finder, minutes_needed: needed }).status() == 200
       expect offer(ann) == (target, minutes)
     }
   })
@@ -334,7 +335,7 @@ test "if nothing has the time that she needs she gets the most, and she may name
   with_server(() => {
     (olga, ann) = meet_under_one_galaxy()
     place_three_setting_galaxies(olga)
-    expect need(ann, "60").status() == 200
+    expect save_setup(ann, SentSetup { ..finder, minutes_needed: 60 }).status() == 200
     expect answer_for(ann, "a") == "s 1.40, a 5.52 for 5"
     expect report(ann, "h", "found").status() == 201
     expect offer(ann) == ("c", 40)
@@ -382,10 +383,10 @@ test "a find cancels her older misses of that object at that site, until she del
     expect ann.delete("/me/log/{find}").status() == 204
     expect answer_for(ann, "h") == "no_star_chain"
 
-    expect olga.put("/sites/yard", open_sky).status() == 200
-    expect ann.put("/me/setup", binoculars.replace("roof", "yard")).status() == 200
+    expect save_site(olga, "yard", open_sky).status() == 200
+    expect save_setup(ann, SentSetup { ..finder, site: "yard" }).status() == 200
     expect report(ann, "t", "found").status() == 201
-    expect ann.put("/me/setup", binoculars.replace("6", "5")).status() == 200
+    expect save_setup(ann, finder).status() == 200
     expect answer_for(ann, "h") == "no_star_chain"
 
     for outcome in ["found", "too_faint"] { expect report(ann, "t", outcome).status() == 201 }
@@ -425,25 +426,22 @@ test "a find cancels by the order of her log, even after a restart with the cloc
   })
 }
 
-fn build_rooftop(olga: TestClient, from: Str, to: Str) -> Reply {
-  olga.put(
-    "/sites/roof",
-    open_sky.replace("[]", "[\{\"from\":{from},\"to\":{to},\"altitude\":60}]"),
-  )
+fn build_rooftop(olga: TestClient, from: F64, to: F64) -> Reply {
+  save_site(olga, "roof", SentSite { ..open_sky, skyline: [rooftop(from, to, altitude: 60.0)] })
 }
 
 test "a rooftop with no width is refused, since it could mean a wall or a mast" {
   with_server(() => {
     (olga, ann) = meet_under_one_galaxy()
-    for (from, to) in [("0", "0"), ("90", "90"), ("360", "360"), ("360", "0")] {
+    for (from, to) in [(0.0, 0.0), (90.0, 90.0), (360.0, 360.0), (360.0, 0.0)] {
       refused = build_rooftop(olga, from, to)
       expect refused.status() == 400
       expect refused.contains("a wall all round runs from 0 to 360, and a mast needs some width")
       expect ann.get("/sites").json_at("items.0.skyline") == "[]"
     }
 
-    expect build_rooftop(olga, "90", "90.01").status() == 200 and answer(ann) == way_to_h
-    expect build_rooftop(olga, "0", "360").status() == 200 and answer(ann) == "nothing_in_view"
+    expect build_rooftop(olga, 90.0, 90.01).status() == 200 and answer(ann) == way_to_h
+    expect build_rooftop(olga, 0.0, 360.0).status() == 200 and answer(ann) == "nothing_in_view"
   })
 }
 
@@ -458,7 +456,7 @@ test "a site that's already saved with rooftops of no width still has them as ma
     expect ann.get("/sites").json_at("items.0.skyline")
       == `[{"from":0.00,"to":0.00,"altitude":60.00},{"from":360.00,"to":0.00,"altitude":60.00},`
         + `{"from":188.20,"to":188.20,"altitude":80.00}]`
-    expect olga.put("/sites/yard", open_sky).status() == 200
+    expect save_site(olga, "yard", open_sky).status() == 200
     place(olga, "t", "star", 1.0, 180.0, 53.0)
     place(olga, "h", "galaxy", 5.0, 180.0, 50.0)
     expect offer(ann) == ("h", 20)
