@@ -2,7 +2,6 @@
 import json { Json }
 import time
 import server/scenarios { Reply, TestClient, anonymous, as_user, move_clock }
-import ./plain_sky { Point }
 
 pub const club_settings: List<Text> = ["ORGANIZER_NAME=olga", "ORGANIZER_PASSWORD=olga password"]
 
@@ -67,7 +66,7 @@ pub fn rooftop(from: F64, to: F64, altitude: F64) -> SentRooftop {
   SentRooftop { from, to, altitude }
 }
 
-fn listing(id: Str, name: Str, kind: Str, ra: F64, dec: F64, magnitude: F64) -> SentObject {
+pub fn listing(id: Str, name: Str, kind: Str, ra: F64, dec: F64, magnitude: F64) -> SentObject {
   SentObject { id, name, kind, ra, dec, magnitude }
 }
 
@@ -113,28 +112,4 @@ pub fn observer(name: Str) -> TestClient {
 
 pub fn set_clock(to: Str) {
   move_clock((time.parse(to) else panic("that's a time")) - Clock.now())
-}
-
-// The other scenes make up a sky of their own over this site, and see it through this finder.
-pub const open_sky = SentSite { name: "Roof", latitude: 40.0, longitude: 0.0, skyline: [] }
-pub const finder = SentSetup { site: "roof", field_of_view: 5.0, limiting_magnitude: 9.0 }
-
-// These are midnights at that site.
-pub const moonless = "2027-01-07T00:00:00Z"
-pub const full_moon = "2027-01-22T00:00:00Z"
-
-// Returns the organizer, and a member who's at that site with her finder.
-pub fn meet_at(when: Str) -> (TestClient, TestClient) {
-  set_clock(when)
-  (olga, ann) = (organizer(), sign_up("ann"))
-  expect save_site(olga, "roof", open_sky).status() == 200
-  expect save_setup(ann, finder).status() == 200
-  (olga, ann)
-}
-
-// Adds or replaces an object, so that it's at this azimuth and altitude from that site now.
-pub fn place(olga: TestClient, id: Str, kind: Str, magnitude: F64, azimuth: F64, altitude: F64) {
-  point = plain_sky.coordinates(Point { around: azimuth, up: altitude }, 40.0, 0.0, Clock.now())
-  object = listing(id, "Something", kind, point.around.floor_mod(360.0), point.up, magnitude)
-  expect add_objects(olga, [object]).status() == 200
 }

@@ -10,9 +10,10 @@ import server/scenarios {
 import server/two_worlds
 import ./club {
   add_objects, alnilam, binoculars, club_settings, gemini_catalog, honolulu, leave, log_in, m42,
-  observer, open_club, open_sky, organizer, orion_award, report, rooftop, save_award, save_setup,
-  save_site, SentAward, SentObject, SentSetup, SentSite, sign_up, winter_catalog,
+  observer, open_club, organizer, orion_award, report, rooftop, save_award, save_setup, save_site,
+  SentAward, SentObject, SentSetup, SentSite, sign_up, winter_catalog,
 }
+import ./made_up_sky { open_sky }
 import ./plain_club { Action, PlainClub }
 
 with scenarios

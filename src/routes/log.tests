@@ -1,6 +1,7 @@
 // Scenes of the dimmed magnitude that a report keeps.
 import server/scenarios { as_user, kill, start }
-import /src/club { meet_at, moonless, open_sky, place, save_site, SentSite, set_clock }
+import /src/club { save_site, SentSite, set_clock }
+import /src/made_up_sky { meet_at, moonless, open_sky, place }
 import /src/main { before_dimming, with_old_data, with_server }
 
 with scenarios

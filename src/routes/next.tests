@@ -3,32 +3,16 @@
 import tasks
 import server/scenarios { anonymous, as_user, kill, Reply, start, stored_rows, TestClient }
 import /src/club {
-  finder, full_moon, meet_at, moonless, open_sky, place, report, rooftop, save_award, save_setup,
-  save_site, SentAward, SentRooftop, SentSetup, SentSite, set_clock, sign_up,
+  report, rooftop, save_award, save_setup, save_site, SentAward, SentRooftop, SentSetup, SentSite,
+  set_clock, sign_up,
+}
+import /src/made_up_sky {
+  answer, answer_for, ask_for, finder, full_moon, meet_at, meet_under_one_galaxy,
+  meet_under_two_galaxies, moonless, open_sky, place, place_southern_galaxy, way_to_g, way_to_h,
 }
 import /src/main { before_widths, with_old_data, with_server }
 
 with scenarios
-
-fn ask_for(member: TestClient, id: Str) -> Reply { member.get("/me/next?object={id}") }
-
-fn answer(member: TestClient) -> Text { summary(member.get("/me/next")) }
-
-fn answer_for(member: TestClient, id: Str) -> Text {
-  advice = ask_for(member, id)
-  expect advice.json_at("target") == "null" or advice.text_at("target") == id
-  summary(advice)
-}
-
-// Each stop with its dimmed magnitude, and then the minutes left. With no target, it's the reason.
-fn summary(advice: Reply) -> Text {
-  if advice.json_at("target") == "null" { return advice.text_at("reason") }
-  stops = List.filled_by(advice.int_at("chain.size"), at => {
-    "{advice.text_at("chain.{at}.id")} {advice.json_at("chain.{at}.dimmed_magnitude")}"
-  })
-
-  "{stops.join(", ")} for {advice.int_at("minutes_left")}"
-}
 
 test "she's told where the Moon is even with no target, and whether it's up or not" {
   with_server(() => {
@@ -100,18 +84,9 @@ test "a chain doesn't start at a star that the haze hides from the naked eye" {
   })
 }
 
-// Galaxy g is sinking in the west, and h is high in the south.
-fn place_two_galaxies(olga: TestClient, magnitude_of_g: F64) {
-  place(olga, "s", "star", 1.0, 270.0, 23.0)
-  place(olga, "g", "galaxy", magnitude_of_g, 270.0, 20.5)
-  place(olga, "t", "star", 1.0, 180.0, 53.0)
-  place(olga, "h", "galaxy", 5.0, 180.0, 50.0)
-}
-
 test "a galaxy that's sinking into the haze is hurried" {
   with_server(() => {
-    (olga, ann) = meet_at(moonless)
-    place_two_galaxies(olga, 8.0)
+    (olga, ann) = meet_under_two_galaxies()
     expect answer(ann) == "s 1.47, g 8.56 for 35"
     expect save_site(olga, "roof", SentSite { ..open_sky, haze: 0.0 }).status() == 200
     expect answer(ann) == "s 1.00, g 8.00 for 105"
@@ -130,10 +105,9 @@ test "a galaxy's time is up when the rising Moon will wash it out" {
 
 test "a miss only puts off what looks as faint as the missed object did" {
   with_server(() => {
-    (olga, ann) = meet_at(moonless)
+    (olga, ann) = meet_under_two_galaxies(magnitude_of_g: 6.5)
     skyline: List<SentRooftop> = [rooftop(from: 260.0, to: 290.0, altitude: 15.0)]
     expect save_site(olga, "roof", SentSite { ..open_sky, skyline }).status() == 200
-    place_two_galaxies(olga, 6.5)
     (altitude, kept, expected) = each(
       (10.0, "7.43", "s 1.47, g 7.06 for 25"),
       (60.0, "6.05", "t 1.08, h 5.09 for 180"),
@@ -145,20 +119,10 @@ test "a miss only puts off what looks as faint as the missed object did" {
   })
 }
 
-// Returns the organizer and a member, on a moonless night with those two galaxies.
-fn meet_under_two_galaxies() -> (TestClient, TestClient) {
-  (olga, ann) = meet_at(moonless)
-  place_two_galaxies(olga, 8.0)
-  (olga, ann)
-}
-
 // A hop is rounded up, so the least error in placing its ends can add 0.01.
 fn is_hop(advice: Reply, at: Int, degrees: F64) -> Bool {
   [degrees, degrees + 0.01].any(hop => advice.json_at("chain.{at}.hop") == hop.to_fixed(2))
 }
-
-const way_to_g = "s 1.47, g 8.56 for 35"
-const way_to_h = "t 1.08, h 5.09 for 180"
 
 test "she gets the object that she names, however soon another vanishes" {
   with_server(() => {
@@ -295,20 +259,6 @@ test "however many objects she names at once, each gets its own answer and nothi
   })
 }
 
-// Returns the organizer and a member, on a moonless night with star t and galaxy h in the south.
-fn meet_under_one_galaxy() -> (TestClient, TestClient) {
-  (olga, ann) = meet_at(moonless)
-  place(olga, "t", "star", 1.0, 180.0, 53.0)
-  place(olga, "h", "galaxy", 5.0, 180.0, 50.0)
-  (olga, ann)
-}
-
-// The target and its minutes.
-fn offer(member: TestClient) -> (Text, Int) {
-  advice = member.get("/me/next")
-  (advice.text_at("target"), advice.int_at("minutes_left"))
-}
-
 // Galaxies a, b and c are going down behind a rooftop, and star s leads to each of them.
 fn place_three_setting_galaxies(olga: TestClient) {
   skyline: List<SentRooftop> = [rooftop(from: 240.0, to: 330.0, altitude: 20.0)]
@@ -323,10 +273,14 @@ test "she's offered the first to vanish of those that have the time that she nee
   with_server(() => {
     (olga, ann) = meet_under_one_galaxy()
     place_three_setting_galaxies(olga)
-    expect offer(ann) == ("a", 5)
-    for (needed, target, minutes) in [(20, "b", 20), (25, "c", 40), (45, "h", 180)] {
+    expect answer(ann) == "s 1.40, a 5.52 for 5"
+    for (needed, expected) in [
+      (20, "s 1.40, b 5.43 for 20"),
+      (25, "s 1.40, c 5.33 for 40"),
+      (45, way_to_h),
+    ] {
       expect save_setup(ann, SentSetup { ..finder, minutes_needed: needed }).status() == 200
-      expect offer(ann) == (target, minutes)
+      expect answer(ann) == expected
     }
   })
 }
@@ -338,7 +292,7 @@ test "if nothing has the time that she needs she gets the most, and she may name
     expect save_setup(ann, SentSetup { ..finder, minutes_needed: 60 }).status() == 200
     expect answer_for(ann, "a") == "s 1.40, a 5.52 for 5"
     expect report(ann, "h", "found").status() == 201
-    expect offer(ann) == ("c", 40)
+    expect answer(ann) == "s 1.40, c 5.33 for 40"
   })
 }
 
@@ -366,7 +320,7 @@ test "an object that dims again within the 12 hours rests again" {
     place(olga, "g", "galaxy", 6.5, 90.0, 40.0)
     expect report(ann, "g", "too_faint").status() == 201
     set_clock("2027-01-08T01:00:00Z")
-    expect offer(ann).0 == "g"
+    expect answer(ann) == "s 1.18, g 6.66 for 180"
 
     set_clock("2027-01-08T03:30:00Z")  // It's sinking into the haze.
     expect answer(ann) == "nothing_in_view" and ask_for(ann, "g").text_at("target") == "g"
@@ -401,9 +355,9 @@ test "a miss that a find cancels makes nothing likely too faint, and stays in he
     place(olga, "v", "star", 1.0, 270.0, 23.0)
     place(olga, "m", "galaxy", 8.0, 270.0, 20.5)
     expect report(ann, "k", "too_faint").status() == 201
-    expect offer(ann) == ("h", 180)
+    expect answer(ann) == way_to_h
     expect report(ann, "k", "found").status() == 201
-    expect offer(ann) == ("m", 35)
+    expect answer(ann) == "v 1.47, m 8.56 for 35"
 
     log = ann.get("/me/log")
     expect log.text_at("items.0.outcome") == "found"
@@ -457,9 +411,8 @@ test "a site that's already saved with rooftops of no width still has them as ma
       == `[{"from":0.00,"to":0.00,"altitude":60.00},{"from":360.00,"to":0.00,"altitude":60.00},`
         + `{"from":188.20,"to":188.20,"altitude":80.00}]`
     expect save_site(olga, "yard", open_sky).status() == 200
-    place(olga, "t", "star", 1.0, 180.0, 53.0)
-    place(olga, "h", "galaxy", 5.0, 180.0, 50.0)
-    expect offer(ann) == ("h", 20)
+    place_southern_galaxy(olga)
+    expect answer(ann) == "t 1.08, h 5.09 for 20"
   })
 }
 
