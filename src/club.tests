@@ -2,8 +2,16 @@
 import json { Json }
 import time
 import server/scenarios { Reply, TestClient, anonymous, as_user, move_clock }
+import ./main
 
-pub const club_settings: List<Text> = ["ORGANIZER_NAME=olga", "ORGANIZER_PASSWORD=olga password"]
+// Starts the server on an empty disk, with Olga as its organizer.
+pub fn with_server(scene: fn()) {
+  scenarios.run(
+    main.main,
+    settings: ["ORGANIZER_NAME=olga", "ORGANIZER_PASSWORD=olga password"],
+    scene,
+  )
+}
 
 pub fn sign_up(name: Str) -> TestClient {
   as_user(name).with_login(anonymous().post("/join", "name={name}&password={name}+password", :form))

@@ -9,29 +9,14 @@ import server/scenarios {
 }
 import server/two_worlds
 import ./club {
-  add_objects, alnilam, binoculars, club_settings, gemini_catalog, honolulu, leave, log_in, m42,
-  observer, open_club, organizer, orion_award, report, rooftop, save_award, save_setup, save_site,
-  SentAward, SentObject, SentSetup, SentSite, sign_up, winter_catalog,
+  add_objects, alnilam, binoculars, gemini_catalog, honolulu, leave, log_in, m42, observer,
+  open_club, organizer, orion_award, report, rooftop, save_award, save_setup, save_site, SentAward,
+  SentObject, SentSetup, SentSite, sign_up, winter_catalog, with_server,
 }
 import ./made_up_sky { open_sky }
 import ./plain_club { Action, PlainClub }
 
 with scenarios
-
-pub fn with_server(scene: fn()) { scenarios.run(main, settings: club_settings, scene) }
-
-// The builds of commits 8040751 and 19f5f0a wrote these. The room at the end of each state.1 has
-// been cut off.
-pub const before_dimming = embed "../test/before_dimming/"
-pub const before_widths = embed "../test/before_widths/"
-
-// The scene has to start the server.
-pub fn with_old_data(files: [(Str, [u8])], scene: fn()) {
-  scenarios.run(main, autostart: false, () => {
-    for (name, bytes) in files { scenarios.write_file("data/{name}", bytes) }
-    scene()
-  })
-}
 
 test "only the organizer adds to the catalog, which survives a crash" {
   with_server(() => {

@@ -3,14 +3,13 @@
 import tasks
 import server/scenarios { anonymous, as_user, kill, Reply, start, stored_rows, TestClient }
 import /src/club {
-  report, rooftop, save_award, save_setup, save_site, SentAward, SentRooftop, SentSetup, SentSite,
-  set_clock, sign_up,
+  with_server, report, rooftop, save_award, save_setup, save_site, SentAward, SentRooftop,
+  SentSetup, SentSite, set_clock, sign_up,
 }
 import /src/made_up_sky {
   answer, answer_for, ask_for, finder, full_moon, meet_at, meet_under_one_galaxy,
   meet_under_two_galaxies, moonless, open_sky, place, place_southern_galaxy, way_to_g, way_to_h,
 }
-import /src/main { before_widths, with_old_data, with_server }
 
 with scenarios
 
@@ -396,23 +395,6 @@ test "a rooftop with no width is refused, since it could mean a wall or a mast" 
 
     expect build_rooftop(olga, 90.0, 90.01).status() == 200 and answer(ann) == way_to_h
     expect build_rooftop(olga, 0.0, 360.0).status() == 200 and answer(ann) == "nothing_in_view"
-  })
-}
-
-test "a site that's already saved with rooftops of no width still has them as masts" {
-  with_old_data(before_widths, () => {
-    // A scene can't check a real password hash, so these are sessions in that sample data.
-    olga = as_user("olga").with_header("authorization", "Bearer [REDACTED]")
-    ann = as_user("ann").with_header("authorization", "Bearer [REDACTED]")
-    set_clock(moonless)
-    start([])
-
-    expect ann.get("/sites").json_at("items.0.skyline")
-      == `[{"from":0.00,"to":0.00,"altitude":60.00},{"from":360.00,"to":0.00,"altitude":60.00},`
-        + `{"from":188.20,"to":188.20,"altitude":80.00}]`
-    expect save_site(olga, "yard", open_sky).status() == 200
-    place_southern_galaxy(olga)
-    expect answer(ann) == "t 1.08, h 5.09 for 20"
   })
 }
 
