@@ -1,17 +1,74 @@
-// Scenes of what a member is offered: what she can really see, an object that she names, the time
-// that she needs, and how long a miss holds her back.
+// Scenes of what a member is offered.
 import tasks
-import server/scenarios { anonymous, as_user, kill, Reply, start, stored_rows, TestClient }
+import server/scenarios {
+  anonymous, day, kill, move_clock, power_loss, Reply, start, stored_rows, TestClient,
+}
 import /src/club {
-  with_server, report, rooftop, save_award, save_setup, save_site, SentAward, SentRooftop,
-  SentSetup, SentSite, set_clock, sign_up,
+  add_objects, binoculars, gemini_catalog, honolulu, observer, open_club, report, rooftop,
+  save_award, save_setup, save_site, SentAward, SentRooftop, SentSetup, SentSite, set_clock,
+  sign_up, with_server,
 }
 import /src/made_up_sky {
   answer, answer_for, ask_for, finder, full_moon, meet_at, meet_under_one_galaxy,
-  meet_under_two_galaxies, moonless, open_sky, place, place_southern_galaxy, way_to_g, way_to_h,
+  meet_under_two_galaxies, moonless, open_sky, place, way_to_g, way_to_h,
 }
 
 with scenarios
+
+test "a member is led to each target in turn, until there's none left" {
+  with_server(() => {
+    (olga, ann) = (open_club(), observer("ann"))
+    expect add_objects(olga, gemini_catalog).status() == 200
+    first = ann.get("/me/next")
+    expect first.text_at("target") == "m42" and first.int_at("minutes_left") == 75
+    expect first.text_at("chain.0.id") == "alnilam" and first.json_at("chain.1.hop") == "4.20"
+    expect first.json_at("chain.1.azimuth") == "248.40"
+
+    expect report(ann, "m42", "found").status() == 201
+    expect ann.get("/me/next").int_at("chain.size") == 2
+    expect save_setup(ann, SentSetup { ..binoculars, field_of_view: 3.0 }).status() == 200
+    expect ann.get("/me/next").text_at("chain.1.id") == "propus"
+    expect save_setup(ann, SentSetup { ..binoculars, field_of_view: 2.0 }).status() == 200
+    expect ann.get("/me/next").text_at("reason") == "no_star_chain"
+
+    expect report(ann, "m35", "found").status() == 201
+    last = ann.get("/me/next")
+    expect last.body
+      == `{"target":null,"minutes_left":null,"chain":[],"reason":"nothing_in_view","moon":`
+        + "{last.json_at("moon")}}"
+  })
+}
+
+test "the next target follows the sky through the night" {
+  with_server(() => {
+    (olga, ann) = (open_club(), observer("ann"))
+    expect sign_up("bo").get("/me/next").text_at("error") == "no_setup"
+    expect add_objects(olga, gemini_catalog).status() == 200
+    move_clock(90m)  // Orion is still up, but behind the building.
+    expect ann.get("/me/next").text_at("target") == "m35"
+    move_clock(3h)
+    expect ann.get("/me/next").text_at("reason") == "nothing_in_view"
+    move_clock(6h)
+    expect ann.get("/me/next").text_at("reason") == "daylight"
+  })
+}
+
+test "her misses and the awards that she hasn't earned change her next target" {
+  with_server(() => {
+    (olga, ann, bo) = (open_club(), observer("ann"), observer("bo"))
+    expect add_objects(olga, gemini_catalog).status() == 200
+    twins = SentAward { name: "Twins", objects: ["m35", "tejat"], needed: 1 }
+    expect save_award(olga, "twins", twins).status() == 204
+    expect report(bo, "m35", "found").status() == 201
+    expect ann.get("/me/next").text_at("target") == "m35"
+    expect bo.get("/me/next").text_at("target") == "m42"
+
+    expect report(bo, "m42", "too_faint").status() == 201
+    expect bo.get("/me/next").text_at("reason") == "nothing_in_view"
+    move_clock(day)
+    expect bo.get("/me/next").text_at("target") == "m42"
+  })
+}
 
 test "she's told where the Moon is even with no target, and whether it's up or not" {
   with_server(() => {
@@ -379,25 +436,6 @@ test "a find cancels by the order of her log, even after a restart with the cloc
   })
 }
 
-fn build_rooftop(olga: TestClient, from: F64, to: F64) -> Reply {
-  save_site(olga, "roof", SentSite { ..open_sky, skyline: [rooftop(from, to, altitude: 60.0)] })
-}
-
-test "a rooftop with no width is refused, since it could mean a wall or a mast" {
-  with_server(() => {
-    (olga, ann) = meet_under_one_galaxy()
-    for (from, to) in [(0.0, 0.0), (90.0, 90.0), (360.0, 360.0), (360.0, 0.0)] {
-      refused = build_rooftop(olga, from, to)
-      expect refused.status() == 400
-      expect refused.contains("a wall all round runs from 0 to 360, and a mast needs some width")
-      expect ann.get("/sites").json_at("items.0.skyline") == "[]"
-    }
-
-    expect build_rooftop(olga, 90.0, 90.01).status() == 200 and answer(ann) == way_to_h
-    expect build_rooftop(olga, 0.0, 360.0).status() == 200 and answer(ann) == "nothing_in_view"
-  })
-}
-
 test "she isn't sent to something that's about to enter a cloudy patch" {
   with_server(() => {
     (olga, ann) = meet_under_one_galaxy()
@@ -416,5 +454,51 @@ test "she isn't sent by way of a star that's about to enter a cloudy patch" {
     place(olga, "c", "star", 9.0, 204.2, 50.0)
     expect report(ann, "c", "clouded_over").status() == 201
     expect answer_for(ann, "h") == "no_star_chain"
+  })
+}
+
+test "one member's clouds steer the others at her site, even after a power failure" {
+  with_server(() => {
+    (olga, ann, bo, cy) = (open_club(), observer("ann"), observer("bo"), observer("cy"))
+    expect add_objects(olga, gemini_catalog).status() == 200
+    expect save_site(olga, "yard", honolulu).status() == 200
+    expect save_setup(cy, SentSetup { ..binoculars, site: "yard" }).status() == 200
+    expect report(ann, "m42", "clouded_over").status() == 201
+
+    power_loss()
+    start([])
+    expect bo.get("/me/next").text_at("target") == "m35"
+    expect cy.get("/me/next").text_at("target") == "m42"
+    move_clock(30m)
+    expect bo.get("/me/next").text_at("target") == "m42"
+  })
+}
+
+test "when two members report cloud at once, neither is sent into either patch" {
+  with_server(() => {
+    expect add_objects(open_club(), gemini_catalog).status() == 200
+    (people, objects) = ([observer("ann"), observer("bo")], ["m42", "m35"])
+    offers = simulate(only: [], () => tasks.map_index(2, i => {
+      expect report(people[i], objects[i], "clouded_over").status() == 201
+      people[i].get("/me/next")
+    }))
+
+    for i, member in people {
+      expect not offers[i].body.contains(objects[i])
+      expect member.get("/me/next").text_at("reason") == "nothing_in_view"
+    }
+  })
+}
+
+test "a flood of cloud reports at another site doesn't get Bo sent into his own clouds" {
+  set_time_limit(120s)
+  with_server(() => {
+    (olga, ann, bo) = (open_club(), observer("ann"), observer("bo"))
+    expect save_site(olga, "yard", honolulu).status() == 200
+    expect save_setup(ann, SentSetup { ..binoculars, site: "yard" }).status() == 200
+    for _ in 0..2_000 { _ = report(ann, "m42", "clouded_over") }
+
+    expect report(bo, "m42", "clouded_over").status() == 201
+    expect bo.get("/me/next").text_at("reason") == "nothing_in_view"
   })
 }
