@@ -1,6 +1,7 @@
-// Scenes of leaving the club.
+// Scenes of leaving the club, and of who its organizers are.
+import json
 import tasks
-import server/scenarios { day, kill, move_clock, start, stored_rows, TestClient, wait }
+import server/scenarios { anonymous, day, kill, move_clock, start, stored_rows, TestClient, wait }
 import /src/club {
   add_objects, binoculars, gemini_catalog, observer, open_club, organizer, report, save_setup,
   sign_up, winter_catalog, with_server,
@@ -114,5 +115,23 @@ test "when everyone leaves at once, just one organizer is left" {
       expect add_objects(person, winter_catalog).status()
         == if statuses[i] == 409 { 200 } else { 401 }
     }
+  })
+}
+
+fn login_status(name: Str, password: Str) -> Int {
+  login = json.object().put("name", name).put("password", password).finish()
+  anonymous().post("/login", login).status()
+}
+
+test "restarting with a name that's taken changes neither its password nor its role" {
+  with_server(() => {
+    _ = sign_up("ann")
+    for name in ["olga", "ann"] {
+      start(["ORGANIZER_NAME={name}", "ORGANIZER_PASSWORD=a new password"])
+      expect login_status(name, "{name} password") == 200
+      expect login_status(name, "a new password") == 401
+    }
+
+    expect add_objects(club.log_in("ann"), winter_catalog).status() == 403
   })
 }

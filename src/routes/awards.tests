@@ -2,6 +2,7 @@
 import tasks
 import server/scenarios
 import /src/club { observer, open_club, orion_award, report, save_award, SentAward, with_server }
+import /src/made_up_sky { answer, meet_under_one_galaxy }
 
 with scenarios
 
@@ -43,5 +44,20 @@ test "an object counts once toward an award, however often it's seen" {
     expect bo.get("/awards").int_at("items.0.found") == 0
     expect ann.delete("/me/log/{id}").status() == 204
     expect ann.get("/awards").json_at("items.0.earned") == "false"
+  })
+}
+
+test "adding to an award's list undoes it for a member who had earned it" {
+  with_server(() => {
+    (olga, ann) = meet_under_one_galaxy()
+    award = SentAward { name: "South", objects: ["h"] }
+    expect save_award(olga, "south", award).status() == 204
+    expect report(ann, "h", "found").status() == 201
+    expect ann.get("/awards").json_at("items.0.earned") == "true"
+
+    expect save_award(olga, "south", SentAward { ..award, objects: ["h", "t"] }).status() == 204
+    expect ann.get("/awards").json_at("items.0")
+      == `{"id":"south","name":"South","needed":2,"found":1,"earned":false}`
+    expect answer(ann) == "t 1.08 for 180"
   })
 }

@@ -1,8 +1,10 @@
 // Scenes of keeping the club's catalog.
 import server/scenarios { anonymous, kill, start }
 import /src/club {
-  add_objects, alnilam, m42, open_club, organizer, SentObject, sign_up, winter_catalog, with_server,
+  add_objects, alnilam, m42, open_club, organizer, report, save_site, SentObject, sign_up,
+  winter_catalog, with_server,
 }
+import /src/made_up_sky { answer, answer_for, ask_for, meet_under_one_galaxy, open_sky, place }
 
 with scenarios
 
@@ -48,5 +50,21 @@ test "members read the catalog in pages, and the organizer removes an object" {
     expect olga.delete("/catalog/m42").status() == 204
     expect olga.delete("/catalog/m42").status() == 404
     expect not ann.get("/catalog").contains("Orion Nebula")
+  })
+}
+
+test "an id that's used again inherits the old object's reports, or the old site's members" {
+  with_server(() => {
+    (olga, ann) = meet_under_one_galaxy()
+    expect report(ann, "h", "found").status() == 201
+    expect olga.delete("/catalog/h").status() == 204
+    place(olga, "h", "nebula", 5.0, 180.0, 56.0)
+    expect answer(ann) == "nothing_in_view"
+
+    expect olga.delete("/sites/roof").status() == 204
+    refused = ask_for(ann, "h")
+    expect refused.status() == 409 and refused.text_at("error") == "site_removed"
+    expect save_site(olga, "roof", open_sky).status() == 200
+    expect answer_for(ann, "h") == "t 1.08, h 5.06 for 180"
   })
 }

@@ -2,7 +2,7 @@
 import tasks
 import server/scenarios { move_clock, stored_rows, wait }
 import /src/club { honolulu, observer, open_club, save_site, SentSite, sign_up, with_server }
-import /src/made_up_sky { meet_at, moonless, open_sky, place }
+import /src/made_up_sky { meet_at, meet_under_one_galaxy, moonless, open_sky, place }
 
 with scenarios
 
@@ -20,6 +20,27 @@ test "a member's reports make her log, newest first, and she can take one back" 
     expect bo.delete("/me/log/{id}").status() == 404
     expect ann.delete("/me/log/{id}").status() == 204
     expect ann.get("/me/log").text_at("items.0.outcome") == "too_faint"
+  })
+}
+
+test "her log comes in pages of 1 to 1,000 entries" {
+  with_server(() => {
+    (_, ann) = meet_under_one_galaxy()
+    for outcome in ["found", "too_faint", "clouded_over"] {
+      expect club.report(ann, "h", outcome).status() == 201
+    }
+
+    first = ann.get("/me/log?limit=2")
+    expect first.int_at("items.size") == 2
+    expect first.text_at("items.0.outcome") == "clouded_over"
+    expect first.text_at("items.1.outcome") == "too_faint"
+
+    last = ann.get("/me/log?limit=2&from={first.text_at("next")}")
+    expect last.int_at("items.size") == 1 and last.text_at("items.0.outcome") == "found"
+    expect last.json_at("next") == "null"
+    for (limit, status) in [(1_000, 200), (0, 400), (1_001, 400)] {
+      expect ann.get("/me/log?limit={limit}").status() == status
+    }
   })
 }
 

@@ -3,10 +3,11 @@
 import server/scenarios { day, move_clock, TestClient }
 import /src/club {
   add_objects, binoculars, gemini_catalog, observer, open_club, report, rooftop, save_award,
-  save_setup, save_site, SentAward, SentRooftop, SentSetup, SentSite, sign_up, with_server,
+  save_setup, save_site, SentAward, SentRooftop, SentSetup, SentSite, set_clock, sign_up,
+  with_server,
 }
 import /src/made_up_sky {
-  answer, answer_for, finder, meet_under_one_galaxy, open_sky, place, way_to_h,
+  answer, answer_for, finder, meet_under_one_galaxy, moonless, open_sky, place, way_to_h,
 }
 
 with scenarios
@@ -100,5 +101,23 @@ test "if nothing has the time that she needs she gets the most, and she may name
     expect answer_for(ann, "a") == "s 1.40, a 5.52 for 5"
     expect report(ann, "h", "found").status() == 201
     expect answer(ann) == "s 1.40, c 5.33 for 40"
+  })
+}
+
+test "the minutes that she needs and is told are the target's, though its guide star sets sooner" {
+  with_server(() => {
+    (olga, ann) = meet_under_one_galaxy()
+    skyline: List<SentRooftop> = [rooftop(from: 240.0, to: 330.0, altitude: 20.0)]
+    expect save_site(olga, "roof", SentSite { ..open_sky, skyline }).status() == 200
+
+    // These are exactly one field apart, so the sky mustn't turn between placing them.
+    for (id, kind, magnitude, altitude) in [("s", "star", 1.0, 21.5), ("g", "galaxy", 5.0, 26.5)] {
+      set_clock(moonless)
+      place(olga, id, kind, magnitude, 270.0, altitude)
+    }
+
+    expect save_setup(ann, SentSetup { ..finder, minutes_needed: 30 }).status() == 200
+    expect answer(ann) == "s 1.52, g 5.37 for 30"
+    expect answer_for(ann, "s") == "s 1.52 for 5"
   })
 }

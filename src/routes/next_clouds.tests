@@ -49,6 +49,29 @@ test "she isn't sent by way of a star that's about to enter a cloudy patch" {
   })
 }
 
+test "a find doesn't clear the patch that she reported" {
+  with_server(() => {
+    (_, ann) = meet_under_one_galaxy()
+    for outcome in ["clouded_over", "found"] { expect report(ann, "h", outcome).status() == 201 }
+    expect ann.get("/sites/roof/clouds").int_at("patches.size") == 1
+    expect answer_for(ann, "h") == "nothing_in_view"
+  })
+}
+
+test "cloud counts even on an object that's below the horizon" {
+  with_server(() => {
+    (olga, ann) = meet_at(moonless)
+    place(olga, "s", "star", 1.0, 180.0, 11.0)
+    place(olga, "g", "galaxy", 5.0, 180.0, 9.0)
+    place(olga, "c", "galaxy", 5.0, 180.0, -2.0)
+    expect ann.get("/me/next").text_at("target") == "g"
+
+    reported = report(ann, "c", "clouded_over")
+    expect reported.status() == 201 and reported.json_at("dimmed_magnitude") == "null"
+    expect answer(ann) == "nothing_in_view"
+  })
+}
+
 test "when two members report cloud at once, neither is sent into either patch" {
   with_server(() => {
     expect add_objects(open_club(), gemini_catalog).status() == 200

@@ -57,6 +57,15 @@ test "an object that dims again within the 12 hours rests again" {
   })
 }
 
+test "raising her limit doesn't end a rest" {
+  with_server(() => {
+    (_, ann) = meet_under_one_galaxy()
+    expect report(ann, "t", "too_faint").status() == 201
+    expect save_setup(ann, SentSetup { ..finder, limiting_magnitude: 14.0 }).status() == 200
+    expect answer_for(ann, "h") == "no_star_chain"
+  })
+}
+
 test "a find cancels her older misses of that object at that site, until she deletes it" {
   with_server(() => {
     (olga, ann) = meet_under_one_galaxy()
