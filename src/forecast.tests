@@ -119,7 +119,7 @@ test "watched every second, an object stays up for its minutes, and not for 5 mo
     minutes = forecast.minutes_up(object)
     expect not seen[..60 * minutes].any(position => is_well_hidden(skyline, position))
     expect minutes == 180 or meets(skyline, seen[..=60 * (minutes + 5)])
-    expect forecast.has_time_left(object) == (minutes > 0)
+    expect forecast.clears_skyline_for_a_step(object) == (minutes > 0)
   }
 }
 

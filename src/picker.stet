@@ -12,6 +12,7 @@ import ./observer { Entry, Setup }
 import ./site { clears, Site }
 import ./sky { Degrees, Direction }
 import ./star_hop { are_among, can_be_found, can_follow, Eyes, Visible }
+import ./steps { step_minutes }
 
 // All that a pick depends on. `for_awards` is the objects of the awards that she hasn't earned.
 pub data Situation {
@@ -56,19 +57,21 @@ pub fn pick(situation: Situation) -> Offer {
   }
 
   claim if succeeds {
-    every step in 0..=result.minutes_left / 5 { situation.can_see_after(result.target(), step) }
+    every minutes in 0..=result.minutes_left {
+      if minutes % 5 == 0 { situation.can_see_after(result.target(), minutes) }
+    }
   }
 
   claim if succeeds and result.minutes_left != 180 {
     is_light_within(situation.site, situation.now, result.minutes_left + 5)
-      or situation.forecast().is_lost_within(result.target().direction, result.minutes_left + 5)
-      or not situation.can_see_after(result.target(), result.minutes_left / 5 + 1)
+      or situation.forecast().is_hidden_within(result.target().direction, result.minutes_left + 5)
+      or not situation.can_see_after(result.target(), result.minutes_left + 5)
   }
 
   // The harm: she's never sent to, or by way of, something that looks fainter than her limit.
   claim if succeeds {
     every stop in result.chain {
-      situation.can_see_after(stop, 0) and situation.can_see_after(stop, 1)
+      situation.can_see_after(stop, 0) and situation.can_see_after(stop, 5)
     }
   }
 
@@ -166,11 +169,11 @@ pub fn pick(situation: Situation) -> Offer {
   spec target = chain[chain.size - 1]
   prove identical(target.direction, direction)
     and identical(target.object.magnitude, object.magnitude)
-  prove situation.can_see_after(target, minutes_left / 5 + 1) == forecast.shows_after(
+  prove situation.can_see_after(target, minutes_left + 5) == forecast.shows_after(
     direction,
     object.magnitude,
     situation.setup.limiting_magnitude,
-    minutes_left / 5 + 1,
+    minutes_left + 5,
   )
   Offer { chain, minutes_left }
 }
@@ -255,7 +258,7 @@ spec fn is_in_clear_sky(stop: Visible, situation: Situation) -> Bool {
 // In 5 minutes it will be in a patch that's current now, even if that ends sooner.
 spec fn Situation.is_bound_for_cloud(self, object: Direction) -> Bool {
   opaque
-  is_cloudy(@patches, @forecast().position_in_5_minutes(object), @now)
+  is_cloudy(@patches, @forecast().position_after(object, 5), @now)
 }
 
 // Something that grazes the skyline may count either way, so these two go by the forecast. Its own
@@ -265,7 +268,7 @@ spec fn Situation.time_left(self, target: Visible) -> Int {
 }
 
 spec fn Situation.has_time_for(self, stop: Visible) -> Bool {
-  @forecast().has_time_left(stop.direction)
+  @forecast().clears_skyline_for_a_step(stop.direction)
 }
 
 fn Situation.forecast(self) -> Forecast {
@@ -287,9 +290,9 @@ spec fn is_bright_enough(stop: Visible, situation: Situation) -> Bool {
       ))
 }
 
-// It's within her limit after that many steps of 5 minutes.
-spec fn Situation.can_see_after(self, stop: Visible, steps: Int) -> Bool {
-  @forecast().shows_after(stop.direction, stop.object.magnitude, @setup.limiting_magnitude, steps)
+// It's within her limit after that many minutes.
+spec fn Situation.can_see_after(self, stop: Visible, minutes: Int) -> Bool {
+  @forecast().shows_after(stop.direction, stop.object.magnitude, @setup.limiting_magnitude, minutes)
 }
 
 // What she can see now, and will stay long enough for her to hop there.
@@ -323,7 +326,8 @@ fn visible_objects(situation: Situation, forecast: Forecast) -> List<Visible> {
     dimmed_magnitude = forecast.dimmed_if_within(direction, object.magnitude, limit) else continue
     if missed.is_resting(id, dimmed_magnitude) and situation.named != id { continue }
 
-    (position, soon) = (overhead.position_of(direction), forecast.position_in_5_minutes(direction))
+    (position, soon) =
+      (overhead.position_of(direction), forecast.position_after(direction, step_minutes))
     prove every stop: Visible {
       if identical(stop.object, object) and is_in_clear_sky(stop, situation) {
         identical(stop.direction, direction) and stop.position == position
@@ -337,7 +341,7 @@ fn visible_objects(situation: Situation, forecast: Forecast) -> List<Visible> {
     }
 
     if site.is_above(situation.site.skyline, position)
-        and forecast.has_time_left(direction)
+        and forecast.clears_skyline_for_a_step(direction)
         and not cover.hides(position)
         and not cover.hides(soon) {
       visible.push(Visible { id, object, direction, position, dimmed_magnitude })

@@ -2,7 +2,8 @@
 import ./site { clears, clears_rooftop, passes_over, Rooftop, Site, Sweep }
 import ./sky { Direction, Position }
 
-// An object's way across a site's sky. Times along it are in milliseconds from `start`.
+// An object's way across a site's sky. Times along it are in milliseconds from `start`, since it
+// may pass behind a mast in far less than a second.
 pub data Track { site: read Site, object: Direction, start: Moment }
 
 pub data Look { ms: Size, position: Position }
@@ -64,9 +65,13 @@ fn likely_crossing(rooftop: Rooftop, from: Look, to: Look) -> Size {
   from.ms + (length * before / max(before + after, 1)).clamp(margin, length - margin)
 }
 
-// Both looks are of this track, in order, and at most 5 minutes apart.
+pub spec fn ms_in(minutes: Int) -> Int { 60_000 * minutes }
+
+// Both looks are of this track, in order, and at most 5 minutes apart. That's spelled out on
+// purpose, since the fact that `stays_up` relies on has only been tested for so long, whatever a
+// step is.
 spec fn Track.are_close(self, from: Look, to: Look) -> Bool {
-  from == @look(from.ms) and to == @look(to.ms) and 0 <= to.ms - from.ms <= 300_000
+  from == @look(from.ms) and to == @look(to.ms) and 0 <= to.ms - from.ms <= ms_in(5)
 }
 
 // The object is clear of the rooftop at this moment, or is between two close looks that pass over
