@@ -136,14 +136,14 @@ pub spec fn are_among(chain: [Visible], visible: [Visible]) -> Bool {
   }
 }
 
-// `stop` is a position in `visible`, and `next` is the step that's one hop nearer to the target.
-// The first step is the target itself.
-data Step { stop: Size, next: Size }
+// `stop` is a position in `visible`, and `next` is the link that's one hop nearer to the target.
+// The first link is the target itself.
+data Link { stop: Size, next: Size }
 
-spec fn are_linked(steps: [Step], visible: [Visible], field_of_view: FieldOfView) -> Bool {
-  (every step in steps { step.stop < visible.size }) and every i in 1..steps.size {
-    steps[i].next < i
-      and can_hop(visible[steps[i].stop], visible[steps[steps[i].next].stop], field_of_view)
+spec fn are_linked(links: [Link], visible: [Visible], field_of_view: FieldOfView) -> Bool {
+  (every link in links { link.stop < visible.size }) and every i in 1..links.size {
+    links[i].next < i
+      and can_hop(visible[links[i].stop], visible[links[links[i].next].stop], field_of_view)
   }
 }
 
@@ -166,22 +166,22 @@ fn search_from(
       and are_among(chain, visible)
   }
 
-  var steps: List<Step> = [Step { stop: target, next: 0 }], at: Size = 0
-  while at < steps.size {
-    // Each step leads to the target, and each that's done is a dead end.
-    invariant are_linked(steps, visible, eyes.field_of_view)
-    invariant every i in 0..at { unvisited.is_dead_end(visible[steps[i].stop], visible, eyes) }
+  var links: List<Link> = [Link { stop: target, next: 0 }], at: Size = 0
+  while at < links.size {
+    // Each link leads to the target, and each that's done is a dead end.
+    invariant are_linked(links, visible, eyes.field_of_view)
+    invariant every i in 0..at { unvisited.is_dead_end(visible[links[i].stop], visible, eyes) }
     invariant unvisited.has_only_stars(visible) and unvisited.field_of_view == eyes.field_of_view
     invariant every star in 0..visible.size {
       if is_star(visible[star]) and not unvisited.has(star, visible) {
         unvisited.is_dead_end(visible[star], visible, eyes)
-          or any step in steps { step.stop == star }
+          or any link in links { link.stop == star }
       }
     }
 
-    here = visible[steps[at].stop]
-    if eyes.can_start_at(here) { return chain_from(at, steps, visible, eyes.field_of_view) }
-    for star in unvisited.take_near(here, visible) { steps.push(Step { stop: star, next: at }) }
+    here = visible[links[at].stop]
+    if eyes.can_start_at(here) { return chain_from(at, links, visible, eyes.field_of_view) }
+    for star in unvisited.take_near(here, visible) { links.push(Link { stop: star, next: at }) }
 
     at += 1
   }
@@ -191,22 +191,22 @@ fn search_from(
 
 fn chain_from(
   start: Size,
-  steps: [Step],
+  links: [Link],
   visible: [Visible],
   field_of_view: FieldOfView,
 ) -> List<Visible> {
-  proved require start < steps.size and are_linked(steps, visible, field_of_view)
+  proved require start < links.size and are_linked(links, visible, field_of_view)
   claim result.size >= 1 and are_among(result, visible)
-  claim identical(result[0], visible[steps[start].stop])
-  claim identical(result[result.size - 1], visible[steps[0].stop])
+  claim identical(result[0], visible[links[start].stop])
+  claim identical(result[result.size - 1], visible[links[0].stop])
   claim every i in 1..result.size { can_hop(result[i - 1], result[i], field_of_view) }
 
-  var chain: List<Visible> = [visible[steps[start].stop]], at = start
+  var chain: List<Visible> = [visible[links[start].stop]], at = start
   while at > 0 {
-    invariant identical(chain[chain.size - 1], visible[steps[at].stop])
+    invariant identical(chain[chain.size - 1], visible[links[at].stop])
 
-    at = steps[at].next
-    chain.push(visible[steps[at].stop])
+    at = links[at].next
+    chain.push(visible[links[at].stop])
   }
 
   chain
