@@ -8,15 +8,28 @@ import ./observer { Entry }
 pub type History = clouded_over | untried | too_faint
 
 pub type Misses {
-  clouded_over: Set<Text>,
-  too_faint: Set<Text>,
-  // For each object that was too faint tonight, the brightest dimmed magnitude that a miss kept.
-  brightest: Map<Text, Dimmed>,
-  // Those with a miss tonight that kept none.
-  unmeasured: Set<Text>,
-  // For each kind, the brightest dimmed magnitude that was too faint tonight. Kinds are kept
-  // apart since a galaxy is much harder to see than a cluster of the same magnitude.
-  doubts: Map<Kind, Dimmed>,
+  // These go by her whole log, even a miss that a find has canceled.
+  ever_clouded_over: Set<Text>,
+  ever_too_faint: Set<Text>,
+  // These go by just her misses of the last 12 hours that no find has canceled.
+  resting_tonight: Map<Text, Rest>,
+  // Kinds are kept apart since a galaxy is much harder to see than a cluster of the same magnitude.
+  brightest_miss_tonight: Map<Kind, Dimmed>,
+}
+
+// When an object rests, after one or more misses.
+type Rest =
+  | throughout                     // A miss kept no dimmed magnitude.
+  | unless_brighter(than: Dimmed)  // This is the brightest that a miss kept.
+
+// A rest is lifted while its object looks at least this many magnitudes brighter than at each miss.
+const gain_to_lift_rest: Dimmed = 1
+
+fn Rest.holds(self, dimmed: Dimmed) -> Bool {
+  match self {
+    :throughout => true
+    :unless_brighter(kept) => dimmed > kept - gain_to_lift_rest
+  }
 }
 
 // Only her misses at `site` count as too faint, since another site may be darker. The log is oldest
@@ -31,7 +44,8 @@ pub fn Misses.new(log: [Entry], site: Str, catalog: [(Text, Object)], now: Momen
   claim every object: Text { result.history(object) == history_in(log, site, object) }
   claim every kind: Kind {
     every dimmed: Dimmed {
-      result.is_doubtful(kind, dimmed) == is_likely_too_faint(log, site, catalog, kind, dimmed, now)
+      result.is_likely_too_faint(kind, dimmed)
+        == is_likely_too_faint_in(log, site, catalog, kind, dimmed, now)
     }
   }
 
@@ -39,20 +53,24 @@ pub fn Misses.new(log: [Entry], site: Str, catalog: [(Text, Object)], now: Momen
   claim if has_found_each_miss(log, site) {
     every dimmed: Dimmed {
       (every object: Text { not result.is_resting(object, dimmed) })
-        and every kind: Kind { not result.is_doubtful(kind, dimmed) }
+        and every kind: Kind { not result.is_likely_too_faint(kind, dimmed) }
     }
   }
 
-  var clouded_over = Set<Text>(), too_faint = Set<Text>()
+  var ever_clouded_over = Set<Text>(), ever_too_faint = Set<Text>()
   for entry in log {
-    if entry.outcome is :clouded_over { clouded_over.add(entry.object) }
-    if entry.outcome is :too_faint and entry.site == site { too_faint.add(entry.object) }
+    if entry.outcome is :clouded_over { ever_clouded_over.add(entry.object) }
+    if entry.outcome is :too_faint and entry.site == site { ever_too_faint.add(entry.object) }
   }
 
   tonight = misses_tonight(log, site, now)
-  (brightest, unmeasured) = (brightest_misses(tonight), unmeasured_misses(tonight))
-  doubts = brightest_of_each_kind(brightest, catalog)
-  Misses { clouded_over, too_faint, brightest, unmeasured, doubts }
+  brightest = brightest_of_each_object(tonight)
+  Misses {
+    ever_clouded_over,
+    ever_too_faint,
+    resting_tonight: rests_after(tonight, brightest),
+    brightest_miss_tonight: brightest_of_each_kind(brightest, catalog),
+  }
 }
 
 const one_night = 12h
@@ -90,7 +108,7 @@ fn misses_tonight(log: [Entry], site: Str, now: Moment) -> List<Entry> {
   misses
 }
 
-fn brightest_misses(misses: [Entry]) -> Map<Text, Dimmed> {
+fn brightest_of_each_object(misses: [Entry]) -> Map<Text, Dimmed> {
   claim every miss in misses {
     if miss.dimmed_magnitude is some(kept) {
       result.get(miss.object) is some(magnitude) and magnitude <= kept
@@ -110,12 +128,23 @@ fn brightest_misses(misses: [Entry]) -> Map<Text, Dimmed> {
   brightest
 }
 
-fn unmeasured_misses(misses: [Entry]) -> Set<Text> {
+fn rests_after(misses: [Entry], brightest: Map<Text, Dimmed>) -> Map<Text, Rest> {
   claim every id: Text {
-    result.has(id) == any miss in misses { miss.object == id and miss.dimmed_magnitude is none }
+    result.get(id)
+      == if any miss in misses { miss.object == id and miss.dimmed_magnitude is none } {
+        some(Rest.throughout)
+      } else {
+        brightest.get(id).map(kept => Rest.unless_brighter(kept))
+      }
   }
 
-  Set.of(misses.filter(miss => miss.dimmed_magnitude is none).map(miss => Text(miss.object)))
+  var rests = Map<Text, Rest>()
+  for id, kept in brightest { rests[id] = :unless_brighter(kept) }
+  for miss in misses {
+    if miss.dimmed_magnitude is none { rests[miss.object] = :throughout }
+  }
+
+  rests
 }
 
 fn brightest_of_each_kind(
@@ -150,30 +179,31 @@ spec fn are_brightest(
     }
 }
 
-// Unless she names it, she isn't sent to it again tonight, as a target or as a star to hop by,
-// except while it looks at least a magnitude brighter than at each miss. `dimmed` is how it looks
-// now.
+// Unless she names it, she isn't sent to a resting object, as a target or as a star to hop by.
+// `dimmed` is how it looks now.
 pub fn Misses.is_resting(self, id: Str, dimmed: Dimmed) -> Bool {
-  @unmeasured.has(id) or (@brightest.get(id) is some(kept) and dimmed > kept - 1)
+  @resting_tonight.get(id) is some(rest) and rest.holds(dimmed)
 }
 
 // It looks no brighter than something of its kind did when that was too faint tonight.
-pub fn Misses.is_doubtful(self, kind: Kind, dimmed: Dimmed) -> Bool {
-  @doubts.get(kind) is some(magnitude) and dimmed >= magnitude
+pub fn Misses.is_likely_too_faint(self, kind: Kind, dimmed: Dimmed) -> Bool {
+  @brightest_miss_tonight.get(kind) is some(magnitude) and dimmed >= magnitude
 }
 
 // A canceled miss counts here, but does no harm, since what she has found isn't put in order.
 pub fn Misses.history(self, id: Str) -> History {
-  if @too_faint.has(id) {
+  if @ever_too_faint.has(id) {
     :too_faint
-  } else if @clouded_over.has(id) {
+  } else if @ever_clouded_over.has(id) {
     :clouded_over
   } else {
     :untried
   }
 }
 
-// `dimmed` is how the object looks now.
+// The rules again, for the claims. They spell out the 12 hours and the one magnitude on purpose.
+
+// `dimmed` is how the object looks now, and its units are hundredths.
 pub spec fn should_rest(log: [Entry], site: Str, object: Str, dimmed: Dimmed, now: Moment) -> Bool {
   any entry in log {
     entry.object == object
@@ -222,7 +252,7 @@ pub spec fn history_in(log: [Entry], site: Str, object: Str) -> History {
   :untried
 }
 
-pub spec fn is_likely_too_faint(
+pub spec fn is_likely_too_faint_in(
   log: [Entry],
   site: Str,
   catalog: [(Text, Object)],

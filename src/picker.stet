@@ -7,7 +7,7 @@ import ./dawn { is_dark_for, is_light_within, minutes_of_dark }
 import ./dimming { Dimmed }
 import ./forecast { Forecast }
 import ./geometry { on_sphere }
-import ./misses { History, history_in, is_likely_too_faint, Misses, should_rest }
+import ./misses { History, history_in, is_likely_too_faint_in, Misses, should_rest }
 import ./observer { Entry, Setup }
 import ./site { clears, Site }
 import ./sky { Degrees, Direction }
@@ -200,7 +200,7 @@ spec fn is_wanted(target: Visible, situation: Situation) -> Bool {
 
 spec fn is_last_chance(target: Visible, situation: Situation) -> Bool {
   situation.setup.minutes_needed <= situation.time_left(target) < 60
-    and not situation.doubts(target)
+    and not situation.is_likely_too_faint(target)
 }
 
 // The order in NOTES.md.
@@ -211,7 +211,10 @@ spec fn comes_before(a: Visible, b: Visible, situation: Situation) -> Bool {
     return a_minutes > b_minutes
   }
 
-  if situation.doubts(a) != situation.doubts(b) { return situation.doubts(b) }
+  if situation.is_likely_too_faint(a) != situation.is_likely_too_faint(b) {
+    return situation.is_likely_too_faint(b)
+  }
+
   if a_minutes != b_minutes and (a_minutes < 60 or b_minutes < 60) { return a_minutes < b_minutes }
 
   (a_history, b_history) = (situation.history(a), situation.history(b))
@@ -224,8 +227,8 @@ spec fn comes_before(a: Visible, b: Visible, situation: Situation) -> Bool {
   a.id < b.id
 }
 
-spec fn Situation.doubts(self, target: Visible) -> Bool {
-  is_likely_too_faint(
+spec fn Situation.is_likely_too_faint(self, target: Visible) -> Bool {
+  is_likely_too_faint_in(
     @log, @setup.site, @catalog, target.object.kind, target.dimmed_magnitude, @now,
   )
 }
@@ -418,7 +421,7 @@ fn Situation.rank(
   minutes_short = max(@setup.minutes_needed - minutes_left, 0)
   (
     minutes_short,
-    missed.is_doubtful(target.object.kind, target.dimmed_magnitude),
+    missed.is_likely_too_faint(target.object.kind, target.dimmed_magnitude),
     min(minutes_left, urgent_minutes),
     Int(missed.history(target.id)),
     not @for_awards.has(target.id),

@@ -300,15 +300,15 @@ test "after what's about to vanish come second chances, awards, and last what wa
 test "what has too little time comes after what's likely too faint, with the most time first" {
   var situation = evening([
     object("missed", :galaxy, 200.0, 8.0),
-    object("doubtful", :galaxy, 200.0, 8.0),
+    object("as-faint", :galaxy, 200.0, 8.0),
     object("enough", :galaxy, 98.0, 7.0),
-    object("short-doubtful", :galaxy, 96.8, 8.0),
+    object("short-as-faint", :galaxy, 96.8, 8.0),
     object("short", :galaxy, 96.8, 7.0),
     object("shorter", :galaxy, 93.0, 7.0),
   ])
   situation.log = [logged("missed", :too_faint, 1h)]
   situation.setup.minutes_needed = 30
-  expect tour(situation) == ["enough", "doubtful", "short", "short-doubtful", "shorter"]
+  expect tour(situation) == ["enough", "as-faint", "short", "short-as-faint", "shorter"]
 }
 
 test "what was too faint rests for the night at that site, and others like it go last" {

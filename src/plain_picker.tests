@@ -249,7 +249,7 @@ pub fn goals(night: Situation) -> List<Goal> {
     is_for_award = night.for_awards.has(id)
     minutes_in_view = min(minutes_up(watch(object, night), night), minutes_bright(object, night))
     minutes = min(minutes_in_view, minutes_to_dawn(night))
-    is_doubtful = looks_like_a_miss(object, night)
+    is_likely_too_faint = looks_like_a_miss(object, night)
     urgency = if minutes < 60 { minutes } else { 999 }
     chance = if misses(night).any(miss => miss.object == id) {
       2
@@ -261,7 +261,18 @@ pub fn goals(night: Situation) -> List<Goal> {
 
     goal = Goal { id, minutes_left: minutes, hops: hops.get(id) else continue }
     ranked.push(
-      ((is_doubtful, urgency, chance, not is_for_award, minutes, dimmed(object, night), id), goal)
+      (
+        (
+          is_likely_too_faint,
+          urgency,
+          chance,
+          not is_for_award,
+          minutes,
+          dimmed(object, night),
+          id,
+        ),
+        goal,
+      )
     )
   }
 
