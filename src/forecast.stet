@@ -172,3 +172,25 @@ spec fn Forecast.is_up_during_step(self, object: Direction, from: Int) -> Bool {
   opaque
   0 <= from <= 180 and @track(object).is_up_throughout(ms_in(from), ms_in(from + 5))
 }
+
+// The prover has to look inside the spec functions above to see this, which is slow in a large
+// proof.
+pub proof fn copies_fare_alike(
+  forecast: Forecast,
+  a: (Direction, Magnitude),
+  b: (Direction, Magnitude),
+  limit: Magnitude,
+) {
+  require identical(a, b)
+  claim every minutes: Int {
+    forecast.is_up_for(a.0, minutes) == forecast.is_up_for(b.0, minutes)
+  }
+
+  claim every minutes: Int {
+    forecast.is_hidden_within(a.0, minutes) == forecast.is_hidden_within(b.0, minutes)
+  }
+
+  claim every minutes: Int {
+    forecast.shows_after(a.0, a.1, limit, minutes) == forecast.shows_after(b.0, b.1, limit, minutes)
+  }
+}
