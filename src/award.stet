@@ -1,5 +1,6 @@
 // The club's awards, and a member's progress toward them. Progress is worked out from her log each
 // time, so there's no count that could drift from it.
+import server/store
 import ./names { Name }
 import ./observer { Entry }
 
@@ -25,6 +26,28 @@ pub fn Award.progress(self, found: Set<Text>) -> Int {
 
 pub fn Award.is_earned(self, found: Set<Text>) -> Bool { @progress(found) >= @needed }
 
+// The objects of the awards that she hasn't earned.
+pub fn objects_for_awards(awards: store.Table<Text, Award>, log: [Entry]) -> Set<Text> {
+  claim every object: Text {
+    result.has(object) == any id: Text { counts_toward(object, id, awards, log) }
+  }
+
+  found = found_objects(log)
+  var objects = Set<Text>()
+  ids = awards.all().keys()
+  for at, id in ids {
+    invariant every object: Text {
+      objects.has(object) == any i in 0..at { counts_toward(object, ids[i], awards, log) }
+    }
+
+    if awards.get(id) is some(award) and not award.is_earned(found) {
+      objects.add_all(award.objects)
+    }
+  }
+
+  objects
+}
+
 pub spec fn has_found(log: [Entry], object: Str) -> Bool {
   any entry in log { entry.outcome is :found and entry.object == object }
 }
@@ -32,6 +55,17 @@ pub spec fn has_found(log: [Entry], object: Str) -> Bool {
 // How many of the award's objects she has found, each counted once.
 pub spec fn Award.finds_in(self, log: [Entry]) -> Int {
   @objects.count(object => has_found(log, object))
+}
+
+pub spec fn counts_toward(
+  object: Str,
+  award_id: Str,
+  awards: store.Table<Text, Award>,
+  log: [Entry],
+) -> Bool {
+  awards.row(award_id) is some(award)
+    and award.objects.has(object)
+    and award.finds_in(log) < award.needed
 }
 
 pub proof fn it_is_earned_by_enough_objects(award: Award, log: [Entry]) {

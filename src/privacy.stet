@@ -3,6 +3,7 @@
 import error
 import ./access { she_reads_only_her_rows, Viewer }
 import ./names { Id }
+import ./routes/advice { Advice }
 import ./routes/awards
 import ./routes/next
 import ./state { State }
@@ -14,8 +15,7 @@ spec fn differ_only_for_others(viewer: Viewer, a: State, b: State) -> Bool {
 
 type Outcome<T> = replied(T) | refused(error.Error)
 
-fn advice(viewer: Viewer, state: State, now: Moment, named: Id?) -> Outcome<next.Advice>
-    fails nothing {
+fn advice(viewer: Viewer, state: State, now: Moment, named: Id?) -> Outcome<Advice> fails nothing {
   :replied(next.advice_for(viewer, state, now, named) catch refusal { return :refused(refusal) })
 }
 
