@@ -8,6 +8,7 @@ import /src/award { Award, found_objects, has_found }
 import /src/names { Id, Name }
 import /src/observer { Entry }
 import /src/state { database, State }
+import ./catalog { unknown_object }
 
 pub fn add_routes(edit router: http.Router<Text>) {
   router.read("GET /awards", list)
@@ -97,8 +98,7 @@ fn save(caller: Staff<Text>, request: Request, id: Id, form: AwardForm) -> Respo
   database.write(request, caller, (state, _) => {
     listed = objects.keys()  // in the order that they were sent
     if listed.find_where(object => not state.objects.has(object)) is some(at) {
-      unknown = error.bad_request("there's no such object", code: "unknown_object")
-      fail error.with_field(unknown, "objects[{at}]")
+      fail error.with_field(unknown_object(), "objects[{at}]")
     }
 
     state.awards.put(id, Award { name: form.name, objects, needed })

@@ -16,6 +16,11 @@ pub fn add_routes(edit router: http.Router<Text>) {
   })
 }
 
+// The refusal for any request that names an object which isn't in the catalog.
+pub fn unknown_object() -> error.Error {
+  error.bad_request("there's no such object", code: "unknown_object")
+}
+
 data Listing is Json {
   id: Id,
   name: Name,

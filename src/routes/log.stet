@@ -11,6 +11,7 @@ import /src/dimming { Dimmed, dimmed_at }
 import /src/names { Id }
 import /src/observer { Entry, Outcome }
 import /src/state { database }
+import ./catalog { unknown_object }
 import ./paging { Page, Wanted }
 import ./setups
 
@@ -59,8 +60,7 @@ fn report(caller: SignedIn<Text>, request: Request, sent: Report) -> Response {
 
   database.write(request, caller, (state, tx) => {
     (setup, site) = setups.current(state, access.writer_for(tx))
-    object = state.objects.get(sent.object)
-      else fail error.bad_request("there's no such object", code: "unknown_object")
+    object = state.objects.get(sent.object) else fail unknown_object()
 
     id = tx.new_id()
     entry = Entry {

@@ -1,6 +1,5 @@
 // The route that gives a member her next target. It gathers her situation from the store, and
 // advice.stet shapes the reply. Nothing is saved, so an offer is never stale when it's sent.
-import error
 import server/http { Request, SignedIn }
 import server/verbs { Verbs }
 import /src/access { Viewer }
@@ -11,6 +10,7 @@ import /src/picker { Situation }
 import /src/site { clears }
 import /src/state { database, State }
 import ./advice { Advice }
+import ./catalog { unknown_object }
 import ./setups
 
 pub fn add_routes(edit router: http.Router<Text>) {
@@ -115,9 +115,7 @@ fn situation_of(viewer: Viewer, state: State, now: Moment, named: Id?) -> Situat
   }
 
   (setup, site) = setups.current(state, viewer)
-  if named is some(id) and not state.objects.has(id) {
-    fail error.bad_request("there's no such object", code: "unknown_object")
-  }
+  if named is some(id) and not state.objects.has(id) { fail unknown_object() }
 
   log = viewer.log(state)
   for_awards = objects_for_awards(state.awards, log)
