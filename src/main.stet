@@ -1,35 +1,45 @@
 // An observing guide for an astronomy club. routes/ has the HTTP API, state.stet has the stored
 // data, and the other modules work out the sky. NOTES.md lists what must always hold.
 //
-// What must never happen, and what stops it:
-// - A member is sent behind the skyline, to what's in a cloudy patch now or in 5 minutes, out in
-//   daylight, or along a hop that doesn't fit her field of view. The claims on `picker.pick` rule
-//   those out.
-// - She's sent to what can wait while another target vanishes, or is told that there's none when
-//   there is. They rule those out too. routes/next.stet ties a pick to the store and the reply.
-// - She's offered less time than she needs while a target that she could reach has enough. They
-//   rule that out too.
-// - She's told that she has more minutes than she does, or 5 fewer. They rule that out as well,
-//   given two facts about the sky that are only tested. track.stet and dawn.stet state them.
-// - She's sent to or by way of something that looks fainter than her limit, or her target fades at
-//   a fifth minute of those that she's told. They rule those out, given dimming.stet's formulas.
-// - A miss rests an object that now looks a magnitude brighter, or holds anything back after she
-//   has found its object there. They rule those out, by way of the claims on `Misses.new`.
-// - She names an object and is offered another. The claims on `next.advice_for` rule that out.
-// - Naming an object changes what's stored. The compiler checks that a `read` route saves nothing.
-// - A report of cloud leaves no patch, or leaves it in the wrong place. `State.rules` refuses that.
-// - A report keeps the wrong dimmed magnitude, or that's altered later. `State.rules` refuses that.
-// - A report is refused because others have used up a limit. Each limit on reports is for one
-//   member, which state.tests checks of `State.rules`.
-// - An object counts twice toward an award, or one is earned too soon. See the proofs in
-//   award.stet.
-// - A member changes the catalog, a site or an award. `State.rules` refuses that, whichever route
-//   tries.
-// - A wall all round is saved as a rooftop with no width. `State.rules` refuses any such rooftop.
-// - The club is left without an organizer. `State.rules` refuses that too.
-// - An account is deleted without its password. The claim on `accounts.leave` rules that out.
-// - Someone reads or changes another member's rows. access.stet and `State.rules` refuse that,
-//   and privacy.stet proves that her targets and awards don't depend on them.
+// This is what must never happen, listed under what stops it.
+//
+// The claims on `picker.pick`, which `next.advice_for` ties to the store and the reply. They take
+// dimming.stet's formulas as right, and the facts that track.stet, dawn.stet and star_hop.stet say
+// are only tested.
+// - A member is sent to, or by way of, something that's behind the skyline, in a cloudy patch or
+//   fainter than her limit, now or in 5 minutes.
+// - She's sent out in daylight, or along a hop that doesn't fit her field of view.
+// - She's told that she has more minutes than she does, or 5 fewer.
+// - She's sent to what can wait while another target vanishes, or is offered less time than she
+//   needs while another has enough.
+// - She's told that there's no target when there is.
+// - She names an object and is offered another.
+//
+// The claims on `Misses.new`:
+// - A miss rests an object that now looks a magnitude brighter.
+// - A miss holds anything back after she has found its object there.
+//
+// The proofs in award.stet:
+// - An object counts twice toward an award, or one is earned too soon.
+//
+// `State.rules` in state_rules.stet, whichever route tries:
+// - A member changes the catalog, a site, an award, or another member's rows.
+// - The club is left without an organizer.
+// - A wall all round is saved as a rooftop with no width.
+// - A report keeps the wrong dimmed magnitude, or that's altered later.
+// - A report of cloud leaves no patch, or leaves it in the wrong place.
+//
+// A test of those rules in state.tests, since each limit on reports is for one member:
+// - A report is refused because others have used up a limit.
+//
+// access.stet, and the proofs in privacy.stet:
+// - Someone reads another member's rows, or those make a difference to her targets or awards.
+//
+// The claim on `accounts.leave`:
+// - An account is deleted without its password.
+//
+// The compiler, which checks that a `read` route saves nothing:
+// - Naming an object changes what's stored.
 
 import cores
 import settings
@@ -75,7 +85,8 @@ fn sign_in(request: http.SignInRequest) -> auth.SignIn<Text> {
   members.identify_caller(request, database.members())
 }
 
-// HOSTS lists the names that the server answers to, and DATA is the folder for its data.
+// HOSTS lists the names that the server answers to, and DATA is the folder for its data. This is
+// `pub` so that the scenes' helpers can start it.
 pub fn main() {
   system.private_file_modes()  // so that this machine's other users can't read what it saves
   host = settings.host("HOST") else "127.0.0.1"
