@@ -1,4 +1,4 @@
-// A slow, plain picker that's written from NOTES.md on plain_sky.tests, and nights to try it on.
+// A slow, plain picker that's written from README.md on plain_sky.tests, and nights to try it on.
 import random
 import ./catalog { Kind, Object }
 import ./clouds { Patch }

@@ -2,9 +2,9 @@
 // of clouds, dimming, misses and naming an object.
 import server/scenarios { day, move_clock, TestClient }
 import /src/club {
-  add_objects, binoculars, gemini_catalog, observer, open_club, report, rooftop, save_award,
-  save_setup, save_site, SentAward, SentRooftop, SentSetup, SentSite, set_clock, sign_up,
-  with_server,
+  add_objects, binoculars, gemini_catalog, listing, observer, open_club, organizer, report, rooftop,
+  save_award, save_setup, save_site, SentAward, SentRooftop, SentSetup, SentSite, set_clock,
+  sign_up, with_server,
 }
 import /src/made_up_sky {
   answer, answer_for, finder, meet_under_one_galaxy, moonless, open_sky, place, way_to_h,
@@ -119,5 +119,31 @@ test "the minutes that she needs and is told are the target's, though its guide 
     expect save_setup(ann, SentSetup { ..finder, minutes_needed: 30 }).status() == 200
     expect answer(ann) == "s 1.52, g 5.37 for 30"
     expect answer_for(ann, "s") == "s 1.52 for 5"
+  })
+}
+
+test "README.md's example answers as it says, at midnight, when the galaxy is down and by day" {
+  with_server(() => {
+    set_clock("2027-01-07T00:00:00Z")
+    (olga, ann) = (organizer(), sign_up("ann"))
+    andromeda = [
+      listing("mirach", "Mirach", "star", 17.433, 35.6206, 2.05),
+      listing("mu-and", "Mu Andromedae", "star", 14.1884, 38.4993, 3.87),
+      listing("m31", "Andromeda Galaxy", "galaxy", 10.6847, 41.2691, 3.4),
+    ]
+    skyline: List<SentRooftop> = [rooftop(from: 280.0, to: 330.0, altitude: 15.0)]
+    chicago = SentSite { name: "Library roof", latitude: 41.88, longitude: -87.63, skyline }
+    expect add_objects(olga, andromeda).status() == 200
+    expect save_site(olga, "roof", chicago).status() == 200
+    expect save_setup(ann, finder).status() == 200
+
+    for (when, expected) in [
+      ("01-07T06:00", "mirach 2.54, mu-and 4.38, m31 3.92 for 40"),
+      ("01-07T10:00", "nothing_in_view"),
+      ("01-07T18:00", "daylight"),
+    ] {
+      set_clock("2027-{when}:00Z")
+      expect answer(ann) == expected
+    }
   })
 }
