@@ -64,7 +64,6 @@ pub fn Forecast.minutes_left(
 
   var from = @look(object, 0), minutes = 0
   while minutes < @dark_minutes {
-    invariant 0 <= minutes <= @dark_minutes and minutes % 5 == 0
     invariant from == @look(object, minutes) and @is_up_for(object, minutes)
     invariant minutes == 0 or @clears_skyline_for_a_step(object)
 

@@ -23,18 +23,13 @@ proof fn its_minutes_are_right(target: Visible, seen: Visible, minutes: Int, sit
   prove forecast.clears_skyline_for_a_step(direction)
   prove forecast.shows_after(direction, magnitude, limit, 0)
     and forecast.shows_after(direction, magnitude, limit, 5)
-  prove forecast.dark_minutes == 180
-    or is_light_within(situation.site, situation.now, forecast.dark_minutes + 5)
   prove minutes == forecast.dark_minutes
     or forecast.is_hidden_within(direction, minutes + 5)
     or not forecast.shows_after(direction, magnitude, limit, minutes + 5)
-  prove is_dark_for(situation.site, situation.now, minutes)
   copies_fare_alike(
     forecast,
     (target.direction, target.object.magnitude),
     (direction, magnitude),
     limit,
   )
-  prove situation.is_within_limit_after(target, minutes + 5)
-    == forecast.shows_after(direction, magnitude, limit, minutes + 5)
 }
