@@ -95,14 +95,21 @@ pub fn pick(situation: Situation) -> Offer {
     }
   }
 
-  // Whatever that order says, she's never kept on something that can wait while another target is
-  // about to vanish, or offered less time than she needs while another has more.
+  // The harm: she's never kept on something that can wait while another target, which has the time
+  // that she needs, is about to vanish.
+  claim every chain: List<Visible> {
+    if succeeds
+        and could_offer(chain, situation)
+        and is_last_chance(chain[chain.size - 1], situation) {
+      result.minutes_left <= situation.minutes_left(chain[chain.size - 1])
+    }
+  }
+
+  // Nor is she offered less time than she needs while a target that she could reach has more.
   claim every chain: List<Visible> {
     if succeeds and could_offer(chain, situation) {
-      other = chain[chain.size - 1]
-      (not is_last_chance(other, situation) or result.minutes_left <= situation.minutes_left(other))
-        and result.minutes_left
-          >= min(situation.setup.minutes_needed, situation.minutes_left(other))
+      result.minutes_left >= situation.setup.minutes_needed
+        or result.minutes_left >= situation.minutes_left(chain[chain.size - 1])
     }
   }
 
@@ -127,31 +134,17 @@ pub fn pick(situation: Situation) -> Offer {
     star_hop.first_reachable(visible, targets, situation.eyes()) else fail NoTarget.no_star_chain
   minutes_left = candidates[chosen].minutes_left
 
-  // The chain holds copies of what's visible, which fare as their originals do.
+  // The chain holds copies of what's visible, so it's in view, and its target has those minutes.
+  spec seen = visible[candidates[chosen].at]
   proof copies_are_in_view(chain, visible, situation)
   prove every stop in chain {
-    stays_within_limit(stop, situation) and stays_out_of_cloud(stop, situation)
+    stays_within_limit(stop, situation)
+      and stays_out_of_cloud(stop, situation)
+      and forecast.position_after(stop.direction, 5)
+        == situation.site.sky(situation.now + 5m).position_of(stop.direction)
   }
 
-  prove every stop in chain {
-    F64(stop.dimmed_magnitude) <= situation.setup.limiting_magnitude
-  }
-
-  prove every stop in chain {
-    not is_cloudy(situation.patches, forecast.position_after(stop.direction, 5), situation.now)
-  }
-
-  prove every stop in chain {
-    forecast.position_after(stop.direction, 5)
-      == situation.site.sky(situation.now + 5m).position_of(stop.direction)
-  }
-
-  proof its_minutes_are_right(
-    chain[chain.size - 1],
-    visible[candidates[chosen].at],
-    minutes_left,
-    situation,
-  )
+  proof its_minutes_are_right(chain[chain.size - 1], seen, minutes_left, situation)
   Offer { chain, minutes_left }
 }
 

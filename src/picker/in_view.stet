@@ -22,6 +22,8 @@ fn visible_objects(situation: Situation, forecast: Forecast) -> List<Visible> {
       }
     }
 
+    // The steps in this loop show that a stop which is in view, and has this object, is the very
+    // one that's pushed. So none is overlooked.
     direction = object.direction()
     prove every stop: Visible {
       if identical(stop.object, object) and can_see(stop, situation) {

@@ -15,11 +15,12 @@ fn ranked_candidates(
     candidate.at < visible.size
       and is_wanted(visible[candidate.at], situation)
       and candidate.minutes_left == situation.minutes_left(visible[candidate.at])
-      and forecast.minutes_left(
-        visible[candidate.at].direction,
-        visible[candidate.at].object.magnitude,
-        situation.setup.limiting_magnitude,
-      ) returns _
+  }
+
+  // This lets `pick` rely on the forecast's claims about those minutes, without asking it again.
+  claim every candidate in result {
+    Visible { direction, object, .. } = visible[candidate.at]
+    forecast.minutes_left(direction, object.magnitude, situation.setup.limiting_magnitude) returns _
   }
 
   claim every at in 0..visible.size {
